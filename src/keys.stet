@@ -1,0 +1,32 @@
+// The search works on keys, which hold a note in one number: time * 256 + pitch.
+//
+// Keys sort as notes do. Pitches fill only half of each 256, so the difference between two keys
+// stands for just one shift, and adding it to a third gives that note's key after the same shift,
+// or else a number that's no note's key.
+
+import ./score { Note, Score, Shift, in_order }
+
+const stride = 256
+
+pub type Key = Int where 0 <= it < 1 << 40
+
+// Returns the keys of a score in ascending order. A note's index in this list is its position.
+pub fn of_score(notes: Score) -> List<Key> { in_order(notes).map(of_note) }
+
+pub fn of_note(note: Note) -> Key { note.time * stride + note.pitch }
+
+pub fn to_note(key: Key) -> Note { Note { time: key / stride, pitch: key % stride } }
+
+// Returns the shift that takes one note to another.
+pub fn shift_between(from: Note, to: Note) -> Shift {
+  claim from.moved(result) == to
+
+  Shift { time: to.time - from.time, pitch: to.pitch - from.pitch }
+}
+
+// Adding keys moves notes, and never wraps a pitch around into another time.
+pub proof fn keys_add_as_notes_move(a: Note, b: Note, from: Note, to: Note) {
+  claim (of_note(from) + of_note(b) - of_note(a) == of_note(to))
+    == (from.moved(shift_between(a, b)) == to)
+  claim to_note(of_note(a)) == a
+}
