@@ -1,8 +1,12 @@
 // The command line. Only this file reads or writes anything.
+//
+// It exits with 1 if it refuses what a file holds, and with 2 for a wrong command line, or a file
+// that can't be read or written.
 
 import cli
 import io
 import system
+import ./archive
 import ./composer
 import ./score
 
@@ -10,32 +14,70 @@ import ./score
 data Options { command: Command }
 
 type Command =
-  | generate(Generate)  // write the score of a new fugue
+  | generate(Generate)                 // print the score of a new fugue
+  | pack(score: cli.FileOrDash, Pack)  // compress a score into a file
+  | unpack(file: cli.FileOrDash)       // print the score that a file holds
 
 data Generate {
   seed: Int = 1,                     // the same seed gives the same fugue
   entries: composer.EntryCount = 9,  // how many times the subject enters
 }
 
+data Pack {
+  out: cli.File,  // where to write the packed score
+}
+
 Options is cli.Cli { command as "COMMAND" }
 Generate is cli.Cli { seed as "--seed N", entries as "--entries N" }
+Pack is cli.Cli { out as "-o --out FILE" }
+
+data Refused { input: Text, reason: Text }
+data WouldOverwriteScore {}
 
 fn main() -> u8 {
   options = cli.read<Options>("fugue") catch e { return cli.report(e) }
   run(options.command) catch e {
-    return io.report(2, "fugue: {system.unquoted_line(e.unquoted())}")
+    return match e {
+      Refused(refused) => complain(1, "{refused.input}: {refused.reason}")
+      WouldOverwriteScore(_) => complain(2, "the packed file would overwrite the score")
+      io.Error(error) => complain(2, error.unquoted())
+    }
   }
 
   0
 }
 
+fn complain(exit_code: u8, message: Str) -> u8 {
+  io.report(exit_code, "fugue: {system.unquoted_line(message)}")
+}
+
 fn run(command: Command) {
   match command {
-    :generate(options) => generate(options)
+    :generate(options) => print_score(composer.compose(options.seed, options.entries).notes())
+    :pack(input, options) => pack(input, options.out.path())
+    :unpack(input) => print_score(read_packed(input).notes)
   }
 }
 
-fn generate(options: Generate) {
-  fugue = composer.compose(options.seed, options.entries)
-  io.write_stdout(score.to_text(fugue.notes()))
+fn pack(input: cli.FileOrDash, output: Path) {
+  text = read(input)
+  if input.path() is some(path) and io.is_same_file(path, output) { fail WouldOverwriteScore {} }
+  notes = score.parse(text) catch e { fail refusal(input, "{e}") }
+  file = archive.pack(notes)
+  io.save_or_print(output, add => add(file))
 }
+
+fn read_packed(input: cli.FileOrDash) -> archive.Unpacked {
+  file = read(input)
+  archive.unpack(file) catch e { fail refusal(input, "{e}") }
+}
+
+fn read(input: cli.FileOrDash) -> List<u8> { io.reader_or_stdin(input.path()).read_all() }
+
+fn refusal(input: cli.FileOrDash, reason: Str) -> Refused {
+  Refused { input: if input.path() is none { "standard input" } else { input.text() }, reason }
+}
+
+fn print_score(notes: score.Score) { print(score.to_text(notes)) }
+
+fn print(text: Str) { io.with_stdout(add => add(text)) }

@@ -1,7 +1,17 @@
 // These tests run the real main on a simulated machine.
-import server/scenarios { CommandResult, run_command }
+import server/scenarios {
+  CommandResult, check_all_or_nothing, read_file, read_file_bytes, run_command, write_file,
+}
 
-fn with_tool(scene: fn()) { scenarios.run(main, autostart: false, files: [], scene) }
+const tune = "0 C4\n1 D4\n3 F4\n7 B6\n16 G4\n17 A4\n19 C5\n36 C3\n37 D3\n39 F3\n"
+
+fn with_tool(scene: fn()) {
+  scenarios.run(main, autostart: false, files: [("tune", tune)], scene)
+}
+
+fn refused(message: Str) -> CommandResult {
+  CommandResult { exit_code: 1, stderr: "fugue: {message}\n" }
+}
 
 test "generate prints the fugue of its seed" with scenarios {
   with_tool(() => {
@@ -16,5 +26,56 @@ test "a wrong command line exits with 2" with scenarios {
     expect too_few.exit_code == 2 and too_few.stderr.contains("from 5 to 10000")
     expect run_command("sing").exit_code == 2
     expect run_command("--help").stdout.contains("usage")
+  })
+}
+
+test "unpack prints the score that was packed, from a file or from standard input" with scenarios {
+  with_tool(() => {
+    expect run_command("pack tune --out a.fug").exit_code == 0
+    expect run_command("unpack a.fug") == CommandResult { stdout: tune }
+    expect run_command("pack - --out b.fug", input: tune).exit_code == 0
+    expect read_file_bytes("b.fug") == read_file_bytes("a.fug")
+    expect run_command("pack - --out empty.fug", input: "").exit_code == 0
+    expect run_command("unpack empty.fug") == CommandResult {}
+  })
+}
+
+test "a refused file gets a message, and no notes are printed" with scenarios {
+  with_tool(() => {
+    file = archive.pack(score.parse(tune))
+    write_file("short", file[..file.size - 1])
+    expect run_command("unpack short") == refused("short: it's truncated")
+    write_file("damaged", file[..file.size - 1] + [file[file.size - 1] ^ 1])
+    expect run_command("unpack damaged") == refused("damaged: it's damaged: its checksum is wrong")
+    expect run_command("unpack -", input: tune)
+      == refused("standard input: it isn't a packed score")
+    expect run_command("unpack missing")
+      == CommandResult { exit_code: 2, stderr: "fugue: missing: no such file or folder\n" }
+  })
+}
+
+test "a mistyped score gets a message, and nothing is written" with scenarios {
+  with_tool(() => {
+    expect run_command("pack - --out out", input: "0 C4\n1\n")
+      == refused("standard input: line 2: expected a time and a pitch, as in `16 F#4`")
+    expect read_file("out") is none
+  })
+}
+
+test "pack doesn't overwrite its score" with scenarios {
+  with_tool(() => {
+    expect run_command("pack tune --out ./tune") == CommandResult {
+      exit_code: 2,
+      stderr: "fugue: the packed file would overwrite the score\n",
+    }
+
+    expect read_file("tune") == tune
+  })
+}
+
+test "whatever fails, the packed file is the old one or the new one" with scenarios {
+  with_tool(() => {
+    write_file("a.fug", archive.pack(score.parse("0 C4")))
+    check_all_or_nothing("pack tune --out a.fug", reads: ["unpack a.fug"])
   })
 }

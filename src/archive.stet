@@ -1,0 +1,35 @@
+// From a score to a packed file, and back.
+
+import ./cover { Cover }
+import ./envelope
+import ./packed
+import ./score { Score }
+import ./search
+
+pub fn pack(notes: Score) -> List<u8> { envelope.seal(packed.encode(search.compress(notes))) }
+
+// A file that's returned from here is whole, and all its shifts stay in range.
+pub fn unpack(file: [u8]) -> Unpacked {
+  found = packed.decode(envelope.open(file))
+  Unpacked { notes: found.expand(), cover: found, file_size: file.size }
+}
+
+pub data Unpacked { cover: Cover, notes: Score, file_size: Size }
+
+// Whatever is packed unpacks to the same notes, and each shift that was stored lands on them.
+pub fn unpacks_exactly(notes: Score) -> ProofOnly<Bool> {
+  claim succeeds and result
+
+  unpacked = unpack(pack(notes))
+  proof_only(unpacked.notes == notes and cover.stands_for(unpacked.cover, notes))
+}
+
+// Whatever is packed is refused as truncated, if only its first bytes are kept.
+pub fn truncation_is_refused(notes: Score, kept: Size) -> Bool {
+  claim result
+
+  file = pack(notes)
+  if kept >= file.size { return true }
+  _ = unpack(file[..kept]) catch e { return e is envelope.Refusal(:truncated) }
+  false
+}
