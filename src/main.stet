@@ -6,8 +6,10 @@
 import cli
 import io
 import system
+import ./analysis { Analysis }
 import ./archive
 import ./composer
+import ./report
 import ./score
 
 // Compresses a score into motifs and their shifts in time and pitch.
@@ -15,8 +17,9 @@ data Options { command: Command }
 
 type Command =
   | generate(Generate)                 // print the score of a new fugue
-  | pack(score: cli.FileOrDash, Pack)  // compress a score into a file
+  | pack(score: cli.FileOrDash, Pack)  // compress a score into a file, and show its motifs
   | unpack(file: cli.FileOrDash)       // print the score that a file holds
+  | show(file: cli.FileOrDash)         // show a file's motifs, and where they enter
 
 data Generate {
   seed: Int = 1,                     // the same seed gives the same fugue
@@ -56,6 +59,7 @@ fn run(command: Command) {
     :generate(options) => print_score(composer.compose(options.seed, options.entries).notes())
     :pack(input, options) => pack(input, options.out.path())
     :unpack(input) => print_score(read_packed(input).notes)
+    :show(input) => print(describe(read_packed(input)))
   }
 }
 
@@ -63,8 +67,18 @@ fn pack(input: cli.FileOrDash, output: Path) {
   text = read(input)
   if input.path() is some(path) and io.is_same_file(path, output) { fail WouldOverwriteScore {} }
   notes = score.parse(text) catch e { fail refusal(input, "{e}") }
+  print(describe(pack_and_read_back(notes, output)))
+}
+
+// The analysis is made from the packed bytes, so it shows what the file really holds.
+fn pack_and_read_back(notes: score.Score, output: Path) -> archive.Unpacked {
   file = archive.pack(notes)
-  io.save_or_print(output, add => add(file))
+  io.save(output, file)
+  archive.unpack(file) catch e { panic("what was just packed is refused: {e}") }
+}
+
+fn describe(unpacked: archive.Unpacked) -> Text {
+  report.summary(unpacked) + report.motifs(Analysis.of(unpacked.cover))
 }
 
 fn read_packed(input: cli.FileOrDash) -> archive.Unpacked {

@@ -2,6 +2,9 @@
 import server/scenarios {
   CommandResult, check_all_or_nothing, read_file, read_file_bytes, run_command, write_file,
 }
+import ./cover { Cover }
+import ./envelope
+import ./packed
 
 const tune = "0 C4\n1 D4\n3 F4\n7 B6\n16 G4\n17 A4\n19 C5\n36 C3\n37 D3\n39 F3\n"
 
@@ -78,4 +81,26 @@ test "whatever fails, the packed file is the old one or the new one" with scenar
     write_file("a.fug", archive.pack(score.parse("0 C4")))
     check_all_or_nothing("pack tune --out a.fug", reads: ["unpack a.fug"])
   })
+}
+
+const tune_analysis = """
+  10 notes in 31 bytes (34 without motifs): 1 motif, and 1 left over
+
+  Motif A: 3 notes, 3 entries
+    notes   C4 D4 F4
+    enters  1:1 on C4, 2:1 on G4 (+7), 3:2 on C3 (-12)
+
+  """
+
+test "pack and show print where the motifs enter" with scenarios {
+  with_tool(() => {
+    expect run_command("pack tune --out a.fug") == CommandResult { stdout: tune_analysis }
+    expect run_command("show a.fug") == CommandResult { stdout: tune_analysis }
+    expect run_command("show tune") == refused("tune: it isn't a packed score")
+  })
+}
+
+test "any cover that unpacks can be shown, even one that no packer would write" (forged: Cover) {
+  unpacked = archive.unpack(envelope.seal(packed.encode(forged))) catch _ { return }
+  expect describe(unpacked).contains("left over")
 }

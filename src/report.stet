@@ -1,0 +1,71 @@
+// The analysis in words.
+
+import ./analysis { Analysis, Theme, place_name }
+import ./archive { Unpacked }
+import ./cover { Cover }
+import ./envelope
+import ./packed
+import ./score { in_order, pitch_name }
+
+const page_width = 88
+
+pub fn summary(unpacked: Unpacked) -> Text {
+  plain = Cover { motifs: [], leftovers: in_order(unpacked.notes) }
+  plain_size = envelope.seal(packed.encode(plain)).size
+  notes = unpacked.notes.size.with_noun("note", "notes")
+  motifs = unpacked.cover.motifs.size.with_noun("motif", "motifs")
+  leftovers = unpacked.cover.leftovers.size
+  "{notes} in {unpacked.file_size} bytes ({plain_size} without motifs): "
+    + "{motifs}, and {leftovers} left over\n"
+}
+
+// Lists each motif's notes, and where it enters.
+pub fn motifs(found: Analysis) -> Text {
+  var text = ""
+  for theme in found.themes { text.add("\n{describe(theme)}") }
+  text
+}
+
+fn describe(theme: Theme) -> Text {
+  first = theme.entries[0]
+  entries = theme.entries.map(entry => {
+    interval = entry.shift.pitch - first.shift.pitch
+    transposition = if interval == 0 {
+      ""
+    } else if interval > 0 {
+      " (+{interval})"
+    } else {
+      " ({interval})"
+    }
+
+    "{place_name(entry.notes[0].time)} on {pitch_name(entry.notes[0].pitch)}{transposition}"
+  })
+
+  "Motif {theme.name}: {first.notes.size.with_noun("note", "notes")}, "
+    + "{entries.size.with_noun("entry", "entries")}\n"
+    + wrapped("  notes  ", melody(first.notes), "")
+    + wrapped("  enters ", entries, ",")
+}
+
+// Names the pitches, with those that start together joined by a slash.
+fn melody(notes: [score.Note]) -> List<Text> {
+  notes
+    .chunks_by(note => note.time)
+    .map(chord => chord.map(note => pitch_name(note.pitch)).join("/"))
+}
+
+// Puts the items after the label, on as many lines as they need.
+fn wrapped(label: Str, items: [Text], separator: Str) -> Text {
+  var text = "", line = copy label
+  for i, item in items {
+    word = if i + 1 < items.size { "{item}{separator}" } else { item }
+    if i > 0 and line.size + 1 + word.size > page_width {
+      text.add("{line}\n")
+      line = " ".repeat(label.size)
+    }
+
+    line.add(" {word}")
+  }
+
+  "{text}{line}\n"
+}
