@@ -8,6 +8,7 @@ import io
 import system
 import ./analysis { Analysis }
 import ./archive
+import ./charts
 import ./composer
 import ./report
 import ./score
@@ -19,7 +20,7 @@ type Command =
   | generate(Generate)                 // print the score of a new fugue
   | pack(score: cli.FileOrDash, Pack)  // compress a score into a file, and show its motifs
   | unpack(file: cli.FileOrDash)       // print the score that a file holds
-  | show(file: cli.FileOrDash)         // show a file's motifs, and where they enter
+  | show(file: cli.FileOrDash, Show)   // show a file's motifs, and where they enter
 
 data Generate {
   seed: Int = 1,                     // the same seed gives the same fugue
@@ -30,9 +31,14 @@ data Pack {
   out: cli.File,  // where to write the packed score
 }
 
+data Show {
+  roll: Bool,  // also draw every note, marked with its motif
+}
+
 Options is cli.Cli { command as "COMMAND" }
 Generate is cli.Cli { seed as "--seed N", entries as "--entries N" }
 Pack is cli.Cli { out as "-o --out FILE" }
+Show is cli.Cli
 
 data Refused { input: Text, reason: Text }
 data WouldOverwriteScore {}
@@ -59,7 +65,7 @@ fn run(command: Command) {
     :generate(options) => print_score(composer.compose(options.seed, options.entries).notes())
     :pack(input, options) => pack(input, options.out.path())
     :unpack(input) => print_score(read_packed(input).notes)
-    :show(input) => print(describe(read_packed(input)))
+    :show(input, options) => print(describe(read_packed(input), options.roll))
   }
 }
 
@@ -67,7 +73,7 @@ fn pack(input: cli.FileOrDash, output: Path) {
   text = read(input)
   if input.path() is some(path) and io.is_same_file(path, output) { fail WouldOverwriteScore {} }
   notes = score.parse(text) catch e { fail refusal(input, "{e}") }
-  print(describe(pack_and_read_back(notes, output)))
+  print(describe(pack_and_read_back(notes, output), with_roll: false))
 }
 
 // The analysis is made from the packed bytes, so it shows what the file really holds.
@@ -77,8 +83,12 @@ fn pack_and_read_back(notes: score.Score, output: Path) -> archive.Unpacked {
   archive.unpack(file) catch e { panic("what was just packed is refused: {e}") }
 }
 
-fn describe(unpacked: archive.Unpacked) -> Text {
-  report.summary(unpacked) + report.motifs(Analysis.of(unpacked.cover))
+fn describe(unpacked: archive.Unpacked, with_roll: Bool) -> Text {
+  found = Analysis.of(unpacked.cover)
+  var text = report.summary(unpacked) + report.motifs(found)
+  if not unpacked.notes.is_empty() { text.add("\n{charts.timeline(charts.lanes(found))}") }
+  if with_roll { text.add(charts.piano_roll(found)) }
+  text
 }
 
 fn read_packed(input: cli.FileOrDash) -> archive.Unpacked {

@@ -90,17 +90,22 @@ const tune_analysis = """
     notes   C4 D4 F4
     enters  1:1 on C4, 2:1 on G4 (+7), 3:2 on C3 (-12)
 
+  bar        1       2       3
+  motif A    [=      [=        [=
+  left over     .
+
   """
 
 test "pack and show print where the motifs enter" with scenarios {
   with_tool(() => {
     expect run_command("pack tune --out a.fug") == CommandResult { stdout: tune_analysis }
     expect run_command("show a.fug") == CommandResult { stdout: tune_analysis }
+    expect run_command("show a.fug --roll").stdout.contains("\nB6                .\n")
     expect run_command("show tune") == refused("tune: it isn't a packed score")
   })
 }
 
 test "any cover that unpacks can be shown, even one that no packer would write" (forged: Cover) {
   unpacked = archive.unpack(envelope.seal(packed.encode(forged))) catch _ { return }
-  expect describe(unpacked).contains("left over")
+  expect describe(unpacked, with_roll: true).contains("left over")
 }

@@ -1,0 +1,50 @@
+import ./cover { Cover, Motif }
+import ./score { Shift, in_order, parse }
+
+fn motif(notes: Str, times: [score.Time]) -> Motif {
+  Motif { notes: in_order(parse(notes)), shifts: times.map(time => Shift { time, pitch: 0 }) }
+}
+
+// A's second entry begins before its first has ended, and B shares a note with it.
+fn example() -> Analysis {
+  Analysis.of(Cover {
+    motifs: [motif("0 C4\n4 E4\n8 D4", [16, 22]), motif("0 D4\n2 G4", [30, 70])],
+    leftovers: in_order(parse("40 C4")),
+  })
+}
+
+test "the timeline starts at the first bar that has a note, and shows a stretto" {
+  expect timeline(lanes(example())) == """
+    bar        2       3       4       5
+    motif A    [==[====
+    motif B           [=                  [=
+    left over              .
+
+    """
+}
+
+test "the timeline fits the page, however long the score is" {
+  far = Analysis.of(Cover { motifs: [], leftovers: in_order(parse("0 C4\n4294967295 C4")) })
+  expect timeline(lanes(far)) == """
+    bar        1       33554433        100663297       167772161       234881025
+    left over  .{" ".repeat(62)}.
+
+    """
+  expect timeline(lanes(Analysis { themes: [], leftovers: [] })) == ""
+}
+
+test "the piano roll marks each note with its motif" {
+  expect piano_roll(example()) == """
+
+    bar        1               2               3               4
+    G4                                         B
+    E4                             A     A
+    D4                                 A     +
+    C4                         A     A                 .
+
+    bar        5               6               7               8
+    G4                 B
+    D4               B
+
+    """
+}
