@@ -46,7 +46,11 @@ const subject_harmonies: List<List<Int>> = [
 const episode_harmony = [4, 4, 0, 0]
 const half_cadence_harmony = [0, 3, 1, 4]
 
-// A key is counted in fifths above the home key, so that 1 is the dominant.
+// A score doesn't keep how its notes are spelled, so these are the keys whose sharps and flats best
+// match the fixed names of pitches: C major, F major and G minor.
+const home_keys: List<(Pitch, Mode)> = [(0, :major), (5, :major), (7, :minor)]
+
+// Any other key is counted in fifths above the home key, so that 1 is the dominant.
 const middle_keys = [-2, -1, 1]
 
 type Composer {
@@ -77,11 +81,11 @@ pub fn compose(seed: Int, entries: EntryCount) -> Fugue {
 
 fn Composer.new(seed: Int) -> Composer {
   var rng = random.new(seed)
-  fugue = Fugue { tonic: rng.below(12), mode: Mode.all[rng.below(2)], plan: [] }
+  (tonic, mode) = home_keys[rng.below(home_keys.size)]
   harmony = subject_harmonies[rng.below(subject_harmonies.size)]
-  theme_lines = counterpoint.invent(edit rng, fugue.mode, harmony, themes.size)
-  episode_lines = counterpoint.invent(edit rng, fugue.mode, episode_harmony, 3)
-  Composer { rng, fugue, theme_lines, episode_lines }
+  theme_lines = counterpoint.invent(edit rng, mode, harmony, themes.size)
+  episode_lines = counterpoint.invent(edit rng, mode, episode_harmony, 3)
+  Composer { rng, fugue: Fugue { tonic, mode, plan: [] }, theme_lines, episode_lines }
 }
 
 // ## The sections
