@@ -13,10 +13,10 @@ pub type EntryCount = Int where 5 <= it <= 10_000, "has to be from 5 to 10000"
 
 pub table Material | title: Str {
   subject          | "subject"
-  countersubject_1 | "countersubject 1"
-  countersubject_2 | "countersubject 2"
+  countersubject_1 | "counter 1"
+  countersubject_2 | "counter 2"
   episode          | "episodes"
-  free             | "free writing"
+  free             | "free"
 }
 
 // One voice's playing of some material.

@@ -9,22 +9,34 @@ import system
 import ./analysis { Analysis }
 import ./archive
 import ./charts
+import ./comparison
 import ./composer
 import ./report
 import ./score
+
+const default_seed = 1
+const default_entries = 9
 
 // Compresses a score into motifs and their shifts in time and pitch.
 data Options { command: Command }
 
 type Command =
-  | generate(Generate)                 // print the score of a new fugue
+  | demo(Demo)  // generate a fugue, compress it, and show how its motifs make it up
+  | generate(Generate)  // print the score of a new fugue
   | pack(score: cli.FileOrDash, Pack)  // compress a score into a file, and show its motifs
-  | unpack(file: cli.FileOrDash)       // print the score that a file holds
-  | show(file: cli.FileOrDash, Show)   // show a file's motifs, and where they enter
+  | unpack(file: cli.FileOrDash)  // print the score that a file holds
+  | show(file: cli.FileOrDash, Show)  // show a file's motifs, and where they enter
+
+data Demo {
+  seed: Int = default_seed,                        // the same seed gives the same fugue
+  entries: composer.EntryCount = default_entries,  // how many times the subject enters
+  out: cli.File?,                                  // also keep the packed score
+  roll: Bool,                                      // also draw every note, marked with its motif
+}
 
 data Generate {
-  seed: Int = 1,                     // the same seed gives the same fugue
-  entries: composer.EntryCount = 9,  // how many times the subject enters
+  seed: Int = default_seed,                        // the same seed gives the same fugue
+  entries: composer.EntryCount = default_entries,  // how many times the subject enters
 }
 
 data Pack {
@@ -36,6 +48,11 @@ data Show {
 }
 
 Options is cli.Cli { command as "COMMAND" }
+
+Demo is cli.Cli {
+  seed as "--seed N", entries as "--entries N", out as "-o --out FILE"
+}
+
 Generate is cli.Cli { seed as "--seed N", entries as "--entries N" }
 Pack is cli.Cli { out as "-o --out FILE" }
 Show is cli.Cli
@@ -62,11 +79,19 @@ fn complain(exit_code: u8, message: Str) -> u8 {
 
 fn run(command: Command) {
   match command {
+    :demo(options) => demo(options)
     :generate(options) => print_score(composer.compose(options.seed, options.entries).notes())
     :pack(input, options) => pack(input, options.out.path())
     :unpack(input) => print_score(read_packed(input).notes)
     :show(input, options) => print(describe(read_packed(input), options.roll))
   }
+}
+
+fn demo(options: Demo) {
+  fugue = composer.compose(options.seed, options.entries)
+  unpacked = pack_and_read_back(fugue.notes(), options.out?.path())
+  plan = comparison.describe(fugue, Analysis.of(unpacked.cover))
+  print("{fugue.title()}, from seed {options.seed}\n{describe(unpacked, options.roll)}\n{plan}")
 }
 
 fn pack(input: cli.FileOrDash, output: Path) {
@@ -77,9 +102,9 @@ fn pack(input: cli.FileOrDash, output: Path) {
 }
 
 // The analysis is made from the packed bytes, so it shows what the file really holds.
-fn pack_and_read_back(notes: score.Score, output: Path) -> archive.Unpacked {
+fn pack_and_read_back(notes: score.Score, output: Path?) -> archive.Unpacked {
   file = archive.pack(notes)
-  io.save(output, file)
+  if output is some(path) { io.save(path, file) }
   archive.unpack(file) catch e { panic("what was just packed is refused: {e}") }
 }
 

@@ -109,3 +109,13 @@ test "any cover that unpacks can be shown, even one that no packer would write" 
   unpacked = archive.unpack(envelope.seal(packed.encode(forged))) catch _ { return }
   expect describe(unpacked, with_roll: true).contains("left over")
 }
+
+test "demo finds the subject, and keeps the fugue that generate prints" with scenarios {
+  with_tool(() => {
+    shown = run_command("demo --seed 2 --entries 7 --out a.fug")
+    expect shown.exit_code == 0 and shown.stdout.starts_with("Fugue in ")
+    expect shown.stdout.contains(run_command("show a.fug").stdout)
+    expect shown.stdout.contains("\n  subject    100% in A\n")
+    expect run_command("unpack a.fug") == run_command("generate --seed 2 --entries 7")
+  })
+}
