@@ -81,3 +81,76 @@ test "in a fugue, the first motif is the subject, with every entry" {
   expect first.shifts.map(shift => first.entry(shift)) == planned.map(statement => statement.notes)
   expect found.leftovers.size < fugue.notes().size / 4
 }
+
+// ## A plain version of one round, with no keys, bands, indexes or pruning
+
+fn plain_phrases(notes: Score, covered: Score) -> List<List<Note>> {
+  ordered = in_order(notes)
+  var by_shift = Map<(Int, Int), List<Int>>()
+  for i, from in ordered {
+    for to in ordered[i + 1..] {
+      if covered.has(from) or covered.has(to) { continue }
+      by_shift.get_or_insert((to.time - from.time, to.pitch - from.pitch), []).push(i)
+    }
+  }
+
+  var phrases = List<List<Note>>()
+  for _, pattern in by_shift {
+    if pattern.size < 3 { continue }
+    for gap in [32, 16, 8, 4, 2, 1] {
+      for i, position in pattern {
+        if i == 0 or position - pattern[i - 1] > gap { phrases.push([]) }
+        phrases[phrases.size - 1].push(ordered[position])
+      }
+    }
+  }
+
+  Set.of(phrases.filter(phrase => phrase.size >= 3)).keys()
+}
+
+// Covers the phrase's entries, and returns the new notes for each point, and the number of entries.
+fn plain_take(notes: Score, phrase: [Note], edit covered: Score) -> (F64, Int) {
+  before = covered.size
+  var entries = 0
+  for start in in_order(notes) {
+    shift = Shift { time: start.time - phrase[0].time, pitch: start.pitch - phrase[0].pitch }
+    landed = phrase.filter_map(note => note.moved(shift)).filter(note => notes.has(note))
+    if landed.size == phrase.size
+        and 2 * landed.count(note => not covered.has(note)) > phrase.size {
+      covered.extend(landed)
+      entries += 1
+    }
+  }
+
+  (F64(covered.size - before) / F64(phrase.size + entries + 1), entries)
+}
+
+// This is at least 1, which is what a leftover note is worth.
+fn plain_best_worth(notes: Score, covered: Score) -> F64 {
+  var best = 1.0
+  for phrase in plain_phrases(notes, covered) {
+    var trial = copy covered
+    best = max(best, plain_take(notes, phrase, edit trial).0)
+  }
+
+  best
+}
+
+fn expect_greedy(notes: Score) {
+  var covered = Set<Note>()
+  for motif in find_motifs(notes) {
+    best = plain_best_worth(notes, covered)
+    expect plain_take(notes, motif.notes, edit covered) == (best, motif.shifts.size)
+  }
+
+  expect plain_best_worth(notes, covered) == 1.0
+}
+
+test "pruning never loses the best motif of a round" (crowd: List<Crowded>) {
+  expect_greedy(crowded_score(crowd))
+}
+
+test "and not in longer scores, from a solid block to a thin scatter" {
+  (times, pitches) = each((70, 1), (75, 1), (140, 1), (10, 7), (20, 5), (40, 12))
+  expect_greedy(noise(1, 70, times, pitches))
+}
