@@ -1,9 +1,9 @@
 import ./samples { Crowded, crowded_score, noise }
 import ./score { Note, Score, in_order, parse }
 
-fn occurrences(edit finder: Finder, pattern: [u32]) -> List<List<u32>> {
+fn occurrences(edit finder: Finder, pattern: [u32], wanted: Int = 1) -> List<List<u32>> {
   var found = List<List<u32>>()
-  finder.each_occurrence(pattern, landed => found.push(copy landed))
+  finder.each_occurrence(pattern, wanted, landed => found.push(copy landed))
   found
 }
 
@@ -24,14 +24,17 @@ fn plain_occurrences(notes: [Note], pattern: [u32]) -> List<List<u32>> {
   found
 }
 
-// One finder is asked about many patterns, so that it reuses its lists.
+// One finder is asked about many patterns, so that it reuses its rows, or with a small budget,
+// keeps throwing them away.
 fn expect_plain_answers(notes: Score, size: Int, spacing: Int) {
   ordered = in_order(notes)
   keyed = keys.of_score(notes)
-  var finder = Finder.new(keyed)
+  var finder = Finder.new(keyed, each(usual_word_budget, 5))
   for first in 0..ordered.size - (size - 1) * spacing {
     pattern = List.filled_by(size, i => u32(first + i * spacing))
-    expect occurrences(edit finder, pattern) == plain_occurrences(ordered, pattern)
+    expected = plain_occurrences(ordered, pattern)
+    expect occurrences(edit finder, pattern) == expected
+    expect occurrences(edit finder, pattern, wanted: expected.size) == expected
   }
 }
 
@@ -47,4 +50,8 @@ test "it finds what the plain version finds" (crowd: List<Crowded>) {
 
 test "and for longer patterns in a dense score" {
   expect_plain_answers(noise(1, 50, 20, 3), each(4, 7), each(1, 3))
+}
+
+test "and for patterns that are longer than their rows, in a score of more than one word" {
+  expect_plain_answers(noise(1, 70, 73, 1), most_rows_per_pattern + 4, 1)
 }

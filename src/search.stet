@@ -31,6 +31,13 @@ fn cost_of(notes: Int, entries: Int) -> Int { notes + entries + 1 }
 
 type Search { notes: [Key], finder: Finder, is_covered: List<Bool>, uncovered_count: Int }
 
+// Returns the fewest entries with which a motif of this size could beat `rival`, if all its notes
+// were new. However many it has, it's worth less than its size.
+fn entries_to_beat(rival: Worth, size: Int) -> Int? {
+  margin = size * rival.cost - rival.new_notes
+  if margin <= 0 { none } else { rival.new_notes * (size + 1) / margin + 1 }
+}
+
 // The best phrase of a round so far. It's empty until one does better than break even.
 data Leader { phrase: List<u32> = [], worth: Worth = break_even }
 
@@ -82,23 +89,23 @@ fn Search.try_phrases(edit self, pattern: [u32], gap: Int, edit leader: Leader) 
     phrase = pattern[start..end]
     start = end
 
-    // A motif never covers as many notes for each point as it has notes.
-    at_best = Worth { new_notes: phrase.size, cost: 1 }
-    if phrase.size < min_motif_size or not at_best.beats(leader.worth) { continue }
+    if phrase.size < min_motif_size { continue }
 
+    // If it's too short to win, then so are its own phrases.
+    entries_needed = entries_to_beat(leader.worth, phrase.size) else continue
     was_tried = gap < widest_gap and phrase.size == pattern.size
-    if not was_tried { @try_phrase(phrase, edit leader) }
+    if not was_tried { @try_phrase(phrase, entries_needed, edit leader) }
     if gap > 1 { @try_phrases(phrase, gap / 2, edit leader) }
   }
 }
 
-fn Search.try_phrase(edit self, phrase: [u32], edit leader: Leader) {
+fn Search.try_phrase(edit self, phrase: [u32], entries_needed: Int, edit leader: Leader) {
   // A long phrase can't win even by covering everything. This keeps a very regular score quick.
-  at_best = Worth { new_notes: @uncovered_count, cost: cost_of(phrase.size, 2) }
+  at_best = Worth { new_notes: @uncovered_count, cost: cost_of(phrase.size, entries_needed) }
   if not at_best.beats(leader.worth) { return }
 
   var newly_covered = List<u32>()
-  entries = @cover_with(phrase, edit newly_covered)
+  entries = @cover_with(phrase, entries_needed, edit newly_covered)
   for position in newly_covered { @is_covered[position] = false }
 
   worth = Worth { new_notes: newly_covered.size, cost: cost_of(phrase.size, entries.size) }
@@ -106,10 +113,16 @@ fn Search.try_phrase(edit self, phrase: [u32], edit leader: Leader) {
 }
 
 // Marks the notes of the phrase's entries as covered, and returns the position where each starts.
-// An occurrence only counts as an entry if more than half of its notes are new.
-fn Search.cover_with(edit self, phrase: [u32], edit newly_covered: List<u32>) -> List<u32> {
+// An occurrence only counts as an entry if more than half of its notes are new. If there are fewer
+// than `wanted`, it may find none.
+fn Search.cover_with(
+  edit self,
+  phrase: [u32],
+  wanted: Int,
+  edit newly_covered: List<u32>,
+) -> List<u32> {
   var entries = List<u32>()
-  @finder.each_occurrence(phrase, landed => {
+  @finder.each_occurrence(phrase, wanted, landed => {
     if 2 * landed.count(position => not @is_covered[position]) <= landed.size { return }
 
     entries.push(landed[0])
@@ -123,7 +136,7 @@ fn Search.cover_with(edit self, phrase: [u32], edit newly_covered: List<u32>) ->
 
 fn Search.take_motif(edit self, phrase: [u32]) -> Motif {
   var newly_covered = List<u32>()
-  entries = @cover_with(phrase, edit newly_covered).map(at => keys.to_note(@notes[at]))
+  entries = @cover_with(phrase, 1, edit newly_covered).map(at => keys.to_note(@notes[at]))
   @uncovered_count -= newly_covered.size
 
   head = Note { time: 0, pitch: entries[0].pitch }
