@@ -6,15 +6,17 @@ import ./packed
 import ./score { Score }
 import ./search
 
+pub data Unpacked { cover: Cover, notes: Score, file_size: Size }
+
 pub fn pack(notes: Score) -> List<u8> { envelope.seal(packed.encode(search.compress(notes))) }
 
 // A file that's returned from here is whole, and all its shifts stay in range.
 pub fn unpack(file: [u8]) -> Unpacked {
+  claim never panics
+
   found = packed.decode(envelope.open(file))
   Unpacked { notes: found.expand(), cover: found, file_size: file.size }
 }
-
-pub data Unpacked { cover: Cover, notes: Score, file_size: Size }
 
 // Whatever is packed unpacks to the same notes, and each shift that was stored lands on them.
 pub fn unpacks_exactly(notes: Score) -> ProofOnly<Bool> {
