@@ -95,10 +95,24 @@ fn demo(options: Demo) {
 }
 
 fn pack(input: cli.FileOrDash, output: Path) {
-  text = read(input)
-  if input.path() is some(path) and io.is_same_file(path, output) { fail WouldOverwriteScore {} }
+  text = read_unless_same(input, output)
   notes = score.parse(text) catch e { fail refusal(input, "{e}") }
   print(describe(pack_and_read_back(notes, output), with_roll: false))
+}
+
+// Standard input can be the output too, as in `pack - --out tune < tune`.
+fn read_unless_same(input: cli.FileOrDash, output: Path) -> List<u8> {
+  if input.path() is some(path) {
+    if io.is_same_file(path, output) { fail WouldOverwriteScore {} }
+    return read(input)
+  }
+
+  file = io.open_stdin() else return read(input)
+  if io.stat(output) is some(stat) and stat.is_same_file(file.stat()) {
+    fail WouldOverwriteScore {}
+  }
+
+  file.read_all()
 }
 
 // The analysis is made from the packed bytes, so it shows what the file really holds.

@@ -14,3 +14,11 @@ head -c 100 score.fug | "$PROGRAM" unpack - > out 2> err || code=$?
 test "$code" = 1
 test ! -s out
 grep -q truncated err
+
+# A score that's redirected to standard input is read, but never overwritten.
+"$PROGRAM" pack - -o again.fug < score.txt > /dev/null
+cmp again.fug score.fug
+code=0
+"$PROGRAM" pack - -o score.txt < score.txt 2> err || code=$?
+test "$code" = 2
+"$PROGRAM" generate | cmp - score.txt
