@@ -11,11 +11,11 @@ const page_width = 88
 
 pub fn summary(unpacked: Unpacked) -> Text {
   plain = Cover { motifs: [], leftovers: in_order(unpacked.notes) }
-  plain_size = envelope.seal(packed.encode(plain)).size
+  plain_size = envelope.seal(packed.encode(plain)).size.with_commas()
   notes = unpacked.notes.size.with_noun("note", "notes")
   motifs = unpacked.cover.motifs.size.with_noun("motif", "motifs")
-  leftovers = unpacked.cover.leftovers.size
-  "{notes} in {unpacked.file_size} bytes ({plain_size} without motifs): "
+  leftovers = unpacked.cover.leftovers.size.with_commas()
+  "{notes} in {unpacked.file_size.with_commas()} bytes ({plain_size} without motifs): "
     + "{motifs}, and {leftovers} left over\n"
 }
 
