@@ -14,3 +14,17 @@
 4. A damaged file or a mistyped score gets a message, and not a crash or wrong notes.
 5. Several hundred notes take seconds at most, and little memory, whatever the notes are.
 6. Packing or unpacking never destroys the file that it reads, or leaves half a file behind.
+
+## Other rules
+- A time is from 0 to 4,294,967,295 sixteenths, and a pitch from 0 to 127, as in MIDI. Bars are in 4/4.
+- A note that's listed twice is one note. `unpack` prints notes in order of time and then pitch, and
+  doesn't keep comments or spelling: the black keys are always C#, Eb, F#, Ab and Bb.
+- A motif has at least three notes, and where it's first found, each is at most 32 notes of the score
+  after the one before.
+- An occurrence is stored as an entry only if more than half of its notes weren't covered yet, so one
+  that lies mostly inside earlier entries isn't listed.
+- A motif is kept only if it covers more new notes than its notes and shifts, plus one. Motifs are
+  lettered in the order they were chosen.
+- `pack` and `demo --out` replace an existing packed file without asking.
+- A file with bytes after its end is refused.
+- A generated fugue is in C major, F major or G minor, and has from 5 to 10,000 entries of its subject.

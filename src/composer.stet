@@ -8,7 +8,7 @@ import random
 import ./counterpoint { Line, Mode, Tone }
 import ./score { Note, Pitch, Score, bar, beat }
 
-// The exposition has three entries and the stretto two. Each brings about 60 notes with it.
+// The exposition has three entries and the stretto two. Each further entry adds about 85 notes.
 pub type EntryCount = Int where 5 <= it <= 10_000, "has to be from 5 to 10000"
 
 pub table Material | title: Str {
