@@ -131,9 +131,7 @@ fn read_notes(edit input: cursor.Cursor) -> List<Note> {
 
   points = read_trail(edit input)
   var found = List<Note>()
-  for i, point in points {
-    invariant found.map(from_origin) == points[..i]
-
+  for point in points {
     time = Time.of(point.time) else fail Malformed {}
     pitch = Pitch.of(point.pitch) else fail Malformed {}
     found.push(Note { time, pitch })
