@@ -82,75 +82,93 @@ test "in a fugue, the first motif is the subject, with every entry" {
   expect found.leftovers.size < fugue.notes().size / 4
 }
 
-// ## A plain version of one round, with no keys, bands, indexes or pruning
+// ## A plain version of the search, with no keys, indexes, pruning or memory of earlier rounds
 
+// Of two phrases that are worth the same, the one that comes first here wins.
 fn plain_phrases(notes: Score, covered: Score) -> List<List<Note>> {
   ordered = in_order(notes)
+  uncovered = List.filled_by(ordered.size, i => i).filter(i => not covered.has(ordered[i]))
   var by_shift = Map<(Int, Int), List<Int>>()
-  for i, from in ordered {
-    for to in ordered[i + 1..] {
-      if covered.has(from) or covered.has(to) { continue }
-      by_shift.get_or_insert((to.time - from.time, to.pitch - from.pitch), []).push(i)
+  for at, i in uncovered {
+    for j in uncovered[at + 1..] {
+      shift = (ordered[j].time - ordered[i].time, ordered[j].pitch - ordered[i].pitch)
+      by_shift.get_or_insert(shift, []).push(i)
     }
   }
 
   var phrases = List<List<Note>>()
-  for _, pattern in by_shift {
+  for shift in by_shift.keys().sorted_by(((time, pitch)) => (-time, -pitch)) {
+    pattern = by_shift[shift]
     if pattern.size < 3 { continue }
+
+    var pieces = List<List<Int>>()
     for gap in [32, 16, 8, 4, 2, 1] {
       for i, position in pattern {
-        if i == 0 or position - pattern[i - 1] > gap { phrases.push([]) }
-        phrases[phrases.size - 1].push(ordered[position])
+        if i == 0 or position - pattern[i - 1] > gap { pieces.push([]) }
+        pieces[pieces.size - 1].push(position)
       }
     }
-  }
 
-  Set.of(phrases.filter(phrase => phrase.size >= 3)).keys()
-}
-
-// Covers the phrase's entries, and returns the new notes for each point, and the number of entries.
-fn plain_take(notes: Score, phrase: [Note], edit covered: Score) -> (F64, Int) {
-  before = covered.size
-  var entries = 0
-  for start in in_order(notes) {
-    shift = Shift { time: start.time - phrase[0].time, pitch: start.pitch - phrase[0].pitch }
-    landed = phrase.filter_map(note => note.moved(shift)).filter(note => notes.has(note))
-    if landed.size == phrase.size
-        and 2 * landed.count(note => not covered.has(note)) > phrase.size {
-      covered.extend(landed)
-      entries += 1
+    for piece in pieces.sorted_by(piece => (piece[0], -piece.size)) {
+      if piece.size >= 3 { phrases.push(piece.map(position => ordered[position])) }
     }
   }
 
-  (F64(covered.size - before) / F64(phrase.size + entries + 1), entries)
+  Set.of(phrases).keys()
 }
 
-// This is at least 1, which is what a leftover note is worth.
-fn plain_best_worth(notes: Score, covered: Score) -> F64 {
-  var best = 1.0
-  for phrase in plain_phrases(notes, covered) {
-    var trial = copy covered
-    best = max(best, plain_take(notes, phrase, edit trial).0)
+// Returns the notes of each of the phrase's entries, and how many of them weren't covered yet.
+fn plain_entries(notes: Score, phrase: [Note], covered: Score) -> (List<List<Note>>, Int) {
+  var entries = List<List<Note>>(), taken = Set<Note>()
+  for start in notes {
+    shift = Shift { time: start.time - phrase[0].time, pitch: start.pitch - phrase[0].pitch }
+    if not phrase.all(note => note.moved(shift) is some(to) and notes.has(to)) { continue }
+
+    landed = phrase.filter_map(note => note.moved(shift))
+    new = landed.filter(note => not covered.has(note) and not taken.has(note))
+    if 2 * new.size > phrase.size {
+      taken.extend(new)
+      entries.push(landed)
+    }
   }
 
-  best
+  (entries, taken.size)
 }
 
-fn expect_greedy(notes: Score) {
-  var covered = Set<Note>()
-  for motif in find_motifs(notes) {
-    best = plain_best_worth(notes, covered)
-    expect plain_take(notes, motif.notes, edit covered) == (best, motif.shifts.size)
+// Returns the notes of each entry of each motif.
+fn plain_search(unordered: Score) -> List<List<List<Note>>> {
+  notes = Set.of(in_order(unordered))
+  var covered = Set<Note>(), motifs = List<List<List<Note>>>()
+  loop {
+    var best = List<List<Note>>(), best_worth = 1.0  // That's what a leftover note is worth.
+    for phrase in plain_phrases(notes, covered) {
+      (entries, new_notes) = plain_entries(notes, phrase, covered)
+      worth = F64(new_notes) / F64(phrase.size + entries.size + 1)
+      if worth > best_worth { (best, best_worth) = (entries, worth) }
+    }
+
+    if best.is_empty() { return motifs }
+    for entry in best { covered.extend(entry) }
+    motifs.push(best)
   }
-
-  expect plain_best_worth(notes, covered) == 1.0
 }
 
-test "pruning never loses the best motif of a round" (crowd: List<Crowded>) {
-  expect_greedy(crowded_score(crowd))
+fn expect_plain_motifs(notes: Score) {
+  found = find_motifs(notes).map(motif => motif.shifts.map(shift => motif.entry(shift)))
+  expect found == plain_search(notes)
 }
 
-test "and not in longer scores, from a solid block to a thin scatter" {
+test "each round takes the plain version's motif, even among equals" (crowd: List<Crowded>) {
+  expect_plain_motifs(crowded_score(crowd))
+}
+
+test "and in longer scores, from a solid block to a thin scatter" {
+  set_time_limit(120s)
   (times, pitches) = each((70, 1), (75, 1), (140, 1), (10, 7), (20, 5), (40, 12))
-  expect_greedy(noise(1, 70, times, pitches))
+  expect_plain_motifs(noise(1, 70, times, pitches))
+}
+
+test "and in a fugue" {
+  set_time_limit(120s)
+  expect_plain_motifs(Set.of(in_order(composer.compose(1, 5).notes()).first_items(170)))
 }
