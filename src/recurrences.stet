@@ -1,104 +1,146 @@
-// Finds every place where a pattern occurs in a score.
+// Narrows down the places where a phrase may occur in a score.
 //
-// For an offset, a row of bits says from which positions it reaches another note. ANDing the rows
-// for a pattern's offsets from its first note tries the pattern in 64 places at a time. A row is
-// made when it's first needed, and kept, since the same short offsets come up again and again.
+// For an offset, a row of bits says from which positions it reaches another note. One note of the
+// phrase is its anchor, and ANDing the rows for the offsets from there to its neighbors tries the
+// phrase in 512 places at a time.
+//
+// Only short offsets have rows, and several offsets share each one. So the rows never miss a place,
+// but may leave a false one, and the caller has to look up the notes.
 
 import ./keys { Key }
 
-// Rows for this many of a pattern's notes leave few false places, which are then tried one by one.
-const most_rows_per_pattern = 16
+const row_count_bits = 11
+const row_count = 1 << row_count_bits
 
-// The rows are thrown away when they fill this many words, which is 8 MB.
-const usual_word_budget = 1 << 20
+// An offset is short if the average note has at most this many others that close after it.
+const neighbors_per_note = 32
+
+// Rows for this many of a phrase's notes leave few false places.
+const most_rows_per_phrase = 16
+
+// The bits of 512 positions, which fill one vector.
+pub type Places = [u64; 8]
 
 pub type Finder {
   notes: [Key],
-  positions: Map<Int, u32>,
-  word_budget: Int,
-  rows: List<u64> = [],
-  row_starts: Map<Int, Size> = Map(),  // Where each offset's row begins in `rows`.
-  places: List<u64>,  // The row of the positions at which the current pattern may start.
-  landed: List<u32> = [],
+  reach: Int,  // The longest offset that has a row.
+  row_size: Size,
+  rows: List<Places>,  // After the offsets' rows comes one with every position.
 }
 
 // `notes` has to be ascending.
-pub fn Finder.new(notes: [Key], word_budget: Int = usual_word_budget) -> Finder {
-  var positions = Map<Int, u32>()
-  for position, key in notes { positions[key] = u32(position) }
-  Finder { notes, positions, word_budget, places: List.filled(notes.size.ceil_div(64), u64(0)) }
-}
-
-// Calls `visit` with the positions of each occurrence of the pattern, from the earliest on. The
-// pattern is given by ascending positions too, so it's one of its own occurrences. If there are
-// fewer occurrences than `wanted`, it may visit none.
-pub fn Finder.each_occurrence(edit self, pattern: [u32], wanted: Int, visit: fn([u32])) {
-  require pattern.size >= 2
-
-  first = @notes[pattern[0]]
-  @places.fill(u64.max_value())
-  for position in pattern[1..].first_items(most_rows_per_pattern) {
-    start = @row_start(@notes[position] - first)
-    if keep_shared(edit @places, @rows[start..start + @places.size]) < wanted { return }
-  }
-
-  for index in 0..@places.size {
-    var word = @places[index]
-    while word != 0 {
-      if @land(pattern, @notes[64 * index + word.trailing_zeros()] - first) { visit(@landed) }
-      word &= word - 1
+pub fn Finder.new(notes: [Key]) -> Finder {
+  reach = longest_short_offset(notes)
+  row_size = notes.size.ceil_div(512)
+  var rows = List.filled((row_count + 1) * row_size, [u64(0); 8])
+  var near = 0
+  for position, key in notes {
+    while key - notes[near] > reach { near += 1 }
+    part = position / 512
+    word = position / 64 % 8
+    bit = u64(1) << (position % 64)
+    rows[row_count * row_size + part][word] |= bit
+    for other in notes[near..] {
+      if other - key > reach { break }
+      rows[row_number(other - key) * row_size + part][word] |= bit
     }
   }
+
+  Finder { notes, reach, row_size, rows }
 }
 
-// Returns whether the shift takes the whole pattern to notes, whose positions are then in `landed`.
-fn Finder.land(edit self, pattern: [u32], shift: Int) -> Bool {
-  @landed.clear()
-  for position in pattern {
-    @landed.push(@positions.get(@notes[position] + shift) else return false)
+// A few dozen notes stand for them all, since this only affects the speed.
+fn longest_short_offset(notes: [Key]) -> Int {
+  samples = List.filled_by(min(notes.size, 32), i => i * notes.size / min(notes.size, 32))
+  var low = 0, high = (notes.last() else 0) - (notes.first() else 0)
+  while low < high {
+    offset = (low + high + 1) / 2
+    neighbors = samples.sum(at => notes[at + 1..].partition_point(key => key - notes[at] <= offset))
+    if neighbors <= neighbors_per_note * samples.size { low = offset } else { high = offset - 1 }
   }
 
-  true
+  low
 }
 
-// ANDs a row into `places`, and returns how many places are left.
-simd fn keep_shared(edit places: [u64], row: [u64]) -> Int {
-  require row.size == places.size
-
-  var count = 0
-  for i in 0..places.size {
-    places[i] &= row[i]
-    count += places[i].count_ones()
-  }
-
-  count
+// Fibonacci hashing spreads offsets that are close together over different rows.
+fn row_number(offset: Int) -> Size {
+  Int((u64.wrap(offset) *% 0x9e37_79b9_7f4a_7c15) >> (64 - row_count_bits))
 }
 
-fn Finder.row_start(edit self, offset: Int) -> Size {
-  if @row_starts.get(offset) is some(start) { return start }
-
-  if @rows.size + @places.size > @word_budget {
-    @rows.clear()
-    @row_starts.clear()
-  }
-
-  start = @rows.size
-  @rows.grow_by(@places.size, 0)
-  fill_row(edit @rows[start..], @notes, offset)
-  @row_starts[offset] = start
-  start
+// Returns a row that has every position from which the offset reaches a note.
+inline fn Finder.row(self, offset: Int) -> [Places] {
+  number = if -@reach <= offset <= @reach { row_number(offset) } else { row_count }
+  @rows[number * @row_size..][..@row_size]
 }
 
-// Merges the notes with themselves moved by the offset. Which side moves on is hard to predict, so
-// the loop doesn't branch on it.
-fn fill_row(edit row: [u64], notes: [Key], offset: Int) {
-  require offset > 0
+// Returns at least the number of times that a phrase occurs, going by its middle five notes. A
+// phrase is given by ascending positions.
+pub simd fn Finder.most_occurrences(self, phrase: [u32]) -> Int {
+  require phrase.size >= 3
 
-  var near = 0, far = 0
-  while far < notes.size {
-    distance = notes[far] - notes[near]
-    row[near / 64] |= u64(distance == offset) << (near % 64)
-    near += Int(distance >= offset)
-    far += Int(distance <= offset)
+  middle = phrase.size / 2
+  anchor = @notes[phrase[middle]]
+  a = @row(@notes[phrase[max(middle - 2, 0)]] - anchor)
+  b = @row(@notes[phrase[middle - 1]] - anchor)
+  c = @row(@notes[phrase[middle + 1]] - anchor)
+  d = @row(@notes[phrase[min(middle + 2, phrase.size - 1)]] - anchor)
+
+  var counts = [u64(0); 8]  // These count positions, so they can't wrap.
+  for i in 0..@row_size {
+    for k in 0..8 {
+      counts[k] +%= u64((a[i][k] & b[i][k] & c[i][k] & d[i][k]).count_ones())
+    }
   }
+
+  var total: u64 = 0
+  for k in 0..8 { total +%= counts[k] }
+  Int(total)
+}
+
+// Chooses a note of the phrase as its anchor, and returns its index. Sets `places` to the positions
+// on which that note may land, in ascending order.
+pub simd fn Finder.find_places(self, phrase: [u32], edit places: List<u32>) -> Size {
+  require phrase.size >= 3
+
+  anchor = @most_crowded(phrase)
+  var starts = [0; most_rows_per_phrase], count = 0
+  for position in phrase[max(anchor - most_rows_per_phrase / 2, 0)..] {
+    offset = @notes[position] - @notes[phrase[anchor]]
+    if offset > @reach or count == most_rows_per_phrase { break }
+    if offset < -@reach or offset == 0 { continue }
+    starts[count] = row_number(offset) * @row_size
+    count += 1
+  }
+
+  places.clear()
+  for i in 0..@row_size {
+    var shared = @rows[row_count * @row_size + i]
+    for start in starts[..count] {
+      row = @rows[start + i]
+      for k in 0..8 { shared[k] &= row[k] }
+    }
+
+    for k in 0..8 {
+      var word = shared[k]
+      while word != 0 {
+        places.push(u32(512 * i + 64 * k + word.trailing_zeros()))
+        word &= word - 1
+      }
+    }
+  }
+
+  anchor
+}
+
+// Returns the index of the phrase's note that has the most others within reach.
+fn Finder.most_crowded(self, phrase: [u32]) -> Size {
+  var best = 0, most = 0, near = 0, far = 0
+  for index, position in phrase {
+    while @notes[position] - @notes[phrase[near]] > @reach { near += 1 }
+    while far < phrase.size and @notes[phrase[far]] - @notes[position] <= @reach { far += 1 }
+    if far - near > most { (best, most) = (index, far - near) }
+    if most > most_rows_per_phrase { break }
+  }
+
+  best
 }

@@ -1,10 +1,16 @@
 import ./samples { Crowded, crowded_score, noise }
 import ./score { Note, Score, in_order, parse }
 
-fn occurrences(edit finder: Finder, pattern: [u32], wanted: Int = 1) -> List<List<u32>> {
-  var found = List<List<u32>>()
-  finder.each_occurrence(pattern, wanted, landed => found.push(copy landed))
-  found
+// Returns the positions of each occurrence that's at one of the finder's places.
+fn occurrences(finder: Finder, phrase: [u32]) -> List<List<u32>> {
+  var places = List<u32>()
+  anchor = finder.notes[phrase[finder.find_places(phrase, edit places)]]
+  landings = places.map(place => phrase.filter_map(position => {
+    target = finder.notes[position] - anchor + finder.notes[place]
+    u32(try finder.notes.find_where(key => key == target))
+  }))
+
+  landings.filter(landed => landed.size == phrase.size)
 }
 
 // The plain version uses no keys, and tries the pattern's first note on every note of the score.
@@ -24,28 +30,27 @@ fn plain_occurrences(notes: [Note], pattern: [u32]) -> List<List<u32>> {
   found
 }
 
-// One finder is asked about many patterns, so that it reuses its rows, or with a small budget,
-// keeps throwing them away.
-fn expect_plain_answers(notes: Score, size: Int, spacing: Int) {
+fn expect_plain_answers(notes: Score, size: Int, spacing: Int, step: Int = 1) {
   ordered = in_order(notes)
   keyed = keys.of_score(notes)
-  var finder = Finder.new(keyed, each(usual_word_budget, 5))
-  for first in 0..ordered.size - (size - 1) * spacing {
+  finder = Finder.new(keyed)
+  for first in 0..ordered.size - (size - 1) * spacing by step {
     pattern = List.filled_by(size, i => u32(first + i * spacing))
     expected = plain_occurrences(ordered, pattern)
-    expect occurrences(edit finder, pattern) == expected
-    expect occurrences(edit finder, pattern, wanted: expected.size) == expected
+    expect occurrences(finder, pattern) == expected
+    expect finder.most_occurrences(pattern) >= expected.size
   }
 }
 
 test "occurrences come before and after the pattern, and may overlap" {
   notes = keys.of_score(parse("0 C4\n1 D4\n2 E4\n3 F#4\n4 G4\n8 C2\n9 D2\n10 E2"))
-  var finder = Finder.new(notes)
-  expect occurrences(edit finder, [1, 2, 3]) == [[0, 1, 2], [1, 2, 3], [5, 6, 7]]
+  finder = Finder.new(notes)
+  expect occurrences(finder, [1, 2, 3]) == [[0, 1, 2], [1, 2, 3], [5, 6, 7]]
+  expect finder.most_occurrences([1, 2, 3]) == 3
 }
 
 test "it finds what the plain version finds" (crowd: List<Crowded>) {
-  expect_plain_answers(crowded_score(crowd), each(2, 3), each(1, 2))
+  expect_plain_answers(crowded_score(crowd), each(3, 4), each(1, 2))
 }
 
 test "and for longer patterns in a dense score" {
@@ -53,5 +58,9 @@ test "and for longer patterns in a dense score" {
 }
 
 test "and for patterns that are longer than their rows, in a score of more than one word" {
-  expect_plain_answers(noise(1, 70, 73, 1), most_rows_per_pattern + 4, 1)
+  expect_plain_answers(noise(1, 70, 73, 1), most_rows_per_phrase + 4, 1)
+}
+
+test "and for notes that are out of each other's reach, in a score of more than one vector" {
+  expect_plain_answers(noise(1, 530, 300, 3), 3, each(1, 20, 60), step: 100)
 }
