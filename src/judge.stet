@@ -1,5 +1,7 @@
 // Tries phrases, and keeps the best of a round. Each phrase takes a series of tests, from the
 // cheapest up, and is dropped at the first which shows that it's worth less than the leader.
+//
+// Each test gives a grade that the phrase can't exceed in any later round either.
 
 import ./coverage { Coverage }
 import ./entries { Tally }
@@ -9,79 +11,139 @@ import ./worth { Grade, Worth, break_even, grade_for_new_notes, grade_for_size }
 // Two notes are just an interval, which would recur everywhere and explain nothing.
 pub const min_motif_size = 3
 
-// A pattern is cut wherever its next note is more than this many positions on. Its phrases are then
-// cut again at half that gap, and so on down to 1.
+// A pattern is cut into runs wherever its next note is more than this many positions on. Each run
+// is a phrase, and is cut into more at half that gap, and so on down to 1.
 pub const widest_gap = 32
 
 // A judge forgets the shapes that it has counted when they have this many notes in all.
 const most_remembered_notes = 1 << 14
 
-// The best phrase of a round so far. It's empty until one does better than break even.
-pub data Leader { phrase: List<u32> = [], worth: Worth = break_even }
+// What a round reads, and doesn't change.
+pub data Scene { coverage: Coverage, finder: Finder }
+
+// The best phrase of a round so far, and the shift whose pattern it came from.
+pub data Leader { phrase: List<u32>, shift: Int, worth: Worth }
+
+// A round starts with an empty phrase, which is worth more than any that has too few notes to be
+// tried. It loses a tie, unless that would only break even.
+fn Leader.before_any(min_size: Int) -> Leader {
+  if min_size == min_motif_size {
+    Leader { phrase: [], shift: Int.max_value(), worth: break_even }
+  } else {
+    Leader { phrase: [], shift: 0, worth: Worth { new_notes: min_size - 1, cost: 1 } }
+  }
+}
+
+// A tie goes to the longer shift, then to the earlier phrase, and then to the longer one. So the
+// order in which phrases are tried doesn't matter.
+pub fn Leader.loses_to(self, phrase: [u32], shift: Int, rival: Worth) -> Bool {
+  if rival.beats(@worth) { return true }
+  if @worth.beats(rival) { return false }
+  if shift != @shift { return shift > @shift }
+  (phrase[0], -phrase.size) < (@phrase[0], -@phrase.size)
+}
+
+// Returns the fewest notes with which a phrase could be worth this much.
+pub fn min_size_to_match(rival: Worth) -> Int {
+  max(rival.new_notes / rival.cost + 1, min_motif_size)
+}
+
+data Verdict { worth: Worth, lasting_grade: Grade }
 
 pub type Judge {
-  pub readonly leader: Leader = Leader {},
-  leading_grade: Grade = break_even.grade(),
+  pub readonly leader: Leader = Leader.before_any(min_motif_size),
+  pub readonly leading_grade: Grade = break_even.grade(),
   tally: Tally,
 
   // A real motif turns up once for each pair of its entries, but only has to be counted once.
-  counted: Map<List<Int>, Worth> = Map(),
+  verdicts: Map<List<Int>, Verdict> = Map(),
   remembered_notes: Int = 0,
   shape: List<Int> = [],  // The current phrase's offsets from its first note.
 }
 
 pub fn Judge.new(note_count: Size) -> Judge { Judge { tally: Tally.new(note_count) } }
 
-pub fn Judge.try_pattern(edit self, coverage: Coverage, finder: Finder, pattern: [u32]) {
-  @try_phrases(coverage, finder, pattern, widest_gap)
+// The caller may leave out phrases of fewer than `min_size` notes.
+pub fn Judge.start_round(edit self, min_size: Int) {
+  @set_leader(Leader.before_any(min_size))
+  @forget_verdicts()
 }
 
-// Cuts the pattern at each gap that's wider than `gap`, and tries the phrases and their own
-// phrases.
-fn Judge.try_phrases(edit self, coverage: Coverage, finder: Finder, pattern: [u32], gap: Int) {
+fn Judge.set_leader(edit self, take leader: Leader) {
+  @leading_grade = leader.worth.grade()
+  @leader = leader
+}
+
+fn Judge.forget_verdicts(edit self) {
+  @verdicts.clear()
+  @remembered_notes = 0
+}
+
+// Tries a run and all the phrases inside it, and returns a grade that none of them can exceed.
+pub fn Judge.try_run(edit self, scene: Scene, run: [u32], shift: Int) -> Grade {
+  @try_with_pieces(scene, run, shift, widest_gap / 2)
+}
+
+// Tries the phrase, and then the pieces that it's cut into at `gap` or a narrower one.
+fn Judge.try_with_pieces(edit self, scene: Scene, phrase: [u32], shift: Int, gap: Int) -> Grade {
+  if phrase.size < min_motif_size { return 0 }
+  if grade_for_size(phrase.size) < @leading_grade { return grade_for_size(phrase.size) }
+
+  var grade = @try_phrase(scene, phrase, shift), cut = gap
+  var longest = longest_piece(phrase, cut)
+  while longest == phrase.size {
+    cut /= 2
+    longest = longest_piece(phrase, cut)
+  }
+
+  if longest < min_motif_size { return grade }
+  if grade_for_size(longest) < @leading_grade { return max(grade, grade_for_size(longest)) }
+
   var start = 0
-  for end in 1..=pattern.size {
-    if end < pattern.size and pattern[end] - pattern[end - 1] <= gap { continue }
-
-    phrase = pattern[start..end]
+  for end in 1..=phrase.size {
+    if end < phrase.size and phrase[end] - phrase[end - 1] <= cut { continue }
+    grade = max(grade, @try_with_pieces(scene, phrase[start..end], shift, cut / 2))
     start = end
-
-    // If it's too short to win, then so are its own phrases.
-    if phrase.size < min_motif_size or grade_for_size(phrase.size) < @leading_grade { continue }
-
-    was_tried = gap < widest_gap and phrase.size == pattern.size
-    if not was_tried { @try_phrase(coverage, finder, phrase) }
-    if gap > 1 { @try_phrases(coverage, finder, phrase, gap / 2) }
   }
+
+  grade
 }
 
-fn Judge.try_phrase(edit self, coverage: Coverage, finder: Finder, phrase: [u32]) {
-  most_new_notes = min(phrase.size * finder.most_occurrences(phrase), coverage.uncovered_count)
-  if grade_for_new_notes(phrase.size, most_new_notes) < @leading_grade { return }
-
-  found = @worth_of(coverage, finder, phrase)
-  if found.beats(@leader.worth) {
-    @leader = Leader { phrase: copy phrase, worth: found }
-    @leading_grade = found.grade()
+// Where the cuts fall is hard to predict, so the loop doesn't branch on them.
+fn longest_piece(phrase: [u32], gap: Int) -> Int {
+  var longest = 1, size = 1
+  for i in 1..phrase.size {
+    size = 1 + size * Int(Int(phrase[i]) - phrase[i - 1] <= gap)
+    longest = max(longest, size)
   }
+
+  longest
 }
 
-fn Judge.worth_of(edit self, coverage: Coverage, finder: Finder, phrase: [u32]) -> Worth {
+fn Judge.try_phrase(edit self, scene: Scene, phrase: [u32], shift: Int) -> Grade {
+  occurrences = scene.finder.most_occurrences(phrase)
+  most_new_notes = min(phrase.size * occurrences, scene.coverage.uncovered_count)
+  grade = grade_for_new_notes(phrase.size, most_new_notes)
+  if grade < @leading_grade { return grade }
+
+  verdict = @verdict_on(scene, phrase)
+  if @leader.loses_to(phrase, shift, verdict.worth) {
+    @set_leader(Leader { phrase: copy phrase, shift, worth: verdict.worth })
+  }
+
+  min(grade, verdict.lasting_grade)
+}
+
+fn Judge.verdict_on(edit self, scene: Scene, phrase: [u32]) -> Verdict {
+  notes = scene.coverage.notes
   @shape.clear()
-  for position in phrase[1..] {
-    @shape.push(coverage.notes[position] - coverage.notes[phrase[0]])
-  }
+  for position in phrase[1..] { @shape.push(notes[position] - notes[phrase[0]]) }
+  if @verdicts.get(@shape) is some(known) { return known }
 
-  if @counted.get(@shape) is some(known) { return known }
-
-  if @remembered_notes > most_remembered_notes {
-    @counted.clear()
-    @remembered_notes = 0
-  }
-
-  @tally.count(coverage, finder, phrase)
-  found = @tally.worth(phrase.size)
-  @counted[@shape] = found
+  @tally.count(scene.coverage, scene.finder, phrase)
+  verdict = Verdict { worth: @tally.worth(), lasting_grade: @tally.lasting_grade() }
+  if @remembered_notes > most_remembered_notes { @forget_verdicts() }
+  @verdicts[@shape] = verdict
   @remembered_notes += phrase.size
-  found
+  verdict
 }

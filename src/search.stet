@@ -5,15 +5,21 @@
 //    luck
 // 3. looks for each phrase in the whole score, so that an entry may share notes with earlier ones
 // 4. takes the phrase that covers the most new notes for each point that it would store
+//
+// A motif is worth less than its size, so the first step leaves out short runs until the best worth
+// has fallen far enough for them to matter. A pool keeps the runs from one round to the next.
 
 import ./cover { Cover, Motif }
 import ./coverage { Coverage }
 import ./entries
-import ./judge { Judge, min_motif_size }
+import ./judge { Leader, Scene, min_motif_size }
 import ./keys
-import ./patterns
+import ./pool { Changes, Pool }
 import ./recurrences { Finder }
 import ./score { Note, Score }
+
+// The runs that are kept between rounds may take this much memory.
+const usual_pool_bytes = 32 << 20
 
 pub fn compress(notes: Score) -> Cover {
   claim cover.stands_for(result, notes)
@@ -23,36 +29,32 @@ pub fn compress(notes: Score) -> Cover {
 
 // Returns the motifs in the order they were chosen. Each has its first note at time 0, at the pitch
 // of its first entry.
-fn find_motifs(notes: Score) -> List<Motif> {
+fn find_motifs(notes: Score, pool_bytes: Int = usual_pool_bytes) -> List<Motif> {
   keyed = keys.of_score(notes)
-  finder = Finder.new(keyed)
-  var coverage = Coverage.new(keyed), motifs = List<Motif>()
-  while best_phrase(coverage, finder) is some(phrase) {
-    motifs.push(take_motif(edit coverage, finder, phrase))
+  var scene = Scene { coverage: Coverage.new(keyed), finder: Finder.new(keyed) }
+  var runs = Pool.new(keyed.size, pool_bytes), motifs = List<Motif>()
+  runs.start(scene)
+  var leader = runs.leader(), min_size = judge.min_size_to_match(leader.worth)
+  while not leader.phrase.is_empty() {
+    var tally = entries.Tally.new(keyed.size)
+    tally.count(scene.coverage, scene.finder, leader.phrase)
+    motifs.push(motif_of(keyed, leader.phrase, tally.starts))
+    for position in tally.new_notes { scene.coverage.cover(position) }
+
+    runs.revise(scene, Changes.of(keyed.size, tally.new_notes), min_size)
+    while runs.leader().phrase.is_empty() and min_size > min_motif_size {
+      min_size -= max(min_size / 4, 1)
+      runs.revise(scene, Changes.of(keyed.size, []), min_size)
+    }
+
+    leader = runs.leader()
   }
 
   motifs
 }
 
-fn best_phrase(coverage: Coverage, finder: Finder) -> List<u32>? {
-  uncovered = coverage.uncovered_positions()
-  var referee = Judge.new(coverage.notes.size), pattern = List<u32>()
-  patterns.each_pattern(uncovered.map(at => coverage.notes[at]), min_motif_size, (_, indexes) => {
-    pattern.clear()
-    for index in indexes { pattern.push(uncovered[index]) }
-    referee.try_pattern(coverage, finder, pattern)
-  })
-
-  if referee.leader.phrase.is_empty() { none } else { referee.leader.phrase }
-}
-
-fn take_motif(edit coverage: Coverage, finder: Finder, phrase: [u32]) -> Motif {
-  var tally = entries.Tally.new(coverage.notes.size)
-  tally.count(coverage, finder, phrase)
-  for position in tally.new_notes { coverage.cover(position) }
-
-  notes = coverage.notes
-  starts = tally.starts.map(position => keys.to_note(notes[position]))
+fn motif_of(notes: [keys.Key], phrase: [u32], start_positions: [u32]) -> Motif {
+  starts = start_positions.map(position => keys.to_note(notes[position]))
   head = Note { time: 0, pitch: starts[0].pitch }
   to_head = keys.of_note(head) - notes[phrase[0]]
   Motif {

@@ -153,9 +153,13 @@ fn plain_search(unordered: Score) -> List<List<List<Note>>> {
   }
 }
 
+// The small pools are too full to keep their runs, in the early rounds or in all of them.
 fn expect_plain_motifs(notes: Score) {
-  found = find_motifs(notes).map(motif => motif.shifts.map(shift => motif.entry(shift)))
-  expect found == plain_search(notes)
+  expected = plain_search(notes)
+  for pool_bytes in [usual_pool_bytes, 1000, 0] {
+    found = find_motifs(notes, pool_bytes)
+    expect found.map(motif => motif.shifts.map(shift => motif.entry(shift))) == expected
+  }
 }
 
 test "each round takes the plain version's motif, even among equals" (crowd: List<Crowded>) {

@@ -1,0 +1,31 @@
+import ./keys
+import ./samples { Crowded, crowded_score }
+import ./score { parse }
+
+test "an occurrence is an entry only if more than half of its notes are new" {
+  notes = keys.of_score(parse("0 60\n1 60\n2 60\n3 60\n4 60\n5 60\n6 60\n7 60"))
+  var coverage = Coverage.new(notes), tally = Tally.new(notes.size)
+  coverage.cover(0)
+  tally.count(coverage, Finder.new(notes), [1, 2, 3])
+  expect tally.starts == [0, 2, 4] and tally.new_notes == [1, 2, 3, 4, 5, 6]
+  expect tally.worth() == Worth { new_notes: 6, cost: 7 }
+}
+
+test "whatever is covered later, a phrase never exceeds its lasting grade" (
+  crowd: List<Crowded>,
+  covered: List<u8>,
+) {
+  notes = keys.of_score(crowded_score(crowd))
+  size = each(3, 4, 5)
+  if notes.size < size { return }
+
+  finder = Finder.new(notes)
+  phrase = List.filled_by(size, i => u32(i))
+  var coverage = Coverage.new(notes), tally = Tally.new(notes.size), lowest = u16.max_value()
+  for position in Set.of(covered.map(number => u32(number % notes.size))) {
+    tally.count(coverage, finder, phrase)
+    lowest = min(lowest, tally.lasting_grade())
+    expect tally.worth().grade() <= lowest
+    coverage.cover(position)
+  }
+}

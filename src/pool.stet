@@ -1,0 +1,205 @@
+// Keeps the runs of the uncovered notes' patterns from one round to the next.
+//
+// Covering notes can only shorten a run or break it up, so the pairs needn't be grouped again. A
+// round tries just the runs that have lost a note, and those whose grade says that they might win.
+
+import ./coverage { Coverage }
+import ./judge { Judge, Leader, Scene, min_motif_size, min_size_to_match, widest_gap }
+import ./patterns
+import ./worth { Grade }
+
+// A number of positions, where the largest also stands for any more than that.
+type Distance = u16
+
+fn distance_of(positions: Int) -> Distance { u16(min(positions, 0xffff)) }
+
+// How far each position is from the next one that the latest motif covered.
+pub type Changes { distances: List<Distance> }
+
+pub fn Changes.of(note_count: Size, covered: [u32]) -> Changes {
+  var distances = List.filled(note_count, u16.max_value())
+  for position in covered { distances[position] = 0 }
+  var next = 2 * note_count
+  for position in reverse 0..note_count {
+    if distances[position] == 0 { next = position }
+    distances[position] = distance_of(next - position)
+  }
+
+  Changes { distances }
+}
+
+data Run {
+  first: u32,
+  partner: u32,    // The position to which the shift takes the first note.
+  span: Distance,  // From the first note to the last, or between their partners if that's further.
+  grade: Grade,    // None of the run's phrases can exceed this.
+  gaps_start: u32,
+}
+
+const bytes_per_run = 16
+
+fn Changes.may_touch(self, run: Run) -> Bool {
+  min(@distances[run.first], @distances[run.partner]) <= run.span
+}
+
+pub type Pool {
+  runs: List<Run> = [],
+  gaps: List<u8> = [],  // For each run, the steps between its positions, and then a 0.
+
+  // Every run with at least this many notes is kept. It's none if they didn't fit in `most_bytes`,
+  // and then they're found again in the next round.
+  kept_from_size: Int? = none,
+  most_bytes: Int,
+  judge: Judge,
+}
+
+pub fn Pool.new(note_count: Size, most_bytes: Int) -> Pool {
+  Pool { most_bytes, judge: Judge.new(note_count) }
+}
+
+pub fn Pool.leader(self) -> read Leader { @judge.leader }
+
+// Holds the first round. Nothing is known yet of how long a run has to be, so it asks for longer
+// ones as the leader gets better. A few short ones stay in the pool, and do no harm.
+pub fn Pool.start(edit self, scene: Scene) {
+  @kept_from_size = min_motif_size
+  each_pattern(scene.coverage, min_motif_size, (shift, pattern) => {
+    each_run(pattern, min_size_to_match(@judge.leader.worth), run => @add(scene, run, shift))
+  })
+
+  if @kept_from_size is not none { @kept_from_size = min_size_to_match(@judge.leader.worth) }
+}
+
+// Holds a later round, among the phrases of at least `min_size` notes.
+pub fn Pool.revise(edit self, scene: Scene, changes: Changes, min_size: Int) {
+  @judge.start_round(min_size)
+  below = max(@kept_from_size else Int.max_value(), min_size)
+  @revise_kept(scene, changes, below)
+  @kept_from_size = min_size
+  if below == min_size { return }
+
+  each_pattern(scene.coverage, min_size, (shift, pattern) => {
+    each_run(pattern, min_size, run => {
+      if run.size < below { @add(scene, run, shift) }
+    })
+  })
+}
+
+// Drops each piece of a broken run that has fewer than `min_size` notes.
+fn Pool.revise_kept(edit self, scene: Scene, changes: Changes, min_size: Int) {
+  var kept = 0, broken_off = List<Run>(), positions = List<u32>()
+  for i in 0..@runs.size {
+    run = @runs[i]
+    if not changes.may_touch(run) and run.grade < @judge.leading_grade {
+      @runs[kept] = run
+      kept += 1
+      continue
+    }
+
+    shift = scene.coverage.notes[run.partner] - scene.coverage.notes[run.first]
+    old_size = @read_what_remains(scene.coverage, run, shift, edit positions)
+    if positions.size == old_size and run.grade < @judge.leading_grade {
+      @runs[kept] = run
+      kept += 1
+      continue
+    }
+
+    // The pieces take the old run's place in `gaps`.
+    var gaps_start = Int(run.gaps_start)
+    each_run(positions, min_size, piece => {
+      grade = @judge.try_run(scene, piece, shift)
+      revised = @write(scene.coverage, piece, shift, grade, gaps_start)
+      gaps_start += piece.size
+      if kept > i { return broken_off.push(revised) }
+      @runs[kept] = revised
+      kept += 1
+    })
+  }
+
+  @runs.truncate(kept)
+  @runs.extend(broken_off)
+}
+
+// Sets `positions` to the run's notes that are still uncovered, and whose partners are too. Returns
+// how many notes it had.
+fn Pool.read_what_remains(
+  self,
+  coverage: Coverage,
+  run: Run,
+  shift: Int,
+  edit positions: List<u32>,
+) -> Int {
+  positions.clear()
+  var position = run.first, size = 0
+  for gap in @gaps[run.gaps_start..] {
+    size += 1
+    if not coverage.is_covered[position]
+        and coverage.has_uncovered(coverage.notes[position] + shift) {
+      positions.push(position)
+    }
+
+    if gap == 0 { break }
+    position += gap
+  }
+
+  size
+}
+
+fn Pool.add(edit self, scene: Scene, run: [u32], shift: Int) {
+  grade = @judge.try_run(scene, run, shift)
+  if @kept_from_size is none { return }
+
+  if bytes_per_run * (@runs.size + 1) + @gaps.size + run.size > @most_bytes {
+    @runs.clear()
+    @gaps.clear()
+    @kept_from_size = none
+    return
+  }
+
+  gaps_start = @gaps.size
+  @gaps.grow_by(run.size, 0)
+  @runs.push(@write(scene.coverage, run, shift, grade, gaps_start))
+}
+
+// Writes a run's gaps, and returns its record.
+fn Pool.write(
+  edit self,
+  coverage: Coverage,
+  run: [u32],
+  shift: Int,
+  grade: Grade,
+  gaps_start: Size,
+) -> Run {
+  edit gaps = @gaps[gaps_start..gaps_start + run.size]
+  for i in 1..run.size { gaps[i - 1] = u8(run[i] - run[i - 1]) }
+  gaps[run.size - 1] = 0
+
+  (first, last) = (run[0], run[run.size - 1])
+  partner = partner_of(coverage, first, shift)
+  span = distance_of(max(last - first, partner_of(coverage, last, shift) - partner))
+  Run { first, partner, span, grade, gaps_start: u32(gaps_start) }
+}
+
+fn partner_of(coverage: Coverage, position: u32, shift: Int) -> u32 {
+  coverage.position_of(coverage.notes[position] + shift) else panic("it's in the shift's pattern")
+}
+
+// Cuts ascending positions at each wide gap, and visits the runs of at least `min_size` notes.
+fn each_run(positions: [u32], min_size: Int, visit: fn([u32])) {
+  var start = 0
+  for end in 1..=positions.size {
+    if end < positions.size and positions[end] - positions[end - 1] <= widest_gap { continue }
+    if end - start >= min_size { visit(positions[start..end]) }
+    start = end
+  }
+}
+
+fn each_pattern(coverage: Coverage, min_size: Size, visit: fn(Int, [u32])) {
+  uncovered = coverage.uncovered_positions()
+  var pattern = List<u32>()
+  patterns.each_pattern(uncovered.map(at => coverage.notes[at]), min_size, (shift, indexes) => {
+    pattern.clear()
+    for index in indexes { pattern.push(uncovered[index]) }
+    visit(shift, pattern)
+  })
+}
