@@ -4,8 +4,8 @@
 // round tries just the runs that have lost a note, and those whose grade says that they might win.
 
 import ./coverage { Coverage }
-import ./judge { Judge, Leader, Scene, min_motif_size, min_size_to_match, widest_gap }
-import ./patterns
+import ./judge { Judge, Leader, Scene, min_motif_size, min_size_to_match }
+import ./runs { Grouping }
 import ./worth { Grade }
 
 // A number of positions, where the largest also stands for any more than that.
@@ -63,8 +63,9 @@ pub fn Pool.leader(self) -> read Leader { @judge.leader }
 // ones as the leader gets better. A few short ones stay in the pool, and do no harm.
 pub fn Pool.start(edit self, scene: Scene) {
   @kept_from_size = min_motif_size
-  each_pattern(scene.coverage, min_motif_size, (shift, pattern) => {
-    each_run(pattern, min_size_to_match(@judge.leader.worth), run => @add(scene, run, shift))
+  Grouping.of(scene.coverage).each_run(scene.coverage, min_motif_size, (shift, run) => {
+    @add(scene, run, shift)
+    min_size_to_match(@judge.leader.worth)
   })
 
   if @kept_from_size is not none { @kept_from_size = min_size_to_match(@judge.leader.worth) }
@@ -76,12 +77,11 @@ pub fn Pool.revise(edit self, scene: Scene, changes: Changes, min_size: Int) {
   below = max(@kept_from_size else Int.max_value(), min_size)
   @revise_kept(scene, changes, below)
   @kept_from_size = min_size
-  if below == min_size { return }
+  if min_size == below { return }
 
-  each_pattern(scene.coverage, min_size, (shift, pattern) => {
-    each_run(pattern, min_size, run => {
-      if run.size < below { @add(scene, run, shift) }
-    })
+  Grouping.of(scene.coverage).each_run(scene.coverage, min_size, (shift, run) => {
+    if run.size < below { @add(scene, run, shift) }
+    min_size
   })
 }
 
@@ -106,7 +106,7 @@ fn Pool.revise_kept(edit self, scene: Scene, changes: Changes, min_size: Int) {
 
     // The pieces take the old run's place in `gaps`.
     var gaps_start = Int(run.gaps_start)
-    each_run(positions, min_size, piece => {
+    runs.cut(positions, min_size, piece => {
       grade = @judge.try_run(scene, piece, shift)
       revised = @write(scene.coverage, piece, shift, grade, gaps_start)
       gaps_start += piece.size
@@ -182,24 +182,4 @@ fn Pool.write(
 
 fn partner_of(coverage: Coverage, position: u32, shift: Int) -> u32 {
   coverage.position_of(coverage.notes[position] + shift) else panic("it's in the shift's pattern")
-}
-
-// Cuts ascending positions at each wide gap, and visits the runs of at least `min_size` notes.
-fn each_run(positions: [u32], min_size: Int, visit: fn([u32])) {
-  var start = 0
-  for end in 1..=positions.size {
-    if end < positions.size and positions[end] - positions[end - 1] <= widest_gap { continue }
-    if end - start >= min_size { visit(positions[start..end]) }
-    start = end
-  }
-}
-
-fn each_pattern(coverage: Coverage, min_size: Size, visit: fn(Int, [u32])) {
-  uncovered = coverage.uncovered_positions()
-  var pattern = List<u32>()
-  patterns.each_pattern(uncovered.map(at => coverage.notes[at]), min_size, (shift, indexes) => {
-    pattern.clear()
-    for index in indexes { pattern.push(uncovered[index]) }
-    visit(shift, pattern)
-  })
 }

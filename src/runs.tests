@@ -1,0 +1,57 @@
+import random
+import ./keys
+import ./samples { Crowded, crowded_score, noise }
+import ./score { Score }
+
+fn runs_of(grouping: Grouping, coverage: Coverage, min_size: Int) -> List<(Int, List<u32>)> {
+  var found = List<(Int, List<u32>)>()
+  grouping.each_run(coverage, min_size, (shift, run) => {
+    found.push((shift, copy run))
+    min_size
+  })
+
+  found.sorted()
+}
+
+// Sorting is the plain way, and has its own tests in patterns.tests.
+fn expect_plain_runs(score: Score, percent_covered: Int, min_size: Int) {
+  notes = keys.of_score(score)
+  var coverage = Coverage.new(notes), rng = random.new(notes.size)
+  for position in 0..notes.size {
+    if rng.below(100) < percent_covered { coverage.cover(u32(position)) }
+  }
+
+  expect runs_of(Grouping.of(coverage), coverage, min_size)
+    == runs_of(:by_sorting, coverage, min_size)
+}
+
+test "a run breaks at a gap of 33 positions, and not at 32" {
+  var found = List<List<u32>>()
+  cut([0, 32, 64, 97, 98, 131, 132, 133], 3, run => found.push(copy run))
+  expect found == [[0, 32, 64], [131, 132, 133]]
+}
+
+test "lanes give the runs that sorting gives" (crowd: List<Crowded>) {
+  expect_plain_runs(crowded_score(crowd), each(0, 30), each(1, 3))
+}
+
+test "and over many blocks, with pitches that share a lane, and blocks that are all covered" {
+  (times, pitches) = each((200, 6), (100, 30), (12, 128), (40, 70))
+  expect_plain_runs(noise(1, 260, times, pitches), each(0, 50, 93), each(2, 5))
+}
+
+test "and for runs as long as a lane can count, or longer" {
+  expect_plain_runs(noise(1, 130, each(130, 200), 1), 0, each(16, 31, 32, 33, 70))
+}
+
+test "and for generated scores" (seed: Int, times: u8, pitches: u8, percent_covered: u8) {
+  score = noise(seed, 100, 100 + Int(times), 1 + pitches % 128)
+  expect_plain_runs(score, percent_covered % 100, 2)
+}
+
+test "a score with long silences is sorted" {
+  notes = keys.of_score(noise(1, 20, 100_000, 12))
+  expect Grouping.of(Coverage.new(notes)) is :by_sorting
+  crowded = keys.of_score(noise(1, 20, 100, 12))
+  expect Grouping.of(Coverage.new(crowded)) is :in_lanes(_)
+}
