@@ -59,6 +59,8 @@ inline fn Coverage.slot_of(self, key: Int) -> Size {
 
 fn bit_of(key: Int) -> u64 { u64(1) << (key & 63) }
 
+pub inline fn Coverage.has(self, key: Int) -> Bool { @note_bits[@slot_of(key)] & bit_of(key) != 0 }
+
 // Returns none if the score has no such note.
 pub inline fn Coverage.position_of(self, key: Int) -> u32? {
   slot = @slot_of(key)
@@ -67,9 +69,28 @@ pub inline fn Coverage.position_of(self, key: Int) -> u32? {
   @first_positions[slot] + u32((bits & (bit_of(key) - 1)).count_ones())
 }
 
-// Returns whether the score has this note, and no motif covers it.
-pub inline fn Coverage.has_uncovered(self, key: Int) -> Bool {
-  @uncovered_bits[@slot_of(key)] & bit_of(key) != 0
+// Returns 1 if the score has this note and no motif covers it, and otherwise 0. Loops add that up,
+// since it's hard to predict.
+inline fn Coverage.one_if_uncovered(self, key: Int) -> Int {
+  Int((@uncovered_bits[@slot_of(key)] >> (key & 63)) & 1)
+}
+
+// Counts the offsets that lead from this key to an uncovered note.
+pub inline fn Coverage.count_uncovered(self, from: Key, offsets: [Int]) -> Int {
+  offsets.sum(offset => @one_if_uncovered(from + offset))
+}
+
+// Moves to the front the positions that are in the shift's pattern, and returns how many there are.
+// Those are the uncovered notes that the shift takes to another uncovered note.
+pub simd fn Coverage.keep_in_pattern(self, shift: Int, edit positions: [u32]) -> Size {
+  var size = 0
+  for i in 0..positions.size {
+    position = positions[i]
+    positions[size] = position
+    size += @one_if_uncovered(@notes[position] + shift) & Int(not @is_covered[position])
+  }
+
+  size
 }
 
 pub fn Coverage.uncovered_positions(self) -> List<u32> {

@@ -1,7 +1,7 @@
 // Works out which of a phrase's occurrences would be its entries, if it became the next motif.
 
 import ./coverage { Coverage }
-import ./recurrences { Finder }
+import ./recurrences { Places }
 import ./worth { Grade, Worth }
 
 // The result for the last phrase that was counted. Its lists are kept to be used again.
@@ -10,7 +10,7 @@ pub type Tally {
   pub readonly new_notes: List<u32> = [],  // The positions that the entries would cover.
   is_taken: List<Bool>,  // Whether each position is in `new_notes`.
   by_uncovered: List<u32> = [],  // How many occurrences have each number of uncovered notes.
-  places: List<u32> = [],
+  offsets: List<Int> = [],  // From the anchor to each of the phrase's notes.
   landed: List<u32> = [],
 }
 
@@ -18,53 +18,53 @@ pub fn Tally.new(note_count: Size) -> Tally { Tally { is_taken: List.filled(note
 
 // Goes through the occurrences from the earliest on. One only counts as an entry if more than half
 // of its notes are new.
-pub simd fn Tally.count(edit self, coverage: Coverage, finder: Finder, phrase: [u32]) {
+pub simd fn Tally.count(edit self, coverage: Coverage, phrase: [u32], places: Places) {
   for position in @new_notes { @is_taken[position] = false }
   @starts.clear()
   @new_notes.clear()
   @by_uncovered.clear()
   @by_uncovered.grow_to(phrase.size + 1, 0)
-  @landed.grow_to(phrase.size, 0)
 
   notes = coverage.notes
-  anchor = notes[phrase[finder.find_places(phrase, edit @places)]]
-  edit landed = @landed[..phrase.size]
-  for place in @places {
-    uncovered = land(coverage, phrase, notes[place] - anchor, edit landed) else continue
-    @by_uncovered[uncovered] += 1
-    if 2 * uncovered <= phrase.size { continue }
-    if 2 * (uncovered - landed.count(position => @is_taken[position])) <= phrase.size { continue }
+  anchor = notes[phrase[places.anchor]]
+  @offsets.clear()
+  for position in phrase { @offsets.push(notes[position] - anchor) }
+  (to_first, to_last) = (@offsets[0], @offsets[phrase.size - 1])
+  places.each(place => {
+    // A false place is usually wrong at an end, which was too far from the anchor to have a row.
+    if not (coverage.has(notes[place] + to_first) & coverage.has(notes[place] + to_last)) { return }
 
-    @starts.push(landed[0])
-    for position in landed {
-      if not coverage.is_covered[position] and not replace(edit @is_taken[position], true) {
-        @new_notes.push(position)
-      }
+    // Most occurrences are too well covered, which is quicker to find out than whether they're
+    // real.
+    uncovered = coverage.count_uncovered(notes[place], @offsets)
+    if 2 * uncovered > phrase.size { @try_occurrence(coverage, notes[place], uncovered) }
+  })
+}
+
+inline fn Tally.try_occurrence(edit self, coverage: Coverage, anchor: Int, uncovered: Int) {
+  @landed.clear()
+  for offset in @offsets {
+    @landed.push(coverage.position_of(anchor + offset) else return)
+  }
+
+  @by_uncovered[uncovered] += 1
+  if 2 * (uncovered - @landed.count(position => @is_taken[position])) <= @offsets.size { return }
+
+  @starts.push(@landed[0])
+  for position in @landed {
+    if not coverage.is_covered[position] and not replace(edit @is_taken[position], true) {
+      @new_notes.push(position)
     }
   }
 }
 
-// If the shift takes the whole phrase to notes, puts their positions in `landed`, and returns how
-// many of them are uncovered.
-inline fn land(coverage: Coverage, phrase: [u32], shift: Int, edit landed: [u32]) -> Int? {
-  var uncovered = 0
-  for i, position in phrase {
-    landed[i] = try coverage.position_of(coverage.notes[position] + shift)
-    uncovered += Int(not coverage.is_covered[landed[i]])
-  }
-
-  uncovered
-}
-
-fn Tally.phrase_size(self) -> Int { @by_uncovered.size - 1 }
-
-pub fn Tally.worth(self) -> Worth { Worth.of(@phrase_size(), @starts.size, @new_notes.size) }
+pub fn Tally.worth(self) -> Worth { Worth.of(@offsets.size, @starts.size, @new_notes.size) }
 
 // Returns a grade that the phrase can't exceed, now or when more notes are covered. Its worth
 // itself may rise, by losing a poor entry. So this takes just its best occurrences, as if none
 // overlapped.
 pub fn Tally.lasting_grade(self) -> Grade {
-  size = @phrase_size()
+  size = @offsets.size
   var best: Grade = 0, entries = 0, new_notes = 0
   for uncovered in reverse size / 2 + 1..=size {
     entries += @by_uncovered[uncovered]

@@ -1,12 +1,19 @@
 import ./keys
+import ./recurrences { Finder }
 import ./samples { Crowded, crowded_score }
 import ./score { parse }
+
+fn Tally.find_and_count(edit self, coverage: Coverage, phrase: [u32]) {
+  var places = Places.new()
+  Finder.new(coverage.notes).find_places(phrase, edit places)
+  @count(coverage, phrase, places)
+}
 
 test "an occurrence is an entry only if more than half of its notes are new" {
   notes = keys.of_score(parse("0 60\n1 60\n2 60\n3 60\n4 60\n5 60\n6 60\n7 60"))
   var coverage = Coverage.new(notes), tally = Tally.new(notes.size)
   coverage.cover(0)
-  tally.count(coverage, Finder.new(notes), [1, 2, 3])
+  tally.find_and_count(coverage, [1, 2, 3])
   expect tally.starts == [0, 2, 4] and tally.new_notes == [1, 2, 3, 4, 5, 6]
   expect tally.worth() == Worth { new_notes: 6, cost: 7 }
 }
@@ -19,11 +26,10 @@ test "whatever is covered later, a phrase never exceeds its lasting grade" (
   size = each(3, 4, 5)
   if notes.size < size { return }
 
-  finder = Finder.new(notes)
   phrase = List.filled_by(size, i => u32(i))
   var coverage = Coverage.new(notes), tally = Tally.new(notes.size), lowest = u16.max_value()
   for position in Set.of(covered.map(number => u32(number % notes.size))) {
-    tally.count(coverage, finder, phrase)
+    tally.find_and_count(coverage, phrase)
     lowest = min(lowest, tally.lasting_grade())
     expect tally.worth().grade() <= lowest
     coverage.cover(position)

@@ -3,9 +3,10 @@
 //
 // Each test gives a grade that the phrase can't exceed in any later round either.
 
+import hint
 import ./coverage { Coverage }
 import ./entries { Tally }
-import ./recurrences { Finder }
+import ./recurrences { Finder, Places }
 import ./worth { Grade, Worth, break_even, grade_for_new_notes, grade_for_size }
 
 // Two notes are just an interval, which would recur everywhere and explain nothing.
@@ -53,6 +54,7 @@ data Verdict { worth: Worth, lasting_grade: Grade }
 pub type Judge {
   pub readonly leader: Leader = Leader.before_any(min_motif_size),
   pub readonly leading_grade: Grade = break_even.grade(),
+  places: Places = Places.new(),
   tally: Tally,
 
   // A real motif turns up once for each pair of its entries, but only has to be counted once.
@@ -121,29 +123,38 @@ fn longest_piece(phrase: [u32], gap: Int) -> Int {
 }
 
 fn Judge.try_phrase(edit self, scene: Scene, phrase: [u32], shift: Int) -> Grade {
-  occurrences = scene.finder.most_occurrences(phrase)
-  most_new_notes = min(phrase.size * occurrences, scene.coverage.uncovered_count)
-  grade = grade_for_new_notes(phrase.size, most_new_notes)
-  if grade < @leading_grade { return grade }
-
-  verdict = @verdict_on(scene, phrase)
-  if @leader.loses_to(phrase, shift, verdict.worth) {
-    @set_leader(Leader { phrase: copy phrase, shift, worth: verdict.worth })
-  }
-
-  min(grade, verdict.lasting_grade)
+  grade = scene.grade_for_occurrences(phrase.size, scene.finder.most_occurrences(phrase))
+  if grade < @leading_grade { grade } else { min(grade, @try_closely(scene, phrase, shift)) }
 }
 
-fn Judge.verdict_on(edit self, scene: Scene, phrase: [u32]) -> Verdict {
+fn Scene.grade_for_occurrences(self, size: Int, occurrences: Int) -> Grade {
+  grade_for_new_notes(size, min(size * occurrences, @coverage.uncovered_count))
+}
+
+fn Judge.try_closely(edit self, scene: Scene, phrase: [u32], shift: Int) -> Grade {
+  hint.no_inline()
+
   notes = scene.coverage.notes
   @shape.clear()
   for position in phrase[1..] { @shape.push(notes[position] - notes[phrase[0]]) }
-  if @verdicts.get(@shape) is some(known) { return known }
+  if @verdicts.get(@shape) is some(known) { return @apply(copy known, phrase, shift) }
 
-  @tally.count(scene.coverage, scene.finder, phrase)
+  scene.finder.find_places(phrase, edit @places)
+  grade = scene.grade_for_occurrences(phrase.size, @places.count)
+  if grade < @leading_grade { return grade }
+
+  @tally.count(scene.coverage, phrase, @places)
   verdict = Verdict { worth: @tally.worth(), lasting_grade: @tally.lasting_grade() }
   if @remembered_notes > most_remembered_notes { @forget_verdicts() }
   @verdicts[@shape] = verdict
   @remembered_notes += phrase.size
-  verdict
+  @apply(verdict, phrase, shift)
+}
+
+fn Judge.apply(edit self, verdict: Verdict, phrase: [u32], shift: Int) -> Grade {
+  if @leader.loses_to(phrase, shift, verdict.worth) {
+    @set_leader(Leader { phrase: copy phrase, shift, worth: verdict.worth })
+  }
+
+  verdict.lasting_grade
 }

@@ -97,8 +97,9 @@ fn Pool.revise_kept(edit self, scene: Scene, changes: Changes, min_size: Int) {
     }
 
     shift = scene.coverage.notes[run.partner] - scene.coverage.notes[run.first]
-    old_size = @read_what_remains(scene.coverage, run, shift, edit positions)
-    if positions.size == old_size and run.grade < @judge.leading_grade {
+    @read(run, edit positions)
+    size = scene.coverage.keep_in_pattern(shift, edit positions)
+    if size == positions.size and run.grade < @judge.leading_grade {
       @runs[kept] = run
       kept += 1
       continue
@@ -106,7 +107,7 @@ fn Pool.revise_kept(edit self, scene: Scene, changes: Changes, min_size: Int) {
 
     // The pieces take the old run's place in `gaps`.
     var gaps_start = Int(run.gaps_start)
-    runs.cut(positions, min_size, piece => {
+    runs.cut(positions[..size], min_size, piece => {
       grade = @judge.try_run(scene, piece, shift)
       revised = @write(scene.coverage, piece, shift, grade, gaps_start)
       gaps_start += piece.size
@@ -120,29 +121,14 @@ fn Pool.revise_kept(edit self, scene: Scene, changes: Changes, min_size: Int) {
   @runs.extend(broken_off)
 }
 
-// Sets `positions` to the run's notes that are still uncovered, and whose partners are too. Returns
-// how many notes it had.
-fn Pool.read_what_remains(
-  self,
-  coverage: Coverage,
-  run: Run,
-  shift: Int,
-  edit positions: List<u32>,
-) -> Int {
+fn Pool.read(self, run: Run, edit positions: List<u32>) {
   positions.clear()
-  var position = run.first, size = 0
+  var position = run.first
   for gap in @gaps[run.gaps_start..] {
-    size += 1
-    if not coverage.is_covered[position]
-        and coverage.has_uncovered(coverage.notes[position] + shift) {
-      positions.push(position)
-    }
-
+    positions.push(position)
     if gap == 0 { break }
     position += gap
   }
-
-  size
 }
 
 fn Pool.add(edit self, scene: Scene, run: [u32], shift: Int) {

@@ -19,27 +19,26 @@ const neighbors_per_note = 32
 const most_rows_per_phrase = 16
 
 // The bits of 512 positions, which fill one vector.
-pub type Places = [u64; 8]
+type Bits = [u64; 8]
 
 pub type Finder {
   notes: [Key],
   reach: Int,  // The longest offset that has a row.
   row_size: Size,
-  rows: List<Places>,  // After the offsets' rows comes one with every position.
+  rows: List<Bits>,
 }
 
 // `notes` has to be ascending.
 pub fn Finder.new(notes: [Key]) -> Finder {
   reach = longest_short_offset(notes)
   row_size = notes.size.ceil_div(512)
-  var rows = List.filled((row_count + 1) * row_size, [u64(0); 8])
+  var rows = List.filled(row_count * row_size, [u64(0); 8])
   var near = 0
   for position, key in notes {
     while key - notes[near] > reach { near += 1 }
     part = position / 512
     word = position / 64 % 8
     bit = u64(1) << (position % 64)
-    rows[row_count * row_size + part][word] |= bit
     for other in notes[near..] {
       if other - key > reach { break }
       rows[row_number(other - key) * row_size + part][word] |= bit
@@ -67,9 +66,10 @@ fn row_number(offset: Int) -> Size {
   Int((u64.wrap(offset) *% 0x9e37_79b9_7f4a_7c15) >> (64 - row_count_bits))
 }
 
-// Returns a row that has every position from which the offset reaches a note.
-inline fn Finder.row(self, offset: Int) -> [Places] {
-  number = if -@reach <= offset <= @reach { row_number(offset) } else { row_count }
+// Returns a row that has every position from which the offset reaches a note. A long offset gets
+// the row of 0, which has them all.
+inline fn Finder.row(self, offset: Int) -> [Bits] {
+  number = if -@reach <= offset <= @reach { row_number(offset) } else { row_number(0) }
   @rows[number * @row_size..][..@row_size]
 }
 
@@ -85,51 +85,74 @@ pub simd fn Finder.most_occurrences(self, phrase: [u32]) -> Int {
   c = @row(@notes[phrase[middle + 1]] - anchor)
   d = @row(@notes[phrase[min(middle + 2, phrase.size - 1)]] - anchor)
 
-  var counts = [u64(0); 8]  // These count positions, so they can't wrap.
+  var counts = [u64(0); 8]
   for i in 0..@row_size {
     for k in 0..8 {
       counts[k] +%= u64((a[i][k] & b[i][k] & c[i][k] & d[i][k]).count_ones())
     }
   }
 
-  var total: u64 = 0
-  for k in 0..8 { total +%= counts[k] }
-  Int(total)
+  total(counts)
 }
 
-// Chooses a note of the phrase as its anchor, and returns its index. Sets `places` to the positions
-// on which that note may land, in ascending order.
-pub simd fn Finder.find_places(self, phrase: [u32], edit places: List<u32>) -> Size {
-  require phrase.size >= 3
+// The positions on which one note of a phrase may land.
+pub type Places {
+  pub readonly anchor: Size = 0,  // That note's index in the phrase.
+  pub readonly count: Int = 0,
+  row: List<Bits> = [],
+}
 
-  anchor = @most_crowded(phrase)
-  var starts = [0; most_rows_per_phrase], count = 0
-  for position in phrase[max(anchor - most_rows_per_phrase / 2, 0)..] {
-    offset = @notes[position] - @notes[phrase[anchor]]
-    if offset > @reach or count == most_rows_per_phrase { break }
-    if offset < -@reach or offset == 0 { continue }
-    starts[count] = row_number(offset) * @row_size
-    count += 1
-  }
+pub fn Places.new() -> Places { Places {} }
 
-  places.clear()
-  for i in 0..@row_size {
-    var shared = @rows[row_count * @row_size + i]
-    for start in starts[..count] {
-      row = @rows[start + i]
-      for k in 0..8 { shared[k] &= row[k] }
-    }
-
+// Visits the positions in ascending order.
+pub inline fn Places.each(self, visit: fn(Int)) {
+  for i, bits in @row {
     for k in 0..8 {
-      var word = shared[k]
+      var word = bits[k]
       while word != 0 {
-        places.push(u32(512 * i + 64 * k + word.trailing_zeros()))
+        visit(512 * i + 64 * k + word.trailing_zeros())
         word &= word - 1
       }
     }
   }
+}
 
-  anchor
+// This takes longer than `most_occurrences`, but chooses the best anchor and uses more rows.
+pub simd fn Finder.find_places(self, phrase: [u32], edit places: Places) {
+  places.anchor = @most_crowded(phrase)
+  anchor = @notes[phrase[places.anchor]]
+  places.row.clear()
+  places.row.extend(@row(0))
+  var used = 0
+  for position in phrase[max(places.anchor - most_rows_per_phrase / 2, 0)..] {
+    offset = @notes[position] - anchor
+    if offset > @reach or used == most_rows_per_phrase { break }
+    if offset < -@reach or offset == 0 { continue }
+    keep_shared(edit places.row, @row(offset))
+    used += 1
+  }
+
+  var counts = [u64(0); 8]
+  for bits in places.row {
+    for k in 0..8 { counts[k] +%= u64(bits[k].count_ones()) }
+  }
+
+  places.count = total(counts)
+}
+
+inline fn keep_shared(edit places: [Bits], row: [Bits]) {
+  require row.size == places.size
+
+  for i in 0..row.size {
+    for k in 0..8 { places[i][k] &= row[i][k] }
+  }
+}
+
+// These count positions, so neither they nor their sum can wrap.
+inline fn total(counts: [u64; 8]) -> Int {
+  var sum: u64 = 0
+  for k in 0..8 { sum +%= counts[k] }
+  Int(sum)
 }
 
 // Returns the index of the phrase's note that has the most others within reach.

@@ -29,13 +29,9 @@ fn each_run_in_lanes(sheet: Roll, coverage: Coverage, min_size: Int, visit: fn(I
     // regular score has its best phrases at the longest shifts.
     band = if turn % 2 == 0 { sheet.band_count() - 1 - turn / 2 } else { turn / 2 }
     sheet.each_stretch(band, wanted, edit scratch, (shift, members) => {
-      pattern.grow_to(members.size, 0)
-      var size = 0
-      for position in members {
-        pattern[size] = position
-        size += Int(coverage.has_uncovered(coverage.notes[position] + shift))
-      }
-
+      pattern.clear()
+      pattern.extend(members)
+      size = coverage.keep_in_pattern(shift, edit pattern)
       cut(pattern[..size], wanted, run => { wanted = visit(shift, run) })
     })
   }

@@ -15,7 +15,7 @@ import ./entries
 import ./judge { Leader, Scene, min_motif_size }
 import ./keys
 import ./pool { Changes, Pool }
-import ./recurrences { Finder }
+import ./recurrences { Finder, Places }
 import ./score { Note, Score }
 
 // The runs that are kept between rounds may take this much memory.
@@ -33,11 +33,12 @@ fn find_motifs(notes: Score, pool_bytes: Int = usual_pool_bytes) -> List<Motif> 
   keyed = keys.of_score(notes)
   var scene = Scene { coverage: Coverage.new(keyed), finder: Finder.new(keyed) }
   var runs = Pool.new(keyed.size, pool_bytes), motifs = List<Motif>()
+  var places = Places.new(), tally = entries.Tally.new(keyed.size)
   runs.start(scene)
   var leader = runs.leader(), min_size = judge.min_size_to_match(leader.worth)
   while not leader.phrase.is_empty() {
-    var tally = entries.Tally.new(keyed.size)
-    tally.count(scene.coverage, scene.finder, leader.phrase)
+    scene.finder.find_places(leader.phrase, edit places)
+    tally.count(scene.coverage, leader.phrase, places)
     motifs.push(motif_of(keyed, leader.phrase, tally.starts))
     for position in tally.new_notes { scene.coverage.cover(position) }
 
