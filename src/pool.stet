@@ -63,10 +63,11 @@ pub fn Pool.leader(self) -> read Leader { @judge.leader }
 // ones as the leader gets better. A few short ones stay in the pool, and do no harm.
 pub fn Pool.start(edit self, scene: Scene) {
   @kept_from_size = min_motif_size
-  Grouping.of(scene.coverage).each_run(scene.coverage, min_motif_size, (shift, run) => {
-    @add(scene, run, shift)
-    min_size_to_match(@judge.leader.worth)
-  })
+  Grouping.of(scene.coverage)
+    .each_run(scene.coverage, min_motif_size, Int.max_value(), (shift, run) => {
+      @add(scene, run, shift)
+      min_size_to_match(@judge.leader.worth)
+    })
 
   if @kept_from_size is not none { @kept_from_size = min_size_to_match(@judge.leader.worth) }
 }
@@ -79,8 +80,8 @@ pub fn Pool.revise(edit self, scene: Scene, changes: Changes, min_size: Int) {
   @kept_from_size = min_size
   if min_size == below { return }
 
-  Grouping.of(scene.coverage).each_run(scene.coverage, min_size, (shift, run) => {
-    if run.size < below { @add(scene, run, shift) }
+  Grouping.of(scene.coverage).each_run(scene.coverage, min_size, below, (shift, run) => {
+    @add(scene, run, shift)
     min_size
   })
 }

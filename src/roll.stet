@@ -3,55 +3,49 @@
 //
 // The roll has a word for each time, with a bit for each pitch. Reading eight words from some time
 // after a note, and rotating its own pitch to the bottom, says which of 8 * 64 shifts take that
-// note to another. Those shifts are a band, and each has one bit of a vector, which is its lane.
+// note to another. Those shifts are a band, and each has a lane.
 //
 // Positions are taken in blocks of 32, which is the widest gap in a run. So a run never breaks
-// inside a block, and each lane only has to know how many notes its run has, and whether it joins
-// the next.
+// inside a block, and a lane only has to count its notes, and know whether they join the last
+// block's. A lane's run is called a stretch.
 //
-// Pitches that are 64 apart share a bit, so shifts that differ by 64 semitones share a lane. A
-// lane's notes therefore include all of a shift's, but the caller has to leave out any others.
+// A rotation wraps around, so shifts that differ by 64 semitones share a lane. Most stretches have
+// only the shift that's from -32 to 31 semitones, and are exactly a run of its pattern. The others
+// are mixed, and have to be sorted out by looking up their notes.
 
+import hint
 import ./coverage { Coverage }
 import ./judge { widest_gap }
 import ./keys
+import ./lanes {
+  Lane, Lanes, both, count_limit, counts_of, either, has_lane, lane_words, lanes_by, no_lanes,
+  without,
+}
 
 const block_size = 32
-const band_times = 8
 
 claim block_size == widest_gap
 
 // With more times than this for each note, most lanes are empty, and sorting the pairs is quicker.
 const most_times_per_note = 64
 
-// Notes are counted four at a time.
-const group_size = 4
+// Where a note is in the roll. A covered note is put in the silence after the end.
+data Spot { time: u32, rotation: u32 where it < 64 }
 
-// A lane's count has this many bits, so a longer run than 32 is treated as one of 32.
-const count_bits = 5
-
-type Lanes = [u64; band_times]
-
-const no_lanes: Lanes = [0; band_times]
-
-// A number for each lane, as a vector for each of its bits from the lowest up.
-type Counts = [Lanes; count_bits]
-
-type Slot = u8 where it <= block_size
-
+// An uncovered note, as it's counted.
 data Dot {
-  time: u32,
-  pitch: u8 where it < 64,
-  nearest: Slot,  // The first dot of the block before that's within the widest gap of this one.
+  mixed: u64,  // The lanes of a word in which it would make a stretch mixed.
+  spot: Spot,
+  nearest: u8 where it <= block_size,  // The last block's first dot that's within the widest gap.
 }
 
 pub type Roll {
-  words: List<u64>,  // Its second half is silent, so that no band reads past the end.
+  words: List<u64>,  // The second half is silent, so that no band reads past the end.
   length: Size,
   pitch_range: Int,
-  dots: List<Dot>,       // The uncovered notes, and silent dots that fill each block's last group.
-  positions: List<u32>,  // Those of the dots.
-  block_starts: List<u32>,
+  spots: List<[Spot; block_size]> = [],
+  dots: List<[Dot; 4]> = [],      // Silent dots fill up each block's last four.
+  block_starts: List<u32> = [0],  // In `dots`.
 }
 
 pub fn suits(coverage: Coverage) -> Bool {
@@ -65,192 +59,231 @@ pub fn Roll.of(coverage: Coverage) -> Roll {
   require suits(coverage)
 
   notes = coverage.notes
-  start = keys.to_note(notes[0]).time
-  length = keys.to_note(notes[notes.size - 1]).time + 1 - start
-  var words = List.filled(2 * length + band_times, u64(0))
-  var dots = List<Dot>(), positions = List<u32>(), block_starts: List<u32> = [0]
   var lowest = 127, highest = 0
-  for block in 0..notes.size by block_size {
-    var nearest = 0
-    for position in block..min(block + block_size, notes.size) {
-      if not coverage.is_covered[position] {
-        note = keys.to_note(notes[position])
-        (lowest, highest) = (min(lowest, note.pitch), max(highest, note.pitch))
-        words[note.time - start] |= u64(1) << (note.pitch % 64)
-        dots.push(Dot {
-          time: u32(note.time - start),
-          pitch: u8(note.pitch % 64),
-          nearest: u8(nearest),
-        })
-
-        positions.push(u32(position))
-      }
-
-      if block > 0 {
-        nearest += Int(not coverage.is_covered[position - block_size])
-      }
-    }
-
-    while dots.size % group_size != 0 {
-      dots.push(Dot { time: u32(length), pitch: 0, nearest: 0 })
-      positions.push(0)
-    }
-
-    block_starts.push(u32(dots.size))
+  for key in notes {
+    (lowest, highest) =
+      (min(lowest, keys.to_note(key).pitch), max(highest, keys.to_note(key).pitch))
   }
 
-  Roll { words, length, pitch_range: highest - lowest, dots, positions, block_starts }
+  start = keys.to_note(notes[0]).time
+  length = keys.to_note(notes[notes.size - 1]).time + 1 - start
+  words = List.filled(2 * length + lane_words, u64(0))
+  var roll = Roll { words, length, pitch_range: highest - lowest }
+  for first in 0..notes.size by block_size { roll.add_block(coverage, first, start, lowest) }
+  roll
 }
 
-pub fn Roll.band_count(self) -> Int { @length.ceil_div(band_times) }
+fn Roll.add_block(edit self, coverage: Coverage, first: Size, start: Int, lowest: Int) {
+  silence = Spot { time: u32(@length), rotation: 0 }
+  var spots = [silence; block_size], count = 0, nearest: u8 = 0
+  for position in first..min(first + block_size, coverage.notes.size) {
+    if not coverage.is_covered[position] {
+      note = keys.to_note(coverage.notes[position])
+      bit = (note.pitch - lowest) % 64
+      spot = Spot { time: u32(note.time - start), rotation: u32((64 - bit) % 64) }
+      @words[spot.time] |= u64(1) << bit
+      spots[position - first] = spot
+      if count % 4 == 0 { @dots.push([Dot { mixed: 0, spot: silence, nearest: 0 }; 4]) }
+      @dots[@dots.size - 1][count % 4] = Dot { mixed: @mixed_lanes(bit), spot, nearest }
+      count += 1
+    }
 
-// A run of one lane, through the blocks from `first` up to `end`.
-data Stretch { lane: u16 where it < 512, first: u32, end: u32 }
+    if first > 0 {
+      nearest += u8(not coverage.is_covered[position - block_size])
+    }
+  }
 
+  @spots.push(spots)
+  @block_starts.push(u32(@dots.size))
+}
+
+// The lower 32 lanes stand for a rise, and the upper 32 for a fall, which is what the rotation has
+// wrapped around. In a score so wide that its own pitches share bits, no lane can be trusted.
+fn Roll.mixed_lanes(self, bit: Int) -> u64 {
+  if @pitch_range >= 64 { return u64.max_value() }
+  wrapped = ~(u64.max_value() >> bit)
+  wrapped ^ 0xffff_ffff_0000_0000
+}
+
+pub fn Roll.band_count(self) -> Int { @length.ceil_div(lane_words) }
+
+// Returns the lanes in which a note reaches another, given the words from a band's first time on.
+inline fn hits(words: [u64], spot: Spot) -> Lanes {
+  row = words[spot.time..Int(spot.time) + lane_words]
+  lanes_by(k => row[k].rotate_left(spot.rotation))
+}
+
+// The stretches whose last block is this one.
+data Ending { block: Size, lanes: Lanes, mixed: Lanes }
+
+// A block's hits, arranged so that one lane's can be read eight positions at a time.
+type Transposed = [[Lanes; 8]; block_size / 8]
+
+const cached_blocks = 16
+
+// Working space for one band at a time.
 pub type Scratch {
-  stretches: List<Stretch> = [],
-  joins: List<Lanes> = [],  // For each block, the lanes whose run goes on from the one before.
+  endings: List<Ending> = [],
+  joins: List<Lanes> = [],  // For each block, the lanes whose stretch goes on from the one before.
+  cache: List<Transposed> = List.filled(cached_blocks, [[no_lanes; 8]; block_size / 8]),
+  cached: [Int; cached_blocks] = [-1; cached_blocks],  // Which block each of those is.
   members: List<u32> = [],
 }
 
 pub fn Scratch.new() -> Scratch { Scratch {} }
 
-// Calls `visit` with a forward shift of this band and some ascending positions. Each run of at
-// least `min_size` notes in any such shift's pattern is whole in just one call.
-pub fn Roll.each_stretch(
+// Calls `visit` with a forward shift of this band, some ascending positions, and whether they're
+// exactly a run of its pattern. Each run with at least `min_size` notes, and fewer than `too_long`,
+// is whole in just one call. There may be calls for other runs too.
+pub simd fn Roll.each_stretch(
   self,
   band: Size,
   min_size: Int,
+  too_long: Int,
   edit scratch: Scratch,
-  visit: fn(Int, [u32]),
+  visit: fn(Int, [u32], Bool),
 ) {
-  @find_stretches(band * band_times, min_size, edit scratch)
-  for stretch in scratch.stretches {
-    time = band * band_times + stretch.lane / 64
-    pitch = stretch.lane % 64
-    (from, to) = (@block_starts[stretch.first], @block_starts[stretch.end])
-    scratch.members.grow_to(to - from, 0)
-    size = pick(@words[time..], pitch, @dots[from..to], @positions[from..to], edit scratch.members)
-    for interval in [Int(pitch) - 128, Int(pitch) - 64, Int(pitch), pitch + 64] {
-      shift = keys.of_shift(time, interval)
-      if interval.abs() <= @pitch_range and shift > 0 { visit(shift, scratch.members[..size]) }
-    }
+  words = @words[band * lane_words..]
+  @find_endings(band * lane_words, min_size, too_long, edit scratch)
+  scratch.cached.fill(-1)
+  for i in 0..scratch.endings.size {
+    ending = copy scratch.endings[i]
+    lanes.each_lane(ending.lanes, lane => {
+      size = @read_members(words, ending.block, lane, edit scratch)
+      time = band * lane_words + lane / 64
+      is_mixed = has_lane(ending.mixed, lane)
+
+      // A mixed stretch is tried for each interval that the lane could stand for.
+      var interval = if is_mixed { lane % 64 - 128 } else { (lane + 32) % 64 - 32 }
+      while interval <= @pitch_range {
+        shift = keys.of_shift(time, interval)
+        if interval >= -@pitch_range and shift > 0 {
+          visit(shift, scratch.members[..size], not is_mixed)
+        }
+
+        if not is_mixed { break }
+        interval += 64
+      }
+    })
   }
 }
 
-// Puts the positions of the dots that reach a note in `picked`, and returns how many there are.
-fn pick(words: [u64], pitch: Int, dots: [Dot], positions: [u32], edit picked: [u32]) -> Size {
-  require positions.size == dots.size, picked.size >= dots.size, 0 <= pitch < 64
+simd fn Roll.find_endings(self, time: Size, min_size: Int, too_long: Int, edit scratch: Scratch) {
+  hint.no_inline()
 
-  var size = 0
-  for i, dot in dots {
-    picked[size] = positions[i]
-    size += Int((words[dot.time] >> ((dot.pitch + pitch) & 63)) & 1)
+  words = @words[time..]
+  scratch.endings.clear()
+  scratch.joins.clear()
+
+  // A count starts so high that it wraps around when the stretch is long enough.
+  enough = min(min_size, count_limit)
+  start = counts_of(count_limit - enough)
+  most_extra = counts_of(min(too_long - enough, count_limit) - 1)
+  var counts = copy start, is_long = no_lanes, is_mixed = no_lanes
+
+  // For each dot of a block, the lanes in which it or a later one has a hit. Blocks take turns.
+  var tails = [[no_lanes; block_size + 1]; 2]
+  for block in 0..=@spots.size {
+    dots = @dots_of(block)
+    is_past_end = dots.first() is some(four) and four[0].spot.time + time >= @length
+    var tail = no_lanes
+    var joins = no_lanes
+    var mixed = no_lanes
+    var added = counts_of(0)
+    var is_full = no_lanes
+    tails[block % 2][4 * dots.size] = no_lanes
+    for group in reverse 0..dots.size {
+      var four = [no_lanes; 4]
+      for i in reverse 0..4 {
+        dot = dots[group][i]
+        four[i] = hits(words, dot.spot)
+        joins = either(joins, both(four[i], tails[1 - block % 2][dot.nearest]))
+        mixed = either(mixed, both(four[i], lanes_by(_ => dot.mixed)))
+        tail = either(tail, four[i])
+        tails[block % 2][4 * group + i] = tail
+      }
+
+      is_full = either(is_full, lanes.add_four(edit added, four))
+    }
+
+    // A mixed stretch that's too long may still hold a run that isn't.
+    unwanted = without(lanes.above(counts, most_extra), is_mixed)
+    ended = without(without(is_long, joins), unwanted)
+    if lanes.busy_words(ended) != 0 {
+      scratch.endings.push(Ending { block: block - 1, lanes: ended, mixed: is_mixed })
+    }
+
+    if is_past_end { break }
+
+    scratch.joins.push(joins)
+    lanes.keep_or_reset(edit counts, joins, start)
+    has_wrapped = either(is_full, lanes.add_counts(edit counts, added))
+    is_long = either(both(is_long, joins), has_wrapped)
+    is_mixed = either(both(is_mixed, joins), mixed)
+  }
+}
+
+// An empty block after the last one ends every stretch.
+inline fn Roll.dots_of(self, block: Size) -> [[Dot; 4]] {
+  @dots[@block_starts[block]..@block_starts[min(block + 1, @spots.size)]]
+}
+
+// For each byte, the numbers of its set bits.
+const set_bits: [[u32; 8]; 256] = list_set_bits()
+
+fn list_set_bits() -> [[u32; 8]; 256] {
+  var lists = [[u32(0); 8]; 256]
+  for byte in 0..256 {
+    var count = 0
+    for bit in 0..8 {
+      if (byte >> bit) & 1 == 1 {
+        lists[byte][count] = u32(bit)
+        count += 1
+      }
+    }
+  }
+
+  lists
+}
+
+// Puts a stretch's positions at the start of `scratch.members`, and returns how many there are. It
+// writes eight for each byte, and keeps those that count, so as not to branch on each hit.
+inline fn Roll.read_members(
+  self,
+  words: [u64],
+  last: Size,
+  lane: Lane,
+  edit scratch: Scratch,
+) -> Size {
+  var first = last, size = 0
+  while has_lane(scratch.joins[first], lane) { first -= 1 }
+  scratch.members.grow_to((last + 1 - first) * block_size, 0)
+  for block in first..=last {
+    slot = block % cached_blocks
+    if scratch.cached[slot] != block {
+      transpose_block(words, @spots[block], edit scratch.cache[slot])
+      scratch.cached[slot] = block
+    }
+
+    for part in 0..block_size / 8 {
+      byte = lanes.byte_of(scratch.cache[slot][part], lane)
+      base = u32(block * block_size + 8 * part)
+      edit members = scratch.members[size..size + 8]
+      for k in 0..8 { members[k] = base | set_bits[byte][k] }
+      size += byte.count_ones()
+    }
   }
 
   size
 }
 
-simd fn Roll.find_stretches(self, time: Size, min_size: Int, edit scratch: Scratch) {
-  words = @words[time..]
-  scratch.stretches.clear()
-  scratch.joins.clear()
+simd fn transpose_block(words: [u64], spots: [Spot; block_size], edit transposed: Transposed) {
+  hint.no_inline()
 
-  // A count starts so high that it overflows when the run is long enough.
-  start = lanes_of(max((1 << count_bits) - min_size, 0))
-  var counts = copy start, is_long = no_lanes
-
-  // For each dot of a block, the lanes in which it or a later one has a note. Blocks take turns.
-  var tails = [[no_lanes; block_size + 1]; 2]
-  for block in 0..@block_starts.size - 1 {
-    dots = @dots[@block_starts[block]..@block_starts[block + 1]]
-    if dots.first() is some(dot) and dot.time + time >= @length { break }
-
-    var tail = no_lanes, joins = no_lanes, added = [no_lanes; count_bits], is_full = no_lanes
-    tails[block % 2][dots.size] = no_lanes
-    for group in reverse 0..dots.size / group_size {
-      var hits = [no_lanes; group_size]
-      for i in reverse 0..group_size {
-        at = group * group_size + i
-        dot = dots[at]
-        row = words[dot.time..Int(dot.time) + band_times]
-        near = tails[1 - block % 2][dot.nearest]
-        for k in 0..band_times { hits[i][k] = row[k].rotate_right(dot.pitch) }
-        for k in 0..band_times { joins[k] |= hits[i][k] & near[k] }
-        for k in 0..band_times { tail[k] |= hits[i][k] }
-        tails[block % 2][at] = tail
-      }
-
-      twos = add(edit added[0], hits[0], hits[1])
-      more_twos = add(edit added[0], hits[2], hits[3])
-      var carry = add(edit added[1], twos, more_twos)
-      for bit in 2..count_bits { carry = add(edit added[bit], carry, no_lanes) }
-      for k in 0..band_times { is_full[k] |= carry[k] }
-    }
-
-    var ended = no_lanes
-    for k in 0..band_times { ended[k] = is_long[k] & ~joins[k] }
-    scratch.note_ends(ended)
-    scratch.joins.push(joins)
-
-    var carry = no_lanes
-    for bit in 0..count_bits {
-      for k in 0..band_times {
-        counts[bit][k] = (counts[bit][k] & joins[k]) | (start[bit][k] & ~joins[k])
-      }
-
-      carry = add(edit counts[bit], added[bit], carry)
-    }
-
-    for k in 0..band_times { is_long[k] = (is_long[k] & joins[k]) | carry[k] | is_full[k] }
-  }
-
-  scratch.note_ends(is_long)
-}
-
-inline fn lanes_of(count: Int) -> Counts {
-  var counts = [no_lanes; count_bits]
-  for bit in 0..count_bits {
-    for k in 0..band_times {
-      counts[bit][k] = if (count >> bit) & 1 == 1 { u64.max_value() } else { 0 }
-    }
-  }
-
-  counts
-}
-
-// Adds two bits to a third in each lane, and returns the carry.
-inline fn add(edit sum: Lanes, a: Lanes, b: Lanes) -> Lanes {
-  var carry = no_lanes
-  for k in 0..band_times {
-    carry[k] = (sum[k] & a[k]) | (b[k] & (sum[k] ^ a[k]))
-    sum[k] ^= a[k] ^ b[k]
-  }
-
-  carry
-}
-
-// Records a stretch for each of these lanes, whose run ended in the latest block.
-inline fn Scratch.note_ends(edit self, ended: Lanes) {
-  var busy: u64 = 0
-  for k in 0..band_times {
-    busy |= if ended[k] != 0 { u64(1) << k } else { 0 }
-  }
-
-  if busy == 0 { return }
-
-  words = ended
-  while busy != 0 {
-    k = busy.trailing_zeros()
-    var word = words[k]
-    while word != 0 {
-      bit = word.trailing_zeros()
-      var first = @joins.size - 1
-      while (@joins[first][k] >> bit) & 1 == 1 { first -= 1 }
-      @stretches.push(Stretch { lane: u16(64 * k + bit), first: u32(first), end: u32(@joins.size) })
-      word &= word - 1
-    }
-
-    busy &= busy - 1
+  for part in 0..block_size / 8 {
+    var rows = [no_lanes; 8]
+    for i in 0..8 { rows[i] = hits(words, spots[8 * part + i]) }
+    lanes.transpose(edit rows)
+    transposed[part] = rows
   }
 }

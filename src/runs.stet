@@ -13,38 +13,49 @@ pub fn Grouping.of(coverage: Coverage) -> Grouping {
   if roll.suits(coverage) { :in_lanes(Roll.of(coverage)) } else { :by_sorting }
 }
 
-// Calls `visit` with the shift and the positions of each run that has at least `min_size` notes.
-// `visit` returns the size that it wants from then on, though it may still get a few shorter runs.
-pub fn Grouping.each_run(self, coverage: Coverage, min_size: Int, visit: fn(Int, [u32]) -> Int) {
-  match self {
-    :in_lanes(sheet) => each_run_in_lanes(sheet, coverage, min_size, visit)
-    :by_sorting => each_run_by_sorting(coverage, min_size, visit)
-  }
-}
-
-fn each_run_in_lanes(sheet: Roll, coverage: Coverage, min_size: Int, visit: fn(Int, [u32]) -> Int) {
-  var wanted = min_size, scratch = roll.Scratch.new(), pattern = List<u32>()
-  for turn in 0..sheet.band_count() {
-    // A good leader saves work, so both ends come first. Most music repeats itself soon, but a very
-    // regular score has its best phrases at the longest shifts.
-    band = if turn % 2 == 0 { sheet.band_count() - 1 - turn / 2 } else { turn / 2 }
-    sheet.each_stretch(band, wanted, edit scratch, (shift, members) => {
-      pattern.clear()
-      pattern.extend(members)
-      size = coverage.keep_in_pattern(shift, edit pattern)
-      cut(pattern[..size], wanted, run => { wanted = visit(shift, run) })
-    })
-  }
-}
-
-fn each_run_by_sorting(coverage: Coverage, min_size: Int, visit: fn(Int, [u32]) -> Int) {
-  uncovered = coverage.uncovered_positions()
+// Calls `visit` with the shift and the positions of each run that has at least `min_size` notes,
+// and fewer than `too_long`. `visit` returns the least size that it wants from then on.
+pub fn Grouping.each_run(
+  self,
+  coverage: Coverage,
+  min_size: Int,
+  too_long: Int,
+  visit: fn(Int, [u32]) -> Int,
+) {
   var wanted = min_size, pattern = List<u32>()
-  patterns.each_pattern(uncovered.map(at => coverage.notes[at]), min_size, (shift, indexes) => {
-    pattern.clear()
-    for index in indexes { pattern.push(uncovered[index]) }
-    cut(pattern, wanted, run => { wanted = visit(shift, run) })
-  })
+  match self {
+    :in_lanes(sheet) => {
+      var scratch = roll.Scratch.new()
+      for turn in 0..sheet.band_count() {
+        // A good leader saves work, so both ends come first. Most music repeats itself soon, but a
+        // very regular score has its best phrases at the longest shifts.
+        band = if turn % 2 == 0 { sheet.band_count() - 1 - turn / 2 } else { turn / 2 }
+        sheet.each_stretch(band, copy wanted, too_long, edit scratch, (shift, members, is_run) => {
+          if is_run {
+            if wanted <= members.size < too_long { wanted = visit(shift, members) }
+            return
+          }
+
+          pattern.clear()
+          pattern.extend(members)
+          size = coverage.keep_in_pattern(shift, edit pattern)
+          cut(pattern[..size], wanted, run => {
+            if run.size < too_long { wanted = visit(shift, run) }
+          })
+        })
+      }
+    }
+    :by_sorting => {
+      uncovered = coverage.uncovered_positions()
+      patterns.each_pattern(uncovered.map(at => coverage.notes[at]), min_size, (shift, indexes) => {
+        pattern.clear()
+        for index in indexes { pattern.push(uncovered[index]) }
+        cut(pattern, wanted, run => {
+          if run.size < too_long { wanted = visit(shift, run) }
+        })
+      })
+    }
+  }
 }
 
 // Cuts ascending positions at each wide gap, and visits the runs of at least `min_size` notes.

@@ -3,9 +3,11 @@ import ./keys
 import ./samples { Crowded, crowded_score, noise }
 import ./score { Score }
 
-fn runs_of(grouping: Grouping, coverage: Coverage, min_size: Int) -> List<(Int, List<u32>)> {
-  var found = List<(Int, List<u32>)>()
-  grouping.each_run(coverage, min_size, (shift, run) => {
+type Runs = List<(Int, List<u32>)>
+
+fn runs_of(grouping: Grouping, coverage: Coverage, min_size: Int, too_long: Int) -> Runs {
+  var found: Runs = []
+  grouping.each_run(coverage, min_size, too_long, (shift, run) => {
     found.push((shift, copy run))
     min_size
   })
@@ -21,8 +23,11 @@ fn expect_plain_runs(score: Score, percent_covered: Int, min_size: Int) {
     if rng.below(100) < percent_covered { coverage.cover(u32(position)) }
   }
 
-  expect runs_of(Grouping.of(coverage), coverage, min_size)
-    == runs_of(:by_sorting, coverage, min_size)
+  expected = runs_of(:by_sorting, coverage, min_size, Int.max_value())
+  for too_long in [min_size + 1, min_size + 4, min_size + 32, Int.max_value()] {
+    expect runs_of(Grouping.of(coverage), coverage, min_size, too_long)
+      == expected.filter(((_, run)) => run.size < too_long)
+  }
 }
 
 test "a run breaks at a gap of 33 positions, and not at 32" {
@@ -36,7 +41,7 @@ test "lanes give the runs that sorting gives" (crowd: List<Crowded>) {
 }
 
 test "and over many blocks, with pitches that share a lane, and blocks that are all covered" {
-  (times, pitches) = each((200, 6), (100, 30), (12, 128), (40, 70))
+  (times, pitches) = each((200, 6), (100, 30), (12, 128), (40, 64), (40, 65))
   expect_plain_runs(noise(1, 260, times, pitches), each(0, 50, 93), each(2, 5))
 }
 
