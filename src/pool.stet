@@ -1,11 +1,11 @@
-// Keeps the runs of the uncovered notes' patterns from one round to the next.
+// Keeps one share of the runs of the uncovered notes' patterns from one round to the next.
 //
 // Covering notes can only shorten a run or break it up, so the pairs needn't be grouped again. A
 // round tries just the runs that have lost a note, and those whose grade says that they might win.
 
 import ./coverage { Coverage }
 import ./judge { Judge, Leader, Scene, min_motif_size, min_size_to_match }
-import ./runs { Grouping }
+import ./runs { Grouping, Share }
 import ./worth { Grade }
 
 // A number of positions, where the largest also stands for any more than that.
@@ -43,6 +43,7 @@ fn Changes.may_touch(self, run: Run) -> Bool {
 }
 
 pub type Pool {
+  share: Share,
   runs: List<Run> = [],
   gaps: List<u8> = [],  // For each run, the steps between its positions, and then a 0.
 
@@ -53,34 +54,39 @@ pub type Pool {
   judge: Judge,
 }
 
-pub fn Pool.new(note_count: Size, most_bytes: Int) -> Pool {
-  Pool { most_bytes, judge: Judge.new(note_count) }
+pub fn Pool.new(note_count: Size, share: Share, most_bytes: Int) -> Pool {
+  Pool { share, most_bytes, judge: Judge.new(note_count) }
 }
 
 pub fn Pool.leader(self) -> read Leader { @judge.leader }
 
 // Holds the first round. Nothing is known yet of how long a run has to be, so it asks for longer
 // ones as the leader gets better. A few short ones stay in the pool, and do no harm.
-pub fn Pool.start(edit self, scene: Scene) {
+pub fn Pool.start(edit self, scene: Scene, grouping: Grouping) {
   @kept_from_size = min_motif_size
-  Grouping.of(scene.coverage)
-    .each_run(scene.coverage, min_motif_size, Int.max_value(), (shift, run) => {
-      @add(scene, run, shift)
-      min_size_to_match(@judge.leader.worth)
-    })
+  grouping.each_run(scene.coverage, copy @share, min_motif_size, Int.max_value(), (shift, run) => {
+    @add(scene, run, shift)
+    min_size_to_match(@judge.leader.worth)
+  })
 
   if @kept_from_size is not none { @kept_from_size = min_size_to_match(@judge.leader.worth) }
 }
 
-// Holds a later round, among the phrases of at least `min_size` notes.
-pub fn Pool.revise(edit self, scene: Scene, changes: Changes, min_size: Int) {
-  @judge.start_round(min_size)
-  below = max(@kept_from_size else Int.max_value(), min_size)
-  @revise_kept(scene, changes, below)
-  @kept_from_size = min_size
-  if min_size == below { return }
+pub fn Pool.has_runs_from(self, min_size: Int) -> Bool {
+  @kept_from_size is some(size) and size <= min_size
+}
 
-  Grouping.of(scene.coverage).each_run(scene.coverage, min_size, below, (shift, run) => {
+// Holds a later round, among the phrases of at least `min_size` notes. It needs a grouping unless
+// it has all of their runs.
+pub fn Pool.revise(edit self, scene: Scene, changes: Changes, min_size: Int, grouping: Grouping?) {
+  @judge.start_round(min_size)
+  too_long = max(@kept_from_size else Int.max_value(), min_size)
+  @revise_kept(scene, changes, too_long)
+  @kept_from_size = min_size
+  if min_size == too_long { return }
+
+  some(source) = grouping else panic("there's a grouping if runs are missing")
+  source.each_run(scene.coverage, copy @share, min_size, too_long, (shift, run) => {
     @add(scene, run, shift)
     min_size
   })

@@ -13,11 +13,30 @@ pub fn Grouping.of(coverage: Coverage) -> Grouping {
   if roll.suits(coverage) { :in_lanes(Roll.of(coverage)) } else { :by_sorting }
 }
 
-// Calls `visit` with the shift and the positions of each run that has at least `min_size` notes,
-// and fewer than `too_long`. `visit` returns the least size that it wants from then on.
+// One of several parts into which the shifts are divided, so that each can have a thread.
+pub data Share { index: Size, count: Size } where index < count
+
+// Returns the share's bands, in the order to try them. A good leader saves work, so both ends come
+// first: most music repeats itself soon, but a very regular score does best at the longest shifts.
+fn Share.bands(self, band_count: Size) -> List<Int> {
+  turns = band_count.ceil_div(@count)
+  bands = List.filled_by(turns, turn => {
+    round = if turn % 2 == 0 { turns - 1 - turn / 2 } else { turn / 2 }
+
+    // Shifts by whole bars have the most runs, so the shares take turns at those.
+    round * @count + (@index + round) % @count
+  })
+
+  bands.filter(band => band < band_count)
+}
+
+// Calls `visit` with the shift and the positions of each run in the share that has at least
+// `min_size` notes, and fewer than `too_long`. `visit` returns the least size that it wants from
+// then on.
 pub fn Grouping.each_run(
   self,
   coverage: Coverage,
+  share: Share,
   min_size: Int,
   too_long: Int,
   visit: fn(Int, [u32]) -> Int,
@@ -26,10 +45,7 @@ pub fn Grouping.each_run(
   match self {
     :in_lanes(sheet) => {
       var scratch = roll.Scratch.new()
-      for turn in 0..sheet.band_count() {
-        // A good leader saves work, so both ends come first. Most music repeats itself soon, but a
-        // very regular score has its best phrases at the longest shifts.
-        band = if turn % 2 == 0 { sheet.band_count() - 1 - turn / 2 } else { turn / 2 }
+      for band in share.bands(sheet.band_count()) {
         sheet.each_stretch(band, copy wanted, too_long, edit scratch, (shift, members, is_run) => {
           if is_run {
             if wanted <= members.size < too_long { wanted = visit(shift, members) }
@@ -46,6 +62,8 @@ pub fn Grouping.each_run(
       }
     }
     :by_sorting => {
+      if share.index > 0 { return }  // Sorting isn't shared out.
+
       uncovered = coverage.uncovered_positions()
       patterns.each_pattern(uncovered.map(at => coverage.notes[at]), min_size, (shift, indexes) => {
         pattern.clear()

@@ -7,10 +7,12 @@ type Runs = List<(Int, List<u32>)>
 
 fn runs_of(grouping: Grouping, coverage: Coverage, min_size: Int, too_long: Int) -> Runs {
   var found: Runs = []
-  grouping.each_run(coverage, min_size, too_long, (shift, run) => {
-    found.push((shift, copy run))
-    min_size
-  })
+  for index in 0..3 {
+    grouping.each_run(coverage, Share { index, count: 3 }, min_size, too_long, (shift, run) => {
+      found.push((shift, copy run))
+      min_size
+    })
+  }
 
   found.sorted()
 }

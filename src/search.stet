@@ -11,15 +11,23 @@
 
 import ./cover { Cover, Motif }
 import ./coverage { Coverage }
-import ./entries
-import ./judge { Leader, Scene, min_motif_size }
-import ./keys
+import ./entries { Tally }
+import ./judge { Scene, min_motif_size, min_size_to_match }
+import ./keys { Key }
 import ./pool { Changes, Pool }
 import ./recurrences { Finder, Places }
+import ./roll
+import ./runs { Grouping, Share }
 import ./score { Note, Score }
 
-// The runs that are kept between rounds may take this much memory.
-const usual_pool_bytes = 32 << 20
+// A long score's shifts are shared among this many pools, which run on all the cores.
+const pool_count = 8
+
+// These change only the time and memory that a search takes.
+data Limits {
+  pool_bytes: Int = 32 << 20,  // For the runs that are kept between rounds, in all.
+  notes_to_share: Int = 512,   // A shorter score isn't worth starting threads for.
+}
 
 pub fn compress(notes: Score) -> Cover {
   claim cover.stands_for(result, notes)
@@ -29,32 +37,82 @@ pub fn compress(notes: Score) -> Cover {
 
 // Returns the motifs in the order they were chosen. Each has its first note at time 0, at the pitch
 // of its first entry.
-fn find_motifs(notes: Score, pool_bytes: Int = usual_pool_bytes) -> List<Motif> {
+fn find_motifs(notes: Score, limits: Limits = Limits {}) -> List<Motif> {
   keyed = keys.of_score(notes)
-  var scene = Scene { coverage: Coverage.new(keyed), finder: Finder.new(keyed) }
-  var runs = Pool.new(keyed.size, pool_bytes), motifs = List<Motif>()
-  var places = Places.new(), tally = entries.Tally.new(keyed.size)
-  runs.start(scene)
-  var leader = runs.leader(), min_size = judge.min_size_to_match(leader.worth)
-  while not leader.phrase.is_empty() {
-    scene.finder.find_places(leader.phrase, edit places)
-    tally.count(scene.coverage, leader.phrase, places)
-    motifs.push(motif_of(keyed, leader.phrase, tally.starts))
-    for position in tally.new_notes { scene.coverage.cover(position) }
-
-    runs.revise(scene, Changes.of(keyed.size, tally.new_notes), min_size)
-    while runs.leader().phrase.is_empty() and min_size > min_motif_size {
-      min_size -= max(min_size / 4, 1)
-      runs.revise(scene, Changes.of(keyed.size, []), min_size)
-    }
-
-    leader = runs.leader()
+  var search = Search.new(keyed, limits), motifs = List<Motif>()
+  search.first_round()
+  while search.best_phrase() is some(phrase) {
+    changes = search.take_motif(phrase, edit motifs)
+    search.next_round(changes)
   }
 
   motifs
 }
 
-fn motif_of(notes: [keys.Key], phrase: [u32], start_positions: [u32]) -> Motif {
+type Search {
+  scene: Scene,
+  pools: List<Pool>,
+  min_size: Int = min_motif_size,  // Shorter phrases are left out, since they can't win yet.
+}
+
+fn Search.new(notes: [Key], limits: Limits) -> Search {
+  scene = Scene { coverage: Coverage.new(notes), finder: Finder.new(notes) }
+  can_share = roll.suits(scene.coverage) and notes.size >= limits.notes_to_share
+  count = if can_share { pool_count } else { 1 }
+  pools = List.filled_by(count, index => {
+    Pool.new(notes.size, Share { index, count }, limits.pool_bytes / count)
+  })
+
+  Search { scene, pools }
+}
+
+fn Search.first_round(edit self) {
+  grouping = Grouping.of(@scene.coverage)
+  @pools.parallel_each((_, edit pool) => pool.start(@scene, grouping))
+  for pool in @pools {
+    @min_size = max(@min_size, min_size_to_match(pool.leader().worth))
+  }
+}
+
+fn Search.next_round(edit self, changes: Changes) {
+  @revise_pools(changes)
+  while @best_phrase() is none and @min_size > min_motif_size {
+    @min_size -= max(@min_size / 4, 1)
+    @revise_pools(Changes.of(@scene.coverage.notes.size, []))
+  }
+}
+
+fn Search.revise_pools(edit self, changes: Changes) {
+  is_complete = @pools.all(pool => pool.has_runs_from(@min_size))
+  grouping: Grouping? = if is_complete { none } else { Grouping.of(@scene.coverage) }
+  @pools.parallel_each((_, edit pool) => pool.revise(@scene, changes, @min_size, grouping))
+}
+
+fn Search.best_phrase(self) -> List<u32>? {
+  var best = 0
+  for index, pool in @pools {
+    rival = pool.leader()
+    if not rival.phrase.is_empty()
+        and @pools[best].leader().loses_to(rival.phrase, rival.shift, rival.worth) {
+      best = index
+    }
+  }
+
+  phrase = @pools[best].leader().phrase
+  if phrase.is_empty() { none } else { phrase }
+}
+
+fn Search.take_motif(edit self, phrase: [u32], edit motifs: List<Motif>) -> Changes {
+  notes = @scene.coverage.notes
+  var places = Places.new(), tally = Tally.new(notes.size)
+  @scene.finder.find_places(phrase, edit places)
+  tally.count(@scene.coverage, phrase, places)
+  motifs.push(motif_of(notes, phrase, tally.starts))
+  for position in tally.new_notes { @scene.coverage.cover(position) }
+  Changes.of(@scene.coverage.notes.size, tally.new_notes)
+}
+
+fn motif_of(notes: [Key], phrase: [u32], start_positions: [u32]) -> Motif {
   starts = start_positions.map(position => keys.to_note(notes[position]))
   head = Note { time: 0, pitch: starts[0].pitch }
   to_head = keys.of_note(head) - notes[phrase[0]]

@@ -156,8 +156,13 @@ fn plain_search(unordered: Score) -> List<List<List<Note>>> {
 // The small pools are too full to keep their runs, in the early rounds or in all of them.
 fn expect_plain_motifs(notes: Score) {
   expected = plain_search(notes)
-  for pool_bytes in [usual_pool_bytes, 1000, 0] {
-    found = find_motifs(notes, pool_bytes)
+  for limits in [
+    Limits {},
+    Limits { notes_to_share: 0 },
+    Limits { notes_to_share: 0, pool_bytes: 2000 },
+    Limits { pool_bytes: 0 },
+  ] {
+    found = find_motifs(notes, limits)
     expect found.map(motif => motif.shifts.map(shift => motif.entry(shift))) == expected
   }
 }
