@@ -3,7 +3,8 @@
 // Every key has a bit, so a lookup needs no search. A score with long silences keeps only the words
 // that have a note, and finds those by a map.
 
-import ./keys { Key }
+import hint
+import ./keys { Key, Offset }
 
 // With more words than this for each note, they're found by the map.
 const most_words_per_note = 64
@@ -12,27 +13,27 @@ pub type Coverage {
   pub readonly notes: [Key],
   pub readonly is_covered: List<Bool>,  // By position.
   pub readonly uncovered_count: Int,
-  slots: Map<Int, u32>?,  // Where each word is kept, unless it's simply at its own number.
-  note_bits: List<u64>,   // This and the next two are by slot, and the last slot is empty.
+  direct_words: Size,  // This many words are kept at their own number, and any others by `slots`.
+  slots: Map<Int, u32>,
+  note_bits: List<u64>,  // This and the next two are by slot, and the last slot is empty.
   uncovered_bits: List<u64>,
   first_positions: List<u32>,
 }
 
 // `notes` has to be ascending.
 pub fn Coverage.new(notes: [Key]) -> Coverage {
-  var size = (notes.last() else 0) / 64 + 1
-  var slots: Map<Int, u32>? = none
-  if size > most_words_per_note * notes.size {
-    var used = Map<Int, u32>()
-    for key in notes { _ = used.get_or_insert(key / 64, u32(used.size)) }
-    size = used.size
-    slots = used
+  var direct_words = (notes.last() else 0) / 64 + 1, slots = Map<Int, u32>()
+  if direct_words > most_words_per_note * notes.size {
+    direct_words = 0
+    for key in notes { _ = slots.get_or_insert(key / 64, u32(slots.size)) }
   }
 
+  size = direct_words + slots.size
   var coverage = Coverage {
     notes,
     is_covered: List.filled(notes.size, false),
     uncovered_count: notes.size,
+    direct_words,
     slots,
     note_bits: List.filled(size + 1, u64(0)),
     uncovered_bits: [],
@@ -51,15 +52,22 @@ pub fn Coverage.new(notes: [Key]) -> Coverage {
 
 // The key may be any number, such as a note's key after a shift that takes it out of range.
 inline fn Coverage.slot_of(self, key: Int) -> Size {
-  word = key >> 6
-  empty = @note_bits.size - 1
-  if @slots is some(slots) { return slots.get(word) else empty }
-  if 0 <= word < empty { word } else { empty }
+  word = u64.wrap(key >> 6)
+  if word < u64(@direct_words) { return Int(word) }
+  hint.cold_path()
+  @mapped_slot_of(key)
+}
+
+fn Coverage.mapped_slot_of(self, key: Int) -> Size {
+  hint.no_inline()
+  @slots.get(key >> 6) else @note_bits.size - 1
 }
 
 fn bit_of(key: Int) -> u64 { u64(1) << (key & 63) }
 
-pub inline fn Coverage.has(self, key: Int) -> Bool { @note_bits[@slot_of(key)] & bit_of(key) != 0 }
+pub inline fn Coverage.has(self, key: Int) -> Bool {
+  (@note_bits[@slot_of(key)] >> (key & 63)) & 1 == 1
+}
 
 // Returns none if the score has no such note.
 pub inline fn Coverage.position_of(self, key: Int) -> u32? {
@@ -71,26 +79,13 @@ pub inline fn Coverage.position_of(self, key: Int) -> u32? {
 
 // Returns 1 if the score has this note and no motif covers it, and otherwise 0. Loops add that up,
 // since it's hard to predict.
-inline fn Coverage.one_if_uncovered(self, key: Int) -> Int {
+pub inline fn Coverage.one_if_uncovered(self, key: Int) -> Int {
   Int((@uncovered_bits[@slot_of(key)] >> (key & 63)) & 1)
 }
 
-// Counts the offsets that lead from this key to an uncovered note.
-pub inline fn Coverage.count_uncovered(self, from: Key, offsets: [Int]) -> Int {
-  offsets.sum(offset => @one_if_uncovered(from + offset))
-}
-
-// Moves to the front the positions that are in the shift's pattern, and returns how many there are.
-// Those are the uncovered notes that the shift takes to another uncovered note.
-pub simd fn Coverage.keep_in_pattern(self, shift: Int, edit positions: [u32]) -> Size {
-  var size = 0
-  for i in 0..positions.size {
-    position = positions[i]
-    positions[size] = position
-    size += @one_if_uncovered(@notes[position] + shift) & Int(not @is_covered[position])
-  }
-
-  size
+// Returns 1 if the note is in the shift's pattern, which needs it and its partner to be uncovered.
+pub inline fn Coverage.one_if_in_pattern(self, position: Int, shift: Offset) -> Int {
+  @one_if_uncovered(@notes[position] + shift) & Int(not @is_covered[position])
 }
 
 pub fn Coverage.uncovered_positions(self) -> List<u32> {

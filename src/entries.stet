@@ -1,6 +1,7 @@
 // Works out which of a phrase's occurrences would be its entries, if it became the next motif.
 
 import ./coverage { Coverage }
+import ./keys { Offset }
 import ./recurrences { Places }
 import ./worth { Grade, Worth }
 
@@ -10,7 +11,7 @@ pub type Tally {
   pub readonly new_notes: List<u32> = [],  // The positions that the entries would cover.
   is_taken: List<Bool>,  // Whether each position is in `new_notes`.
   by_uncovered: List<u32> = [],  // How many occurrences have each number of uncovered notes.
-  offsets: List<Int> = [],  // From the anchor to each of the phrase's notes.
+  offsets: List<Offset> = [],  // From the anchor to each of the phrase's notes.
   landed: List<u32> = [],
 }
 
@@ -32,11 +33,14 @@ pub simd fn Tally.count(edit self, coverage: Coverage, phrase: [u32], places: Pl
   (to_first, to_last) = (@offsets[0], @offsets[phrase.size - 1])
   places.each(place => {
     // A false place is usually wrong at an end, which was too far from the anchor to have a row.
-    if not (coverage.has(notes[place] + to_first) & coverage.has(notes[place] + to_last)) { return }
+    if phrase.size > 5
+        and not (coverage.has(notes[place] + to_first) & coverage.has(notes[place] + to_last)) {
+      return
+    }
 
     // Most occurrences are too well covered, which is quicker to find out than whether they're
     // real.
-    uncovered = coverage.count_uncovered(notes[place], @offsets)
+    uncovered = @offsets.sum(offset => coverage.one_if_uncovered(notes[place] + offset))
     if 2 * uncovered > phrase.size { @try_occurrence(coverage, notes[place], uncovered) }
   })
 }

@@ -10,6 +10,9 @@ const stride = 256
 
 pub type Key = Int where 0 <= it < 1 << 40
 
+// The difference between two keys, which stands for a shift.
+pub type Offset = Int where -(1 << 41) < it < 1 << 41
+
 // Returns the keys of a score in ascending order. A note's index in this list is its position.
 pub fn of_score(notes: Score) -> List<Key> { in_order(notes).map(of_note) }
 

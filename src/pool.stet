@@ -3,8 +3,10 @@
 // Covering notes can only shorten a run or break it up, so the pairs needn't be grouped again. A
 // round tries just the runs that have lost a note, and those whose grade says that they might win.
 
+import hint
 import ./coverage { Coverage }
 import ./judge { Judge, Leader, Scene, min_motif_size, min_size_to_match }
+import ./keys { Offset }
 import ./runs { Grouping, Share }
 import ./worth { Grade }
 
@@ -38,9 +40,8 @@ data Run {
 
 const bytes_per_run = 16
 
-fn Changes.may_touch(self, run: Run) -> Bool {
-  min(@distances[run.first], @distances[run.partner]) <= run.span
-}
+// Runs are sorted out this many at a time, between looks at the leader.
+const batch_size = 128
 
 pub type Pool {
   share: Share,
@@ -55,7 +56,14 @@ pub type Pool {
 }
 
 pub fn Pool.new(note_count: Size, share: Share, most_bytes: Int) -> Pool {
-  Pool { share, most_bytes, judge: Judge.new(note_count) }
+  var pool = Pool { share, most_bytes, judge: Judge.new(note_count) }
+
+  // Lists that grew by themselves would leave old copies behind. Room that isn't used costs
+  // nothing.
+  pairs = note_count * note_count / 2
+  pool.runs.reserve(min(most_bytes / bytes_per_run, pairs / min_motif_size))
+  pool.gaps.reserve(min(most_bytes, pairs))
+  pool
 }
 
 pub fn Pool.leader(self) -> read Leader { @judge.leader }
@@ -93,49 +101,87 @@ pub fn Pool.revise(edit self, scene: Scene, changes: Changes, min_size: Int, gro
 }
 
 // Drops each piece of a broken run that has fewer than `min_size` notes.
-fn Pool.revise_kept(edit self, scene: Scene, changes: Changes, min_size: Int) {
-  var kept = 0, broken_off = List<Run>(), positions = List<u32>()
-  for i in 0..@runs.size {
-    run = @runs[i]
-    if not changes.may_touch(run) and run.grade < @judge.leading_grade {
-      @runs[kept] = run
-      kept += 1
-      continue
-    }
+simd fn Pool.revise_kept(edit self, scene: Scene, changes: Changes, min_size: Int) {
+  coverage = scene.coverage
+  var kept = 0, broken_off = List<Run>(), positions = List.filled(coverage.notes.size, u32(0))
+  var due = [Run { first: 0, partner: 0, span: 0, grade: 0, gaps_start: 0 }; batch_size]
+  for start in 0..@runs.size by batch_size {
+    end = min(start + batch_size, @runs.size)
+    due_count =
+      take_due(edit @runs[kept..end], start - kept, changes, @judge.leading_grade, edit due)
+    kept += end - start - due_count
+    for run in due[..due_count] { @gaps.prefetch(run.gaps_start) }
+    for run in due[..due_count] {
+      shift = coverage.notes[run.partner] - coverage.notes[run.first]
+      (size, old_size) =
+        read_remains(coverage, run.first, @gaps[run.gaps_start..], shift, edit positions)
+      if size == old_size and run.grade < @judge.leading_grade {
+        if kept == end { broken_off.push(run) } else { @runs[kept] = run }
+        kept = min(kept + 1, end)
+        continue
+      }
 
-    shift = scene.coverage.notes[run.partner] - scene.coverage.notes[run.first]
-    @read(run, edit positions)
-    size = scene.coverage.keep_in_pattern(shift, edit positions)
-    if size == positions.size and run.grade < @judge.leading_grade {
-      @runs[kept] = run
-      kept += 1
-      continue
+      // The pieces take the old run's place in `gaps`.
+      var gaps_start = Int(run.gaps_start)
+      runs.cut(positions[..size], min_size, piece => {
+        grade = @judge.try_run(scene, piece, shift)
+        revised = @write(coverage, piece, shift, grade, gaps_start)
+        gaps_start += piece.size
+        if kept == end { broken_off.push(revised) } else { @runs[kept] = revised }
+        kept = min(kept + 1, end)
+      })
     }
-
-    // The pieces take the old run's place in `gaps`.
-    var gaps_start = Int(run.gaps_start)
-    runs.cut(positions[..size], min_size, piece => {
-      grade = @judge.try_run(scene, piece, shift)
-      revised = @write(scene.coverage, piece, shift, grade, gaps_start)
-      gaps_start += piece.size
-      if kept > i { return broken_off.push(revised) }
-      @runs[kept] = revised
-      kept += 1
-    })
   }
 
   @runs.truncate(kept)
   @runs.extend(broken_off)
 }
 
-fn Pool.read(self, run: Run, edit positions: List<u32>) {
-  positions.clear()
-  var position = run.first
-  for gap in @gaps[run.gaps_start..] {
-    positions.push(position)
-    if gap == 0 { break }
+// Of the runs from `start` on, moves those that have to be tried again to `due`, and returns how
+// many there are. The rest move to the front. Which is which is hard to predict, so it doesn't
+// branch.
+fn take_due(
+  edit runs: [Run],
+  start: Size,
+  changes: Changes,
+  leading: Grade,
+  edit due: [Run],
+) -> Size {
+  hint.no_inline()
+
+  distances = changes.distances[..]
+  var count = 0
+  for i in start..runs.size {
+    run = copy runs[i]
+    runs[i - start - count] = run
+    due[count] = run
+    is_touched = min(distances[run.first], distances[run.partner]) <= run.span
+    count += Int(is_touched | (run.grade >= leading))
+  }
+
+  count
+}
+
+// Puts the notes of a run that are still in its pattern at the front of `positions`. Returns how
+// many there are, and how many it had.
+simd fn read_remains(
+  coverage: Coverage,
+  first: u32,
+  gaps: [u8],
+  shift: Offset,
+  edit positions: [u32],
+) -> (Size, Size) {
+  hint.no_inline()
+
+  var size = 0, position = first
+  for i, gap in gaps {
+    positions[size] = position
+    size += coverage.one_if_in_pattern(position, shift)
+    if gap == 0 { return (size, i + 1) }
     position += gap
   }
+
+  panic("a run's gaps end with 0")
 }
 
 fn Pool.add(edit self, scene: Scene, run: [u32], shift: Int) {

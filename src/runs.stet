@@ -1,8 +1,10 @@
 // Finds the runs of the uncovered notes' maximal translatable patterns. A run is a part of a
 // pattern in which no note is more than the widest gap after the one before.
 
+import hint
 import ./coverage { Coverage }
 import ./judge { widest_gap }
+import ./keys { Offset }
 import ./patterns
 import ./roll { Roll }
 
@@ -54,7 +56,7 @@ pub fn Grouping.each_run(
 
           pattern.clear()
           pattern.extend(members)
-          size = coverage.keep_in_pattern(shift, edit pattern)
+          size = keep_in_pattern(coverage, shift, edit pattern)
           cut(pattern[..size], wanted, run => {
             if run.size < too_long { wanted = visit(shift, run) }
           })
@@ -74,6 +76,20 @@ pub fn Grouping.each_run(
       })
     }
   }
+}
+
+// Moves to the front the positions that are in the shift's pattern, and returns how many there are.
+simd fn keep_in_pattern(coverage: Coverage, shift: Offset, edit positions: [u32]) -> Size {
+  hint.no_inline()
+
+  var size = 0
+  for i in 0..positions.size {
+    position = positions[i]
+    positions[size] = position
+    size += coverage.one_if_in_pattern(position, shift)
+  }
+
+  size
 }
 
 // Cuts ascending positions at each wide gap, and visits the runs of at least `min_size` notes.
