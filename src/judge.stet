@@ -71,7 +71,7 @@ pub fn Judge.start_round(edit self, min_size: Int) {
   @forget_verdicts()
 }
 
-fn Judge.set_leader(edit self, take leader: Leader) {
+pub fn Judge.set_leader(edit self, take leader: Leader) {
   @leading_grade = leader.worth.grade()
   @leader = leader
 }

@@ -43,6 +43,9 @@ const bytes_per_run = 16
 // Runs are sorted out this many at a time, between looks at the leader.
 const batch_size = 128
 
+// Few runs are this long by chance.
+const scouted_size = 16
+
 pub type Pool {
   share: Share,
   runs: List<Run> = [],
@@ -68,11 +71,22 @@ pub fn Pool.new(note_count: Size, share: Share, most_bytes: Int) -> Pool {
 
 pub fn Pool.leader(self) -> read Leader { @judge.leader }
 
-// Holds the first round. Nothing is known yet of how long a run has to be, so it asks for longer
-// ones as the leader gets better. A few short ones stay in the pool, and do no harm.
-pub fn Pool.start(edit self, scene: Scene, grouping: Grouping) {
-  @kept_from_size = min_motif_size
-  grouping.each_run(scene.coverage, copy @share, min_motif_size, Int.max_value(), (shift, run) => {
+// Looks for a good phrase among a few long runs, so that the first round can skip the short ones.
+pub fn Pool.scout(edit self, scene: Scene, grouping: Grouping) {
+  sample = Share { ..@share, is_sample: true }
+  grouping.each_run(scene.coverage, sample, scouted_size, Int.max_value(), (shift, run) => {
+    _ = @judge.try_run(scene, run, shift)
+    scouted_size
+  })
+}
+
+// Holds the first round, in which it asks for longer runs as the leader gets better. A few short
+// ones stay in the pool, and do no harm.
+pub fn Pool.start(edit self, scene: Scene, grouping: Grouping, scouted: Leader) {
+  @judge.set_leader(scouted)
+  min_size = min_size_to_match(scouted.worth)
+  @kept_from_size = min_size
+  grouping.each_run(scene.coverage, copy @share, min_size, Int.max_value(), (shift, run) => {
     @add(scene, run, shift)
     min_size_to_match(@judge.leader.worth)
   })

@@ -12,7 +12,7 @@
 import ./cover { Cover, Motif }
 import ./coverage { Coverage }
 import ./entries { Tally }
-import ./judge { Scene, min_motif_size, min_size_to_match }
+import ./judge { Leader, Scene, min_motif_size, min_size_to_match }
 import ./keys { Key }
 import ./pool { Changes, Pool }
 import ./recurrences { Finder, Places }
@@ -41,8 +41,8 @@ fn find_motifs(notes: Score, limits: Limits = Limits {}) -> List<Motif> {
   keyed = keys.of_score(notes)
   var search = Search.new(keyed, limits), motifs = List<Motif>()
   search.first_round()
-  while search.best_phrase() is some(phrase) {
-    changes = search.take_motif(phrase, edit motifs)
+  while not search.leader().phrase.is_empty() {
+    changes = search.take_leader(edit motifs)
     search.next_round(changes)
   }
 
@@ -68,15 +68,15 @@ fn Search.new(notes: [Key], limits: Limits) -> Search {
 
 fn Search.first_round(edit self) {
   grouping = Grouping.of(@scene.coverage)
-  @pools.parallel_each((_, edit pool) => pool.start(@scene, grouping))
-  for pool in @pools {
-    @min_size = max(@min_size, min_size_to_match(pool.leader().worth))
-  }
+  @pools.parallel_each((_, edit pool) => pool.scout(@scene, grouping))
+  scouted = copy @leader()
+  @pools.parallel_each((_, edit pool) => pool.start(@scene, grouping, scouted))
+  @min_size = min_size_to_match(@leader().worth)
 }
 
 fn Search.next_round(edit self, changes: Changes) {
   @revise_pools(changes)
-  while @best_phrase() is none and @min_size > min_motif_size {
+  while @leader().phrase.is_empty() and @min_size > min_motif_size {
     @min_size -= max(@min_size / 4, 1)
     @revise_pools(Changes.of(@scene.coverage.notes.size, []))
   }
@@ -88,7 +88,7 @@ fn Search.revise_pools(edit self, changes: Changes) {
   @pools.parallel_each((_, edit pool) => pool.revise(@scene, changes, @min_size, grouping))
 }
 
-fn Search.best_phrase(self) -> List<u32>? {
+fn Search.leader(self) -> read Leader {
   var best = 0
   for index, pool in @pools {
     rival = pool.leader()
@@ -98,11 +98,11 @@ fn Search.best_phrase(self) -> List<u32>? {
     }
   }
 
-  phrase = @pools[best].leader().phrase
-  if phrase.is_empty() { none } else { phrase }
+  @pools[best].leader()
 }
 
-fn Search.take_motif(edit self, phrase: [u32], edit motifs: List<Motif>) -> Changes {
+fn Search.take_leader(edit self, edit motifs: List<Motif>) -> Changes {
+  phrase = copy @leader().phrase
   notes = @scene.coverage.notes
   var places = Places.new(), tally = Tally.new(notes.size)
   @scene.finder.find_places(phrase, edit places)
