@@ -1,58 +1,93 @@
-// Works out which of a phrase's occurrences would be its entries, if it became the next motif.
+// Works out which of a phrase's occurrences would be its entries, if it became the next motif. An
+// occurrence only counts as an entry if more than half of its notes are new.
 
+import hint
 import ./coverage { Coverage }
-import ./keys { Offset }
+import ./keys { Key, Offset }
 import ./recurrences { Places }
 import ./worth { Grade, Worth }
 
-// The result for the last phrase that was counted. Its lists are kept to be used again.
+// A place where the phrase may occur, and how many uncovered notes it would land on there.
+data Sighting { anchor: Key, uncovered: u32 }
+
+// The results for the last phrase that was surveyed. Its lists are kept to be used again.
 pub type Tally {
-  pub readonly starts: List<u32> = [],  // The position at which each entry starts.
+  pub readonly starts: List<u32> = [],     // The position at which each entry starts.
   pub readonly new_notes: List<u32> = [],  // The positions that the entries would cover.
-  is_taken: List<Bool>,  // Whether each position is in `new_notes`.
-  by_uncovered: List<u32> = [],  // How many occurrences have each number of uncovered notes.
-  offsets: List<Offset> = [],  // From the anchor to each of the phrase's notes.
+  is_taken: List<Bool>,                    // Whether each position is in `new_notes`.
+  offsets: List<Offset> = [],              // From the anchor to each of the phrase's notes.
+  sightings: List<Sighting> = [],
+  by_uncovered: List<u32> = [],  // How many sightings have each number of uncovered notes.
   landed: List<u32> = [],
 }
 
 pub fn Tally.new(note_count: Size) -> Tally { Tally { is_taken: List.filled(note_count, false) } }
 
-// Goes through the occurrences from the earliest on. One only counts as an entry if more than half
-// of its notes are new.
-pub simd fn Tally.count(edit self, coverage: Coverage, phrase: [u32], places: Places) {
+// Returns a grade that the phrase can't exceed, now or when more notes are covered. Its worth
+// itself may rise, by losing a poor entry. So this takes just its best places, as if none
+// overlapped.
+pub simd fn Tally.survey(
+  edit self,
+  coverage: Coverage,
+  phrase: [u32],
+  edit places: Places,
+) -> Grade {
+  notes = coverage.notes
+  @offsets.clear()
+  for position in phrase {
+    @offsets.push(notes[position] - notes[phrase[places.anchor]])
+  }
+
+  // A false place is usually wrong at an end, which was too far from the anchor to have a row.
+  (to_first, to_last) = (@offsets[0], @offsets[phrase.size - 1])
+  @sightings.clear()
+  places.each(place => @sightings.push(Sighting { anchor: notes[place], uncovered: 0 }))
+  if phrase.size > 5 {
+    @sightings.retain(at => coverage.has(at.anchor + to_first) & coverage.has(at.anchor + to_last))
+  }
+
+  for offset in @offsets { add_uncovered(edit @sightings, coverage, offset) }
+
+  @by_uncovered.clear()
+  @by_uncovered.grow_to(phrase.size + 1, 0)
+  for sighting in @sightings { @by_uncovered[sighting.uncovered] += 1 }
+  var best: Grade = 0, entries = 0, new_notes = 0
+  for uncovered in reverse phrase.size / 2 + 1..=phrase.size {
+    if @by_uncovered[uncovered] == 0 { continue }
+    entries += @by_uncovered[uncovered]
+    new_notes += uncovered * @by_uncovered[uncovered]
+    best = max(best, Worth.of(phrase.size, entries, new_notes).grade())
+  }
+
+  best
+}
+
+simd fn add_uncovered(edit sightings: [Sighting], coverage: Coverage, offset: Offset) {
+  hint.no_inline()
+  for edit at in sightings {
+    at.uncovered += u32(coverage.one_if_uncovered(at.anchor + offset))
+  }
+}
+
+// Goes through the occurrences from the earliest on, and returns the phrase's worth.
+pub simd fn Tally.choose_entries(edit self, coverage: Coverage) -> Worth {
   for position in @new_notes { @is_taken[position] = false }
   @starts.clear()
   @new_notes.clear()
-  @by_uncovered.clear()
-  @by_uncovered.grow_to(phrase.size + 1, 0)
-
-  notes = coverage.notes
-  anchor = notes[phrase[places.anchor]]
-  @offsets.clear()
-  for position in phrase { @offsets.push(notes[position] - anchor) }
-  (to_first, to_last) = (@offsets[0], @offsets[phrase.size - 1])
-  places.each(place => {
-    // A false place is usually wrong at an end, which was too far from the anchor to have a row.
-    if phrase.size > 5
-        and not (coverage.has(notes[place] + to_first) & coverage.has(notes[place] + to_last)) {
-      return
-    }
-
-    // Most occurrences are too well covered, which is quicker to find out than whether they're
-    // real.
-    uncovered = @offsets.sum(offset => coverage.one_if_uncovered(notes[place] + offset))
-    if 2 * uncovered > phrase.size { @try_occurrence(coverage, notes[place], uncovered) }
-  })
+  @sightings.retain(at => 2 * Int(at.uncovered) > @offsets.size)
+  @sightings.sort_by_int(at => at.anchor)
+  for i in 0..@sightings.size { @try_entry(coverage, copy @sightings[i]) }
+  Worth.of(@offsets.size, @starts.size, @new_notes.size)
 }
 
-inline fn Tally.try_occurrence(edit self, coverage: Coverage, anchor: Int, uncovered: Int) {
+inline fn Tally.try_entry(edit self, coverage: Coverage, at: Sighting) {
   @landed.clear()
   for offset in @offsets {
-    @landed.push(coverage.position_of(anchor + offset) else return)
+    @landed.push(coverage.position_of(at.anchor + offset) else return)
   }
 
-  @by_uncovered[uncovered] += 1
-  if 2 * (uncovered - @landed.count(position => @is_taken[position])) <= @offsets.size { return }
+  new_count = at.uncovered - @landed.count(position => @is_taken[position])
+  if 2 * new_count <= @offsets.size { return }
 
   @starts.push(@landed[0])
   for position in @landed {
@@ -60,21 +95,4 @@ inline fn Tally.try_occurrence(edit self, coverage: Coverage, anchor: Int, uncov
       @new_notes.push(position)
     }
   }
-}
-
-pub fn Tally.worth(self) -> Worth { Worth.of(@offsets.size, @starts.size, @new_notes.size) }
-
-// Returns a grade that the phrase can't exceed, now or when more notes are covered. Its worth
-// itself may rise, by losing a poor entry. So this takes just its best occurrences, as if none
-// overlapped.
-pub fn Tally.lasting_grade(self) -> Grade {
-  size = @offsets.size
-  var best: Grade = 0, entries = 0, new_notes = 0
-  for uncovered in reverse size / 2 + 1..=size {
-    entries += @by_uncovered[uncovered]
-    new_notes += uncovered * @by_uncovered[uncovered]
-    best = max(best, Worth.of(size, entries, new_notes).grade())
-  }
-
-  best
 }

@@ -3,19 +3,20 @@ import ./recurrences { Finder }
 import ./samples { Crowded, crowded_score }
 import ./score { parse }
 
-fn Tally.find_and_count(edit self, coverage: Coverage, phrase: [u32]) {
+fn Tally.find_and_count(edit self, coverage: Coverage, phrase: [u32]) -> (Grade, Worth) {
   var places = Places.new()
   Finder.new(coverage.notes).find_places(phrase, edit places)
-  @count(coverage, phrase, places)
+  grade = @survey(coverage, phrase, edit places)
+  (grade, @choose_entries(coverage))
 }
 
 test "an occurrence is an entry only if more than half of its notes are new" {
   notes = keys.of_score(parse("0 60\n1 60\n2 60\n3 60\n4 60\n5 60\n6 60\n7 60"))
   var coverage = Coverage.new(notes), tally = Tally.new(notes.size)
   coverage.cover(0)
-  tally.find_and_count(coverage, [1, 2, 3])
+  (_, found) = tally.find_and_count(coverage, [1, 2, 3])
   expect tally.starts == [0, 2, 4] and tally.new_notes == [1, 2, 3, 4, 5, 6]
-  expect tally.worth() == Worth { new_notes: 6, cost: 7 }
+  expect found == Worth { new_notes: 6, cost: 7 }
 }
 
 test "whatever is covered later, a phrase never exceeds its lasting grade" (
@@ -29,9 +30,9 @@ test "whatever is covered later, a phrase never exceeds its lasting grade" (
   phrase = List.filled_by(size, i => u32(i))
   var coverage = Coverage.new(notes), tally = Tally.new(notes.size), lowest = u16.max_value()
   for position in Set.of(covered.map(number => u32(number % notes.size))) {
-    tally.find_and_count(coverage, phrase)
-    lowest = min(lowest, tally.lasting_grade())
-    expect tally.worth().grade() <= lowest
+    (grade, found) = tally.find_and_count(coverage, phrase)
+    lowest = min(lowest, grade)
+    expect found.grade() <= lowest
     coverage.cover(position)
   }
 }

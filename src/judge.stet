@@ -49,7 +49,8 @@ pub fn min_size_to_match(rival: Worth) -> Int {
   max(rival.new_notes / rival.cost + 1, min_motif_size)
 }
 
-data Verdict { worth: Worth, lasting_grade: Grade }
+// The worth is none if the grade was already below the leader's.
+data Verdict { grade: Grade, worth: Worth? = none }
 
 pub type Judge {
   pub readonly leader: Leader = Leader.before_any(min_motif_size),
@@ -137,24 +138,23 @@ fn Judge.try_closely(edit self, scene: Scene, phrase: [u32], shift: Int) -> Grad
   notes = scene.coverage.notes
   @shape.clear()
   for position in phrase[1..] { @shape.push(notes[position] - notes[phrase[0]]) }
-  if @verdicts.get(@shape) is some(known) { return @apply(copy known, phrase, shift) }
+  verdict = @verdicts.get(@shape) else @first_verdict(scene, phrase)
+  if verdict.worth is some(found) and @leader.loses_to(phrase, shift, found) {
+    @set_leader(Leader { phrase: copy phrase, shift, worth: found })
+  }
 
+  verdict.grade
+}
+
+fn Judge.first_verdict(edit self, scene: Scene, phrase: [u32]) -> Verdict {
   scene.finder.find_places(phrase, edit @places)
-  grade = scene.grade_for_occurrences(phrase.size, @places.count)
-  if grade < @leading_grade { return grade }
+  var verdict = Verdict { grade: scene.grade_for_occurrences(phrase.size, @places.count) }
+  if verdict.grade < @leading_grade { return verdict }
 
-  @tally.count(scene.coverage, phrase, @places)
-  verdict = Verdict { worth: @tally.worth(), lasting_grade: @tally.lasting_grade() }
+  verdict.grade = @tally.survey(scene.coverage, phrase, edit @places)
+  if verdict.grade >= @leading_grade { verdict.worth = @tally.choose_entries(scene.coverage) }
   if @remembered_notes > most_remembered_notes { @forget_verdicts() }
   @verdicts[@shape] = verdict
   @remembered_notes += phrase.size
-  @apply(verdict, phrase, shift)
-}
-
-fn Judge.apply(edit self, verdict: Verdict, phrase: [u32], shift: Int) -> Grade {
-  if @leader.loses_to(phrase, shift, verdict.worth) {
-    @set_leader(Leader { phrase: copy phrase, shift, worth: verdict.worth })
-  }
-
-  verdict.lasting_grade
+  verdict
 }

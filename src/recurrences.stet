@@ -95,25 +95,36 @@ pub simd fn Finder.most_occurrences(self, phrase: [u32]) -> Int {
   total(counts)
 }
 
+data Word { bits: u64, first: u32 }
+
 // The positions on which one note of a phrase may land.
 pub type Places {
   pub readonly anchor: Size = 0,  // That note's index in the phrase.
   pub readonly count: Int = 0,
   row: List<Bits> = [],
+  queue: List<Word> = [],
 }
 
 pub fn Places.new() -> Places { Places {} }
 
-// Visits the positions in ascending order.
-pub inline fn Places.each(self, visit: fn(Int)) {
+// Visits the positions in no particular order. Which words have any is hard to predict, so each
+// word goes in a queue that only moves on if it isn't 0, and gives up one bit for each visit.
+pub inline fn Places.each(edit self, visit: fn(u32)) {
+  @queue.grow_to(@count + 1, Word { bits: 0, first: 0 })
+  edit queue = @queue[..@count + 1]
+  var size = 0
   for i, bits in @row {
     for k in 0..8 {
-      var word = bits[k]
-      while word != 0 {
-        visit(512 * i + 64 * k + word.trailing_zeros())
-        word &= word - 1
-      }
+      queue[size] = Word { bits: bits[k], first: u32(512 * i + 64 * k) }
+      size += Int(bits[k] != 0)
     }
+  }
+
+  for i in 0..@count {
+    word = copy queue[i]
+    visit(word.first + u32(word.bits.trailing_zeros()))
+    queue[size] = Word { bits: word.bits & (word.bits -% 1), first: word.first }
+    size += Int(queue[size].bits != 0)
   }
 }
 

@@ -3,10 +3,10 @@ import ./score { Note, Score, in_order, parse }
 
 // Returns the positions of each occurrence that's at one of the finder's places.
 fn occurrences(finder: Finder, phrase: [u32]) -> List<List<u32>> {
-  var found = Places.new(), places = List<Int>()
+  var found = Places.new(), places = List<u32>()
   finder.find_places(phrase, edit found)
   found.each(place => places.push(place))
-  expect found.count == places.size
+  places.sort()
   anchor = finder.notes[phrase[found.anchor]]
   landings = places.map(place => phrase.filter_map(position => {
     target = finder.notes[position] - anchor + finder.notes[place]

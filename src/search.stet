@@ -106,7 +106,8 @@ fn Search.take_leader(edit self, edit motifs: List<Motif>) -> Changes {
   notes = @scene.coverage.notes
   var places = Places.new(), tally = Tally.new(notes.size)
   @scene.finder.find_places(phrase, edit places)
-  tally.count(@scene.coverage, phrase, places)
+  _ = tally.survey(@scene.coverage, phrase, edit places)
+  _ = tally.choose_entries(@scene.coverage)
   motifs.push(motif_of(notes, phrase, tally.starts))
   for position in tally.new_notes { @scene.coverage.cover(position) }
   Changes.of(@scene.coverage.notes.size, tally.new_notes)
