@@ -25,14 +25,15 @@ pub data Scene { coverage: Coverage, finder: Finder }
 // The best phrase of a round so far, and the shift whose pattern it came from.
 pub data Leader { phrase: List<u32>, shift: Int, worth: Worth }
 
-// A round starts with an empty phrase, which is worth more than any that has too few notes to be
-// tried. It loses a tie, unless that would only break even.
+// Returns the worth that a phrase needs in a round that leaves out those of fewer notes than this.
+pub fn worth_to_win(min_size: Int) -> Worth {
+  if min_size == min_motif_size { break_even } else { Worth { new_notes: min_size - 1, cost: 1 } }
+}
+
+// A round starts with an empty phrase. It loses a tie, unless that would only break even.
 fn Leader.before_any(min_size: Int) -> Leader {
-  if min_size == min_motif_size {
-    Leader { phrase: [], shift: Int.max_value(), worth: break_even }
-  } else {
-    Leader { phrase: [], shift: 0, worth: Worth { new_notes: min_size - 1, cost: 1 } }
-  }
+  shift = if min_size == min_motif_size { Int.max_value() } else { 0 }
+  Leader { phrase: [], shift, worth: worth_to_win(min_size) }
 }
 
 // A tie goes to the longer shift, then to the earlier phrase, and then to the longer one. So the
@@ -89,18 +90,18 @@ pub fn Judge.try_run(edit self, scene: Scene, run: [u32], shift: Int) -> Grade {
 
 // Tries the phrase, and then the pieces that it's cut into at `gap` or a narrower one.
 fn Judge.try_with_pieces(edit self, scene: Scene, phrase: [u32], shift: Int, gap: Int) -> Grade {
-  if phrase.size < min_motif_size { return 0 }
-  if grade_for_size(phrase.size) < @leading_grade { return grade_for_size(phrase.size) }
+  if @rules_out(phrase.size) is some(low) { return low }
 
   var grade = @try_phrase(scene, phrase, shift), cut = gap
+  if @rules_out(phrase.size - 1) is some(low) { return max(grade, low) }
+
   var longest = longest_piece(phrase, cut)
   while longest == phrase.size {
     cut /= 2
     longest = longest_piece(phrase, cut)
   }
 
-  if longest < min_motif_size { return grade }
-  if grade_for_size(longest) < @leading_grade { return max(grade, grade_for_size(longest)) }
+  if @rules_out(longest) is some(low) { return max(grade, low) }
 
   var start = 0
   for end in 1..=phrase.size {
@@ -110,6 +111,12 @@ fn Judge.try_with_pieces(edit self, scene: Scene, phrase: [u32], shift: Int, gap
   }
 
   grade
+}
+
+// Returns a grade for all phrases up to this size, if they're too short to win.
+fn Judge.rules_out(self, size: Int) -> Grade? {
+  if size < min_motif_size { return 0 }
+  if grade_for_size(size) < @leading_grade { grade_for_size(size) } else { none }
 }
 
 // Where the cuts fall is hard to predict, so the loop doesn't branch on them.

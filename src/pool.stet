@@ -51,11 +51,13 @@ pub type Pool {
   runs: List<Run> = [],
   gaps: List<u8> = [],  // For each run, the steps between its positions, and then a 0.
 
-  // Every run with at least this many notes is kept. It's none if they didn't fit in `most_bytes`,
-  // and then they're found again in the next round.
-  kept_from_size: Int? = none,
+  // Every longer run is kept, and so is one of just this size if it may win while that's the least.
+  // That's rare, and it would be too short if it lost a note, so the pool is much smaller for it.
+  min_size: Int = min_motif_size,
+  has_overflowed: Bool = false,  // Then no runs are kept, and the next round finds them again.
   most_bytes: Int,
   judge: Judge,
+  _padding: [u8; 128] = [0; 128],  // So that two threads' pools don't share a line of the cache.
 }
 
 pub fn Pool.new(note_count: Size, share: Share, most_bytes: Int) -> Pool {
@@ -84,28 +86,28 @@ pub fn Pool.scout(edit self, scene: Scene, grouping: Grouping) {
 // ones stay in the pool, and do no harm.
 pub fn Pool.start(edit self, scene: Scene, grouping: Grouping, scouted: Leader) {
   @judge.set_leader(scouted)
-  min_size = min_size_to_match(scouted.worth)
-  @kept_from_size = min_size
-  grouping.each_run(scene.coverage, copy @share, min_size, Int.max_value(), (shift, run) => {
+  @min_size = min_size_to_match(scouted.worth)
+  grouping.each_run(scene.coverage, copy @share, @min_size, Int.max_value(), (shift, run) => {
     @add(scene, run, shift)
-    min_size_to_match(@judge.leader.worth)
+    @min_size = min_size_to_match(@judge.leader.worth)
+    @min_size
   })
-
-  if @kept_from_size is not none { @kept_from_size = min_size_to_match(@judge.leader.worth) }
 }
 
 pub fn Pool.has_runs_from(self, min_size: Int) -> Bool {
-  @kept_from_size is some(size) and size <= min_size
+  not @has_overflowed and @min_size <= min_size
 }
 
 // Holds a later round, among the phrases of at least `min_size` notes. It needs a grouping unless
 // it has all of their runs.
 pub fn Pool.revise(edit self, scene: Scene, changes: Changes, min_size: Int, grouping: Grouping?) {
+  is_complete = @has_runs_from(min_size)
+  too_long = if @has_overflowed { Int.max_value() } else { @min_size + 1 }
+  @min_size = min_size
+  @has_overflowed = false
   @judge.start_round(min_size)
-  too_long = max(@kept_from_size else Int.max_value(), min_size)
-  @revise_kept(scene, changes, too_long)
-  @kept_from_size = min_size
-  if min_size == too_long { return }
+  @revise_kept(scene, changes, if is_complete { min_size } else { too_long })
+  if is_complete { return }
 
   some(source) = grouping else panic("there's a grouping if runs are missing")
   source.each_run(scene.coverage, copy @share, min_size, too_long, (shift, run) => {
@@ -114,61 +116,49 @@ pub fn Pool.revise(edit self, scene: Scene, changes: Changes, min_size: Int, gro
   })
 }
 
-// Drops each piece of a broken run that has fewer than `min_size` notes.
+// Drops each piece of a broken run that has fewer than `min_size` notes. It works from the end, so
+// that removing a run or adding one only moves those that have had their turn.
 simd fn Pool.revise_kept(edit self, scene: Scene, changes: Changes, min_size: Int) {
   coverage = scene.coverage
-  var kept = 0, broken_off = List<Run>(), positions = List.filled(coverage.notes.size, u32(0))
-  var due = [Run { first: 0, partner: 0, span: 0, grade: 0, gaps_start: 0 }; batch_size]
-  for start in 0..@runs.size by batch_size {
-    end = min(start + batch_size, @runs.size)
-    due_count =
-      take_due(edit @runs[kept..end], start - kept, changes, @judge.leading_grade, edit due)
-    kept += end - start - due_count
-    for run in due[..due_count] { @gaps.prefetch(run.gaps_start) }
-    for run in due[..due_count] {
+  var due = [u8(0); batch_size], positions = List.filled(coverage.notes.size, u32(0))
+  for batch in reverse 0..@runs.size.ceil_div(batch_size) {
+    start = batch * batch_size
+    count =
+      find_due(@runs[start..].first_items(batch_size), changes, @judge.leading_grade, edit due)
+
+    // The processor doesn't guess that the batches go backward. A line of its cache has four runs.
+    for line in 0..batch_size by 4 { @runs.prefetch(start - batch_size + line) }
+    for at in due[..count] { @gaps.prefetch(@runs[start + at].gaps_start) }
+    for at in reverse due[..count] {
+      run = copy @runs[start + at]
       shift = coverage.notes[run.partner] - coverage.notes[run.first]
       (size, old_size) =
         read_remains(coverage, run.first, @gaps[run.gaps_start..], shift, edit positions)
-      if size == old_size and run.grade < @judge.leading_grade {
-        if kept == end { broken_off.push(run) } else { @runs[kept] = run }
-        kept = min(kept + 1, end)
-        continue
-      }
+      if size == old_size and run.grade < @judge.leading_grade { continue }
 
       // The pieces take the old run's place in `gaps`.
+      _ = @runs.swap_remove(start + at)
       var gaps_start = Int(run.gaps_start)
       runs.cut(positions[..size], min_size, piece => {
         grade = @judge.try_run(scene, piece, shift)
-        revised = @write(coverage, piece, shift, grade, gaps_start)
+        if not @should_keep(piece.size, grade) { return }
+        @write(coverage, piece, shift, grade, gaps_start)
         gaps_start += piece.size
-        if kept == end { broken_off.push(revised) } else { @runs[kept] = revised }
-        kept = min(kept + 1, end)
       })
     }
   }
-
-  @runs.truncate(kept)
-  @runs.extend(broken_off)
 }
 
-// Of the runs from `start` on, moves those that have to be tried again to `due`, and returns how
-// many there are. The rest move to the front. Which is which is hard to predict, so it doesn't
-// branch.
-fn take_due(
-  edit runs: [Run],
-  start: Size,
-  changes: Changes,
-  leading: Grade,
-  edit due: [Run],
-) -> Size {
-  hint.no_inline()
+// Puts the indexes of the runs that have to be tried again in `due`, and returns how many there
+// are. Which those are is hard to predict, so the loop doesn't branch on it.
+fn find_due(batch: [Run], changes: Changes, leading: Grade, edit due: [u8; batch_size]) -> Size {
+  require batch.size <= batch_size
 
+  hint.no_inline()
   distances = changes.distances[..]
   var count = 0
-  for i in start..runs.size {
-    run = copy runs[i]
-    runs[i - start - count] = run
-    due[count] = run
+  for i, run in batch {
+    due[count] = u8(i)
     is_touched = min(distances[run.first], distances[run.partner]) <= run.span
     count += Int(is_touched | (run.grade >= leading))
   }
@@ -198,23 +188,27 @@ simd fn read_remains(
   panic("a run's gaps end with 0")
 }
 
+fn Pool.should_keep(self, size: Int, grade: Grade) -> Bool {
+  size > @min_size or grade >= judge.worth_to_win(@min_size).grade()
+}
+
 fn Pool.add(edit self, scene: Scene, run: [u32], shift: Int) {
   grade = @judge.try_run(scene, run, shift)
-  if @kept_from_size is none { return }
+  if @has_overflowed or not @should_keep(run.size, grade) { return }
 
   if bytes_per_run * (@runs.size + 1) + @gaps.size + run.size > @most_bytes {
     @runs.clear()
     @gaps.clear()
-    @kept_from_size = none
+    @has_overflowed = true
     return
   }
 
   gaps_start = @gaps.size
   @gaps.grow_by(run.size, 0)
-  @runs.push(@write(scene.coverage, run, shift, grade, gaps_start))
+  @write(scene.coverage, run, shift, grade, gaps_start)
 }
 
-// Writes a run's gaps, and returns its record.
+// Adds a run, whose gaps go at `gaps_start`.
 fn Pool.write(
   edit self,
   coverage: Coverage,
@@ -222,7 +216,7 @@ fn Pool.write(
   shift: Int,
   grade: Grade,
   gaps_start: Size,
-) -> Run {
+) {
   edit gaps = @gaps[gaps_start..gaps_start + run.size]
   for i in 1..run.size { gaps[i - 1] = u8(run[i] - run[i - 1]) }
   gaps[run.size - 1] = 0
@@ -230,7 +224,7 @@ fn Pool.write(
   (first, last) = (run[0], run[run.size - 1])
   partner = partner_of(coverage, first, shift)
   span = distance_of(max(last - first, partner_of(coverage, last, shift) - partner))
-  Run { first, partner, span, grade, gaps_start: u32(gaps_start) }
+  @runs.push(Run { first, partner, span, grade, gaps_start: u32(gaps_start) })
 }
 
 fn partner_of(coverage: Coverage, position: u32, shift: Int) -> u32 {

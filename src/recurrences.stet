@@ -13,7 +13,7 @@ const row_count_bits = 11
 const row_count = 1 << row_count_bits
 
 // An offset is short if the average note has at most this many others that close after it.
-const neighbors_per_note = 32
+const neighbors_per_note = 48
 
 // Rows for this many of a phrase's notes leave few false places.
 const most_rows_per_phrase = 16
