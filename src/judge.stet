@@ -142,6 +142,14 @@ fn Scene.grade_for_occurrences(self, size: Int, occurrences: Int) -> Grade {
 fn Judge.try_closely(edit self, scene: Scene, phrase: [u32], shift: Int) -> Grade {
   hint.no_inline()
 
+  // A real motif often has a note or two before or after it by luck, which makes that end rare.
+  if phrase.size > 6 {
+    at_start = scene.finder.most_occurrences(phrase.first_items(5))
+    at_end = scene.finder.most_occurrences(phrase.last_items(5))
+    grade = scene.grade_for_occurrences(phrase.size, min(at_start, at_end))
+    if grade < @leading_grade { return grade }
+  }
+
   notes = scene.coverage.notes
   @shape.clear()
   for position in phrase[1..] { @shape.push(notes[position] - notes[phrase[0]]) }

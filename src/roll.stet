@@ -144,9 +144,12 @@ pub simd fn Roll.each_stretch(
   visit: fn(Int, [u32], Bool),
 ) {
   words = @words[band * lane_words..]
-  @find_endings(band * lane_words, min_size, too_long, edit scratch)
+  scratch.joins.grow_to(@spots.size + 1, no_lanes)
+  scratch.endings.grow_to(@spots.size + 1, Ending { block: 0, lanes: no_lanes, mixed: no_lanes })
+  count =
+    @find_endings(band * lane_words, min_size, too_long, edit scratch.joins, edit scratch.endings)
   scratch.cached.fill(-1)
-  for i in 0..scratch.endings.size {
+  for i in 0..count {
     ending = copy scratch.endings[i]
     lanes.each_lane(ending.lanes, lane => {
       size = @read_members(words, ending.block, lane, edit scratch)
@@ -168,59 +171,76 @@ pub simd fn Roll.each_stretch(
   }
 }
 
-simd fn Roll.find_endings(self, time: Size, min_size: Int, too_long: Int, edit scratch: Scratch) {
+// Follows the stretches of the band that starts at this time, and returns the number of endings.
+simd fn Roll.find_endings(
+  self,
+  time: Size,
+  min_size: Int,
+  too_long: Int,
+  edit joins: [Lanes],
+  edit endings: [Ending],
+) -> Size {
   hint.no_inline()
-
-  words = @words[time..]
-  scratch.endings.clear()
-  scratch.joins.clear()
 
   // A count starts so high that it wraps around when the stretch is long enough.
   enough = min(min_size, count_limit)
   start = counts_of(count_limit - enough)
   most_extra = counts_of(min(too_long - enough, count_limit) - 1)
   var counts = copy start, is_long = no_lanes, is_mixed = no_lanes
-
-  // For each dot of a block, the lanes in which it or a later one has a hit. Blocks take turns.
-  var tails = [[no_lanes; block_size + 1]; 2]
+  var tails: Tails = [[no_lanes; block_size + 1]; 2], count = 0, was_empty = true
+  words = @words[time..]
   for block in 0..=@spots.size {
     dots = @dots_of(block)
-    is_past_end = dots.first() is some(four) and four[0].spot.time + time >= @length
-    var tail = no_lanes
-    var joins = no_lanes
-    var mixed = no_lanes
-    var added = counts_of(0)
-    var is_full = no_lanes
     tails[block % 2][4 * dots.size] = no_lanes
-    for group in reverse 0..dots.size {
-      var four = [no_lanes; 4]
-      for i in reverse 0..4 {
-        dot = dots[group][i]
-        four[i] = hits(words, dot.spot)
-        joins = either(joins, both(four[i], tails[1 - block % 2][dot.nearest]))
-        mixed = either(mixed, both(four[i], lanes_by(_ => dot.mixed)))
-        tail = either(tail, four[i])
-        tails[block % 2][4 * group + i] = tail
-      }
+    if replace(edit was_empty, dots.is_empty()) and dots.is_empty() { continue }
 
-      is_full = either(is_full, lanes.add_four(edit added, four))
-    }
+    found = sum_block(words, dots, edit tails, block % 2)
 
     // A mixed stretch that's too long may still hold a run that isn't.
     unwanted = without(lanes.above(counts, most_extra), is_mixed)
-    ended = without(without(is_long, joins), unwanted)
+    ended = without(without(is_long, found.joins), unwanted)
     if lanes.busy_words(ended) != 0 {
-      scratch.endings.push(Ending { block: block - 1, lanes: ended, mixed: is_mixed })
+      endings[count] = Ending { block: block - 1, lanes: ended, mixed: is_mixed }
+      count += 1
     }
 
-    if is_past_end { break }
+    if dots.first() is some(four) and four[0].spot.time + time >= @length { break }
 
-    scratch.joins.push(joins)
-    lanes.keep_or_reset(edit counts, joins, start)
-    has_wrapped = either(is_full, lanes.add_counts(edit counts, added))
-    is_long = either(both(is_long, joins), has_wrapped)
-    is_mixed = either(both(is_mixed, joins), mixed)
+    joins[block] = found.joins
+    lanes.keep_or_reset(edit counts, found.joins, start)
+    has_wrapped = either(found.is_full, lanes.add_counts(edit counts, found.counts))
+    is_long = either(both(is_long, found.joins), has_wrapped)
+    is_mixed = either(both(is_mixed, found.joins), found.is_mixed)
   }
+
+  count
+}
+
+// For each dot of a block, the lanes in which it or a later one has a hit. There's a list for even
+// blocks and one for odd ones.
+type Tails = [[Lanes; block_size + 1]; 2]
+
+// A block's hits in each lane. If all 32 notes hit, the count is 0 and the lane is full.
+data BlockSum { counts: lanes.Counts, is_full: Lanes, is_mixed: Lanes, joins: Lanes }
+
+inline fn sum_block(words: [u64], dots: [[Dot; 4]], edit tails: Tails, parity: Size) -> BlockSum {
+  var counts = counts_of(0), is_full = no_lanes, is_mixed = no_lanes, joins = no_lanes
+  var tail = no_lanes
+  for group in reverse 0..dots.size {
+    var four = [no_lanes; 4]
+    for i in reverse 0..4 {
+      dot = dots[group][i]
+      four[i] = hits(words, dot.spot)
+      joins = either(joins, both(four[i], tails[1 - parity][dot.nearest]))
+      is_mixed = either(is_mixed, both(four[i], lanes_by(_ => dot.mixed)))
+      tail = either(tail, four[i])
+      tails[parity][4 * group + i] = tail
+    }
+
+    is_full = either(is_full, lanes.add_four(edit counts, four))
+  }
+
+  BlockSum { counts, is_full, is_mixed, joins }
 }
 
 // An empty block after the last one ends every stretch.
