@@ -17,7 +17,7 @@ pub const min_motif_size = 3
 pub const widest_gap = 32
 
 // A judge forgets the shapes that it has counted when they have this many notes in all.
-const most_remembered_notes = 1 << 14
+const most_remembered_notes = 1 << 12
 
 // What a round reads, and doesn't change.
 pub data Scene { coverage: Coverage, finder: Finder }

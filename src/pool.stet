@@ -54,7 +54,7 @@ pub type Pool {
   // Every longer run is kept, and so is one of just this size if it may win while that's the least.
   // That's rare, and it would be too short if it lost a note, so the pool is much smaller for it.
   min_size: Int = min_motif_size,
-  has_overflowed: Bool = false,  // Then no runs are kept, and the next round finds them again.
+  is_keeping: Bool = true,  // If not, as when they don't fit, the next round finds the runs again.
   most_bytes: Int,
   judge: Judge,
   _padding: [u8; 128] = [0; 128],  // So that two threads' pools don't share a line of the cache.
@@ -84,7 +84,8 @@ pub fn Pool.scout(edit self, scene: Scene, grouping: Grouping) {
 
 // Holds the first round, in which it asks for longer runs as the leader gets better. A few short
 // ones stay in the pool, and do no harm.
-pub fn Pool.start(edit self, scene: Scene, grouping: Grouping, scouted: Leader) {
+pub fn Pool.start(edit self, scene: Scene, grouping: Grouping, scouted: Leader, keeps_runs: Bool) {
+  @is_keeping = keeps_runs
   @judge.set_leader(scouted)
   @min_size = min_size_to_match(scouted.worth)
   grouping.each_run(scene.coverage, copy @share, @min_size, Int.max_value(), (shift, run) => {
@@ -94,17 +95,15 @@ pub fn Pool.start(edit self, scene: Scene, grouping: Grouping, scouted: Leader) 
   })
 }
 
-pub fn Pool.has_runs_from(self, min_size: Int) -> Bool {
-  not @has_overflowed and @min_size <= min_size
-}
+pub fn Pool.has_runs_from(self, min_size: Int) -> Bool { @is_keeping and @min_size <= min_size }
 
 // Holds a later round, among the phrases of at least `min_size` notes. It needs a grouping unless
 // it has all of their runs.
 pub fn Pool.revise(edit self, scene: Scene, changes: Changes, min_size: Int, grouping: Grouping?) {
   is_complete = @has_runs_from(min_size)
-  too_long = if @has_overflowed { Int.max_value() } else { @min_size + 1 }
+  too_long = if @is_keeping { @min_size + 1 } else { Int.max_value() }
   @min_size = min_size
-  @has_overflowed = false
+  @is_keeping = true
   @judge.start_round(min_size)
   @revise_kept(scene, changes, if is_complete { min_size } else { too_long })
   if is_complete { return }
@@ -194,12 +193,12 @@ fn Pool.should_keep(self, size: Int, grade: Grade) -> Bool {
 
 fn Pool.add(edit self, scene: Scene, run: [u32], shift: Int) {
   grade = @judge.try_run(scene, run, shift)
-  if @has_overflowed or not @should_keep(run.size, grade) { return }
+  if not @is_keeping or not @should_keep(run.size, grade) { return }
 
   if bytes_per_run * (@runs.size + 1) + @gaps.size + run.size > @most_bytes {
     @runs.clear()
     @gaps.clear()
-    @has_overflowed = true
+    @is_keeping = false
     return
   }
 

@@ -70,16 +70,26 @@ fn Search.first_round(edit self) {
   grouping = Grouping.of(@scene.coverage)
   @pools.parallel_each((_, edit pool) => pool.scout(@scene, grouping))
   scouted = copy @leader()
-  @pools.parallel_each((_, edit pool) => pool.start(@scene, grouping, scouted))
+
+  // A motif that covers much of the score would break nearly every run, so none is worth keeping.
+  // The next round then has to group the pairs again, and may as well take shorter runs too.
+  keeps_runs = 8 * scouted.worth.new_notes < @scene.coverage.notes.size
+  @pools.parallel_each((_, edit pool) => pool.start(@scene, grouping, scouted, keeps_runs))
   @min_size = min_size_to_match(@leader().worth)
+  if not keeps_runs { @admit_shorter_phrases() }
 }
 
 fn Search.next_round(edit self, changes: Changes) {
   @revise_pools(changes)
   while @leader().phrase.is_empty() and @min_size > min_motif_size {
-    @min_size -= max(@min_size / 4, 1)
+    @admit_shorter_phrases()
     @revise_pools(Changes.of(@scene.coverage.notes.size, []))
   }
+}
+
+// Smaller steps would group the pairs more often, and larger ones would keep many more runs.
+fn Search.admit_shorter_phrases(edit self) {
+  @min_size = max(@min_size - max(@min_size / 4, 1), min_motif_size)
 }
 
 fn Search.revise_pools(edit self, changes: Changes) {
