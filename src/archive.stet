@@ -8,7 +8,9 @@ import ./search
 
 pub data Unpacked { cover: Cover, notes: Score, file_size: Size }
 
-pub fn pack(notes: Score) -> List<u8> { envelope.seal(packed.encode(search.compress(notes))) }
+pub fn pack(notes: Score, core_count: Int = 1) -> List<u8> {
+  envelope.seal(packed.encode(search.compress(notes, core_count)))
+}
 
 // A file that's returned from here is whole, and all its shifts stay in range.
 pub fn unpack(file: [u8]) -> Unpacked {
@@ -19,18 +21,18 @@ pub fn unpack(file: [u8]) -> Unpacked {
 }
 
 // Whatever is packed unpacks to the same notes, and each shift that was stored lands on them.
-pub fn unpacks_exactly(notes: Score) -> ProofOnly<Bool> {
+pub fn unpacks_exactly(notes: Score, core_count: Int) -> ProofOnly<Bool> {
   claim succeeds and result
 
-  unpacked = unpack(pack(notes))
+  unpacked = unpack(pack(notes, core_count))
   proof_only(unpacked.notes == notes and cover.stands_for(unpacked.cover, notes))
 }
 
 // Whatever is packed is refused as truncated, if only its first bytes are kept.
-pub fn truncation_is_refused(notes: Score, kept: Size) -> Bool {
+pub fn truncation_is_refused(notes: Score, core_count: Int, kept: Size) -> Bool {
   claim result
 
-  file = pack(notes)
+  file = pack(notes, core_count)
   if kept >= file.size { return true }
   _ = unpack(file[..kept]) catch e { return e is envelope.Refusal(:truncated) }
   false

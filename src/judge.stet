@@ -16,8 +16,8 @@ pub const min_motif_size = 3
 // is a phrase, and is cut into more at half that gap, and so on down to 1.
 pub const widest_gap = 32
 
-// A judge forgets the shapes that it has counted when they have this many notes in all.
-const most_remembered_notes = 1 << 12
+// A judge forgets the shapes that it has counted when they take about this many words.
+const most_remembered_words = 1 << 12
 
 // What a round reads, and doesn't change.
 pub data Scene { coverage: Coverage, finder: Finder }
@@ -61,7 +61,7 @@ pub type Judge {
 
   // A real motif turns up once for each pair of its entries, but only has to be counted once.
   verdicts: Map<List<Int>, Verdict> = Map(),
-  remembered_notes: Int = 0,
+  remembered_words: Int = 0,
   shape: List<Int> = [],  // The current phrase's offsets from its first note.
 }
 
@@ -80,7 +80,7 @@ pub fn Judge.set_leader(edit self, take leader: Leader) {
 
 fn Judge.forget_verdicts(edit self) {
   @verdicts.clear()
-  @remembered_notes = 0
+  @remembered_words = 0
 }
 
 // Tries a run and all the phrases inside it, and returns a grade that none of them can exceed.
@@ -168,8 +168,8 @@ fn Judge.first_verdict(edit self, scene: Scene, phrase: [u32]) -> Verdict {
 
   verdict.grade = @tally.survey(scene.coverage, phrase, edit @places)
   if verdict.grade >= @leading_grade { verdict.worth = @tally.choose_entries(scene.coverage) }
-  if @remembered_notes > most_remembered_notes { @forget_verdicts() }
+  if @remembered_words > most_remembered_words { @forget_verdicts() }
   @verdicts[@shape] = verdict
-  @remembered_notes += phrase.size
+  @remembered_words += phrase.size + 12  // The rest is the entry in the map.
   verdict
 }

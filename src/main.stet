@@ -4,6 +4,7 @@
 // that can't be read or written.
 
 import cli
+import cores
 import io
 import system
 import ./analysis { Analysis }
@@ -117,7 +118,7 @@ fn read_unless_same(input: cli.FileOrDash, output: Path) -> List<u8> {
 
 // The analysis is made from the packed bytes, so it shows what the file really holds.
 fn pack_and_read_back(notes: score.Score, output: Path?) -> archive.Unpacked {
-  file = archive.pack(notes)
+  file = archive.pack(notes, cores.count())
   if output is some(path) { io.save(path, file) }
   archive.unpack(file) catch e { panic("what was just packed is refused: {e}") }
 }

@@ -18,19 +18,22 @@ pub fn Grouping.of(coverage: Coverage) -> Grouping {
 // One of several parts into which the shifts are divided, so that each can have a thread.
 pub data Share { index: Size, count: Size, is_sample: Bool = false } where index < count
 
-// A sample of a share has just its first few bands.
-const sample_bands = 4
+// The samples of all the shares have about this many bands between them.
+const sample_bands = 24
 
 // Returns the share's bands, in the order to try them. A good leader saves work, so both ends come
 // first: most music repeats itself soon, but a very regular score does best at the longest shifts.
 fn Share.bands(self, band_count: Size) -> List<Int> {
   turns = band_count.ceil_div(@count)
-  bands = List.filled_by(if @is_sample { min(turns, sample_bands) } else { turns }, turn => {
-    round = if turn % 2 == 0 { turns - 1 - turn / 2 } else { turn / 2 }
+  bands = List.filled_by(
+    if @is_sample { min(turns, max(sample_bands / @count, 2)) } else { turns },
+    turn => {
+      round = if turn % 2 == 0 { turns - 1 - turn / 2 } else { turn / 2 }
 
-    // Shifts by whole bars have the most runs, so the shares take turns at those.
-    round * @count + (@index + round) % @count
-  })
+      // Shifts by whole bars have the most runs, so the shares take turns at those.
+      round * @count + (@index + round) % @count
+    },
+  )
 
   bands.filter(band => band < band_count)
 }

@@ -20,24 +20,27 @@ import ./roll
 import ./runs { Grouping, Share }
 import ./score { Note, Score }
 
-// A long score's shifts are shared among this many pools, which run on all the cores.
-const pool_count = 8
+// The shifts are shared among a pool for each core. A short score isn't worth so many threads.
+const least_notes_per_pool = 256
 
 // These change only the time and memory that a search takes.
 data Limits {
+  pool_count: Int = 1,
   pool_bytes: Int = 32 << 20,  // For the runs that are kept between rounds, in all.
-  notes_to_share: Int = 512,   // A shorter score isn't worth starting threads for.
 }
 
-pub fn compress(notes: Score) -> Cover {
+// The cover is the same for any number of cores.
+pub fn compress(notes: Score, core_count: Int = 1) -> Cover {
   claim cover.stands_for(result, notes)
 
-  Cover.of(notes, find_motifs(notes)) else panic("the search proposed a motif that doesn't fit")
+  pool_count = max(min(core_count, notes.size / least_notes_per_pool), 1)
+  motifs = find_motifs(notes, Limits { pool_count })
+  Cover.of(notes, motifs) else panic("the search proposed a motif that doesn't fit")
 }
 
 // Returns the motifs in the order they were chosen. Each has its first note at time 0, at the pitch
 // of its first entry.
-fn find_motifs(notes: Score, limits: Limits = Limits {}) -> List<Motif> {
+fn find_motifs(notes: Score, limits: Limits) -> List<Motif> {
   keyed = keys.of_score(notes)
   var search = Search.new(keyed, limits), motifs = List<Motif>()
   search.first_round()
@@ -57,8 +60,7 @@ type Search {
 
 fn Search.new(notes: [Key], limits: Limits) -> Search {
   scene = Scene { coverage: Coverage.new(notes), finder: Finder.new(notes) }
-  can_share = roll.suits(scene.coverage) and notes.size >= limits.notes_to_share
-  count = if can_share { pool_count } else { 1 }
+  count = if roll.suits(scene.coverage) { limits.pool_count } else { 1 }
   pools = List.filled_by(count, index => {
     Pool.new(notes.size, Share { index, count }, limits.pool_bytes / count)
   })

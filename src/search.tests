@@ -158,8 +158,8 @@ fn expect_plain_motifs(notes: Score) {
   expected = plain_search(notes)
   for limits in [
     Limits {},
-    Limits { notes_to_share: 0 },
-    Limits { notes_to_share: 0, pool_bytes: 2000 },
+    Limits { pool_count: 4 },
+    Limits { pool_count: 3, pool_bytes: 2000 },
     Limits { pool_bytes: 0 },
   ] {
     found = find_motifs(notes, limits)

@@ -3,10 +3,12 @@
 # what the search gave before it was tuned, when it tried every phrase afresh in each round.
 set -eu
 
-# Packs score.txt, and checks the packed file and the printed motifs.
+# Packs score.txt on several numbers of cores, and checks the packed file and the printed motifs.
 expect_checksum() {
-  timeout 60 "$PROGRAM" pack score.txt --out score.fug > motifs.txt
-  test "$(cat score.fug motifs.txt | cksum)" = "$1"
+  for cores in 1 3 8; do
+    STET_CORES=$cores timeout 60 "$PROGRAM" pack score.txt --out score.fug > motifs.txt
+    test "$(cat score.fug motifs.txt | cksum)" = "$1"
+  done
 }
 
 "$PROGRAM" generate --entries 100 > score.txt
