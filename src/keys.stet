@@ -18,7 +18,7 @@ pub fn of_score(notes: Score) -> List<Key> { in_order(notes).map(of_note) }
 
 pub fn of_note(note: Note) -> Key { note.time * stride + note.pitch }
 
-pub fn of_shift(time: Int, pitch: Int) -> Int { time * stride + pitch }
+pub fn of_shift(time: Int, pitch: Int) -> Offset { time * stride + pitch }
 
 pub fn to_note(key: Key) -> Note { Note { time: key / stride, pitch: key % stride } }
 

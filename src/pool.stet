@@ -51,8 +51,8 @@ pub type Pool {
   runs: List<Run> = [],
   gaps: List<u8> = [],  // For each run, the steps between its positions, and then a 0.
 
-  // Every longer run is kept, and so is one of just this size if it may win while that's the least.
-  // That's rare, and it would be too short if it lost a note, so the pool is much smaller for it.
+  // Every longer run is kept. One of just this size would be too short if it lost a note, so it's
+  // only kept if it may win as it is.
   min_size: Int = min_motif_size,
   is_keeping: Bool = true,  // If not, as when they don't fit, the next round finds the runs again.
   most_bytes: Int,
@@ -83,7 +83,7 @@ pub fn Pool.scout(edit self, scene: Scene, grouping: Grouping) {
 }
 
 // Holds the first round, in which it asks for longer runs as the leader gets better. A few short
-// ones stay in the pool, and do no harm.
+// ones stay in the pool, and may be added again later, which does no harm.
 pub fn Pool.start(edit self, scene: Scene, grouping: Grouping, scouted: Leader, keeps_runs: Bool) {
   @is_keeping = keeps_runs
   @judge.set_leader(scouted)
@@ -100,6 +100,7 @@ pub fn Pool.has_runs_from(self, min_size: Int) -> Bool { @is_keeping and @min_si
 // Holds a later round, among the phrases of at least `min_size` notes. It needs a grouping unless
 // it has all of their runs.
 pub fn Pool.revise(edit self, scene: Scene, changes: Changes, min_size: Int, grouping: Grouping?) {
+  // If runs are missing, the grouping gives all those that aren't sure to be kept.
   is_complete = @has_runs_from(min_size)
   too_long = if @is_keeping { @min_size + 1 } else { Int.max_value() }
   @min_size = min_size

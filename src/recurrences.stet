@@ -159,7 +159,7 @@ inline fn keep_shared(edit places: [Bits], row: [Bits]) {
   }
 }
 
-// These count positions, so neither they nor their sum can wrap.
+// These count positions, so neither they nor their sum can wrap, and `+%` only saves a guard.
 inline fn total(counts: [u64; 8]) -> Int {
   var sum: u64 = 0
   for k in 0..8 { sum +%= counts[k] }

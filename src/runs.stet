@@ -25,15 +25,13 @@ const sample_bands = 24
 // first: most music repeats itself soon, but a very regular score does best at the longest shifts.
 fn Share.bands(self, band_count: Size) -> List<Int> {
   turns = band_count.ceil_div(@count)
-  bands = List.filled_by(
-    if @is_sample { min(turns, max(sample_bands / @count, 2)) } else { turns },
-    turn => {
-      round = if turn % 2 == 0 { turns - 1 - turn / 2 } else { turn / 2 }
+  turns_taken = if @is_sample { min(turns, max(sample_bands / @count, 2)) } else { turns }
+  bands = List.filled_by(turns_taken, turn => {
+    group = if turn % 2 == 0 { turns - 1 - turn / 2 } else { turn / 2 }
 
-      // Shifts by whole bars have the most runs, so the shares take turns at those.
-      round * @count + (@index + round) % @count
-    },
-  )
+    // Shifts by whole bars have the most runs, so a share's place in the group keeps changing.
+    group * @count + (@index + group) % @count
+  })
 
   bands.filter(band => band < band_count)
 }
@@ -49,39 +47,45 @@ pub fn Grouping.each_run(
   too_long: Int,
   visit: fn(Int, [u32]) -> Int,
 ) {
-  var wanted = min_size, pattern = List<u32>()
-  match self {
-    :in_lanes(sheet) => {
-      var scratch = roll.Scratch.new()
-      for band in share.bands(sheet.band_count()) {
-        sheet.each_stretch(band, copy wanted, too_long, edit scratch, (shift, members, is_run) => {
-          if is_run {
-            if wanted <= members.size < too_long { wanted = visit(shift, members) }
-            return
-          }
-
-          pattern.clear()
-          pattern.extend(members)
-          size = keep_in_pattern(coverage, shift, edit pattern)
-          cut(pattern[..size], wanted, run => {
-            if run.size < too_long { wanted = visit(shift, run) }
-          })
-        })
-      }
-    }
-    :by_sorting => {
-      if share.index > 0 or share.is_sample { return }  // Sorting is done all at once.
-
-      uncovered = coverage.uncovered_positions()
-      patterns.each_pattern(uncovered.map(at => coverage.notes[at]), min_size, (shift, indexes) => {
-        pattern.clear()
-        for index in indexes { pattern.push(uncovered[index]) }
-        cut(pattern, wanted, run => {
-          if run.size < too_long { wanted = visit(shift, run) }
-        })
-      })
-    }
+  :in_lanes(sheet) = self else {
+    // Sorting is done all at once, by the first share.
+    if share.index > 0 or share.is_sample { return }
+    return each_run_by_sorting(coverage, min_size, too_long, visit)
   }
+
+  var wanted = min_size, scratch = roll.Scratch.new(), pattern = List<u32>()
+  for band in share.bands(sheet.band_count()) {
+    sheet.each_stretch(band, copy wanted, too_long, edit scratch, (shift, members, is_run) => {
+      if is_run {
+        if wanted <= members.size < too_long { wanted = visit(shift, members) }
+        return
+      }
+
+      pattern.clear()
+      pattern.extend(members)
+      size = keep_in_pattern(coverage, shift, edit pattern)
+      cut(pattern[..size], wanted, run => {
+        if run.size < too_long { wanted = visit(shift, run) }
+      })
+    })
+  }
+}
+
+fn each_run_by_sorting(
+  coverage: Coverage,
+  min_size: Int,
+  too_long: Int,
+  visit: fn(Int, [u32]) -> Int,
+) {
+  uncovered = coverage.uncovered_positions()
+  var wanted = min_size, pattern = List<u32>()
+  patterns.each_pattern(uncovered.map(at => coverage.notes[at]), min_size, (shift, indexes) => {
+    pattern.clear()
+    for index in indexes { pattern.push(uncovered[index]) }
+    cut(pattern, wanted, run => {
+      if run.size < too_long { wanted = visit(shift, run) }
+    })
+  })
 }
 
 // Moves to the front the positions that are in the shift's pattern, and returns how many there are.
