@@ -24,7 +24,7 @@ type Bits = [u64; 8]
 pub type Finder {
   notes: [Key],
   reach: Int,  // The longest offset that has a row.
-  row_size: Size,
+  row_size: u32,
   rows: List<Bits>,
 }
 
@@ -45,7 +45,7 @@ pub fn Finder.new(notes: [Key]) -> Finder {
     }
   }
 
-  Finder { notes, reach, row_size, rows }
+  Finder { notes, reach, row_size: u32(row_size), rows }
 }
 
 // A few dozen notes stand for them all, since this only affects the speed.
@@ -87,8 +87,10 @@ pub simd fn Finder.most_occurrences(self, phrase: [u32]) -> Int {
 
   var counts = [u64(0); 8]
   for i in 0..@row_size {
+    invariant every k in 0..8 { counts[k] <= 64 * i }
+
     for k in 0..8 {
-      counts[k] +%= u64((a[i][k] & b[i][k] & c[i][k] & d[i][k]).count_ones())
+      counts[k] += u64((a[i][k] & b[i][k] & c[i][k] & d[i][k]).count_ones())
     }
   }
 
@@ -123,7 +125,7 @@ pub inline fn Places.each(edit self, visit: fn(u32)) {
   for i in 0..@count {
     word = copy queue[i]
     visit(word.first + u32(word.bits.trailing_zeros()))
-    queue[size] = Word { bits: word.bits & (word.bits -% 1), first: word.first }
+    queue[size] = Word { bits: word.bits & (word.bits - 1), first: word.first }
     size += Int(queue[size].bits != 0)
   }
 }
@@ -144,8 +146,10 @@ pub simd fn Finder.find_places(self, phrase: [u32], edit places: Places) {
   }
 
   var counts = [u64(0); 8]
-  for bits in places.row {
-    for k in 0..8 { counts[k] +%= u64(bits[k].count_ones()) }
+  for i, bits in places.row {
+    invariant every k in 0..8 { counts[k] <= 64 * i }
+
+    for k in 0..8 { counts[k] += u64(bits[k].count_ones()) }
   }
 
   places.count = total(counts)
@@ -159,11 +163,8 @@ inline fn keep_shared(edit places: [Bits], row: [Bits]) {
   }
 }
 
-// These count positions, so neither they nor their sum can wrap, and `+%` only saves a guard.
 inline fn total(counts: [u64; 8]) -> Int {
-  var sum: u64 = 0
-  for k in 0..8 { sum +%= counts[k] }
-  Int(sum)
+  Int(counts[0] + counts[1] + counts[2] + counts[3] + counts[4] + counts[5] + counts[6] + counts[7])
 }
 
 // Returns the index of the phrase's note that has the most others within reach.
