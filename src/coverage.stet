@@ -65,9 +65,7 @@ fn Coverage.mapped_slot_of(self, key: Int) -> Size {
 
 fn bit_of(key: Int) -> u64 { u64(1) << (key & 63) }
 
-pub inline fn Coverage.has(self, key: Int) -> Bool {
-  (@note_bits[@slot_of(key)] >> (key & 63)) & 1 == 1
-}
+inline fn bit_in(word: u64, key: Int) -> Int { Int((word >> (key & 63)) & 1) }
 
 // Returns none if the score has no such note.
 pub inline fn Coverage.position_of(self, key: Int) -> u32? {
@@ -77,15 +75,17 @@ pub inline fn Coverage.position_of(self, key: Int) -> u32? {
   @first_positions[slot] + u32((bits & (bit_of(key) - 1)).count_ones())
 }
 
-// Returns 1 if the score has this note and no motif covers it, and otherwise 0. Loops add that up,
-// since it's hard to predict.
-pub inline fn Coverage.one_if_uncovered(self, key: Int) -> Int {
-  Int((@uncovered_bits[@slot_of(key)] >> (key & 63)) & 1)
+// Returns 1 or 0 for whether the score has this note, and for whether it's there and uncovered.
+// Loops add those up, since they're hard to predict.
+pub inline fn Coverage.ones_for(self, key: Int) -> (Int, Int) {
+  slot = @slot_of(key)
+  (bit_in(@note_bits[slot], key), bit_in(@uncovered_bits[slot], key))
 }
 
 // Returns 1 if the note is in the shift's pattern, which needs it and its partner to be uncovered.
 pub inline fn Coverage.one_if_in_pattern(self, position: Int, shift: Offset) -> Int {
-  @one_if_uncovered(@notes[position] + shift) & Int(not @is_covered[position])
+  partner = @notes[position] + shift
+  bit_in(@uncovered_bits[@slot_of(partner)], partner) & Int(not @is_covered[position])
 }
 
 pub fn Coverage.uncovered_positions(self) -> List<u32> {

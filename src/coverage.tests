@@ -12,8 +12,8 @@ fn expect_plain_lookups(score: Score) {
   for note in notes + [0] {
     for key in [-(1 << 40), -256, -64, -1, 0, 1, 64, 256, 1 << 40].map(shift => note + shift) {
       expect coverage.position_of(key) == notes.find_where(other => other == key).map(at => u32(at))
-      expect coverage.has(key) == notes.any(other => other == key)
-      expect coverage.one_if_uncovered(key) == uncovered.count(other => other == key)
+      expect coverage.ones_for(key)
+        == (notes.count(other => other == key), uncovered.count(other => other == key))
     }
   }
 }

@@ -7,7 +7,7 @@ import ./keys { Key, Offset }
 import ./recurrences { Places }
 import ./worth { Grade, Worth }
 
-// A place where the phrase may occur, and how many uncovered notes it would land on there.
+// A place where the phrase occurs, and how many uncovered notes it lands on there.
 data Sighting { anchor: Key, uncovered: u32 }
 
 // The results for the last phrase that was surveyed. Its lists are kept to be used again.
@@ -24,7 +24,7 @@ pub type Tally {
 pub fn Tally.new(note_count: Size) -> Tally { Tally { is_taken: List.filled(note_count, false) } }
 
 // Returns a grade that the phrase can't exceed, now or when more notes are covered. Its worth
-// itself may rise, by losing a poor entry. So this takes just its best places, as if none
+// itself may rise, by losing a poor entry. So this takes just its best occurrences, as if none
 // overlapped.
 pub simd fn Tally.survey(
   edit self,
@@ -38,15 +38,14 @@ pub simd fn Tally.survey(
     @offsets.push(notes[position] - notes[phrase[places.anchor]])
   }
 
-  // A false place is usually wrong at an end, which was too far from the anchor to have a row.
-  (to_first, to_last) = (@offsets[0], @offsets[phrase.size - 1])
   @sightings.clear()
   places.each(place => @sightings.push(Sighting { anchor: notes[place], uncovered: 0 }))
-  if phrase.size > 5 {
-    @sightings.retain(at => coverage.has(at.anchor + to_first) & coverage.has(at.anchor + to_last))
-  }
 
-  for offset in @offsets { add_uncovered(edit @sightings, coverage, offset) }
+  // A false place is usually wrong at an end, which was too far from the anchor to have a row.
+  for i in 0..phrase.size {
+    offset = @offsets[if i % 2 == 0 { i / 2 } else { phrase.size - 1 - i / 2 }]
+    @sightings.truncate(keep_landing(edit @sightings, coverage, offset))
+  }
 
   @by_uncovered.clear()
   @by_uncovered.grow_to(phrase.size + 1, 0)
@@ -62,11 +61,20 @@ pub simd fn Tally.survey(
   best
 }
 
-simd fn add_uncovered(edit sightings: [Sighting], coverage: Coverage, offset: Offset) {
+// Moves to the front the sightings from which the offset lands on a note, and returns how many
+// there are. It counts that note too, if it's uncovered.
+simd fn keep_landing(edit sightings: [Sighting], coverage: Coverage, offset: Offset) -> Size {
   hint.no_inline()
-  for edit at in sightings {
-    at.uncovered += u32(coverage.one_if_uncovered(at.anchor + offset))
+
+  var size = 0
+  for i in 0..sightings.size {
+    at = copy sightings[i]
+    (is_note, is_uncovered) = coverage.ones_for(at.anchor + offset)
+    sightings[size] = Sighting { ..at, uncovered: at.uncovered + u32(is_uncovered) }
+    size += is_note
   }
+
+  size
 }
 
 // Goes through the occurrences from the earliest on, and returns the phrase's worth.
@@ -83,7 +91,7 @@ pub simd fn Tally.choose_entries(edit self, coverage: Coverage) -> Worth {
 inline fn Tally.try_entry(edit self, coverage: Coverage, at: Sighting) {
   @landed.clear()
   for offset in @offsets {
-    @landed.push(coverage.position_of(at.anchor + offset) else return)
+    @landed.push(coverage.position_of(at.anchor + offset) else panic("the survey found it"))
   }
 
   new_count = at.uncovered - @landed.count(position => @is_taken[position])
