@@ -16,6 +16,22 @@ pub type Offset = Int where -(1 << 41) < it < 1 << 41
 // Returns the keys of a score in ascending order. A note's index in this list is its position.
 pub fn of_score(notes: Score) -> List<Key> { in_order(notes).map(of_note) }
 
+// Returns the same notes from time 0, at the fastest tempo that keeps their times whole. They have
+// the same positions and the same patterns, and their shifts are in the same order.
+pub fn compacted(notes: [Key]) -> List<Key> {
+  start = to_note(notes.first() else return []).time
+  var tick = 0
+  for key in notes {
+    tick = tick.gcd(to_note(key).time - start)
+    if tick == 1 { break }
+  }
+
+  notes.map(key => {
+    note = to_note(key)
+    of_note(Note { ..note, time: (note.time - start) / max(tick, 1) })
+  })
+}
+
 pub fn of_note(note: Note) -> Key { note.time * stride + note.pitch }
 
 pub fn of_shift(time: Int, pitch: Int) -> Offset { time * stride + pitch }

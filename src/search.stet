@@ -42,11 +42,14 @@ pub fn compress(notes: Score, core_count: Int = 1) -> Cover {
 // of its first entry.
 fn find_motifs(notes: Score, limits: Limits) -> List<Motif> {
   keyed = keys.of_score(notes)
-  var search = Search.new(keyed, limits), motifs = List<Motif>()
+  compact = keys.compacted(keyed)  // The search only returns positions, so it needs no real times.
+  var search = Search.new(compact, limits), motifs = List<Motif>()
   search.first_round()
   while not search.leader().phrase.is_empty() {
-    changes = search.take_leader(edit motifs)
-    search.next_round(changes)
+    phrase = copy search.leader().phrase
+    taken = search.cover_with(phrase)
+    motifs.push(motif_of(keyed, phrase, taken.starts))
+    search.next_round(Changes.of(keyed.size, taken.new_notes))
   }
 
   motifs
@@ -113,16 +116,14 @@ fn Search.leader(self) -> read Leader {
   @pools[best].leader()
 }
 
-fn Search.take_leader(edit self, edit motifs: List<Motif>) -> Changes {
-  phrase = copy @leader().phrase
-  notes = @scene.coverage.notes
-  var places = Places.new(), tally = Tally.new(notes.size)
+// Covers the notes of the phrase's entries, and returns their tally.
+fn Search.cover_with(edit self, phrase: [u32]) -> Tally {
+  var places = Places.new(), tally = Tally.new(@scene.coverage.notes.size)
   @scene.finder.find_places(phrase, edit places)
   _ = tally.survey(@scene.coverage, phrase, edit places)
   _ = tally.choose_entries(@scene.coverage)
-  motifs.push(motif_of(notes, phrase, tally.starts))
   for position in tally.new_notes { @scene.coverage.cover(position) }
-  Changes.of(@scene.coverage.notes.size, tally.new_notes)
+  tally
 }
 
 fn motif_of(notes: [Key], phrase: [u32], start_positions: [u32]) -> Motif {

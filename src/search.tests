@@ -204,5 +204,9 @@ fn planted_score(seed: Int, time_scale: Int) -> Score {
 
 test "and in generated scores, with their notes close together or far apart" (seed: Int) {
   set_time_limit(120s)
-  expect_plain_motifs(planted_score(seed, if seed % 4 == 0 { 1000 } else { 1 }))
+  var notes = planted_score(seed, if seed % 2 == 0 { 1000 } else { 1 })
+
+  // A note that's off the beat keeps a slow score from being compacted.
+  if seed % 4 == 0 { notes.add(Note { time: 1, pitch: 0 }) }
+  expect_plain_motifs(notes)
 }

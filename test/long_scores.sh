@@ -25,3 +25,8 @@ expect_checksum "111707311 23692"
 # A fugue whose notes are far apart.
 "$PROGRAM" generate --seed 2 --entries 40 | awk '{ print $1 "00000", $2 }' > score.txt
 expect_checksum "3565609124 14302"
+
+# Two fugues with a very long silence between them.
+"$PROGRAM" generate --seed 3 --entries 20 > score.txt
+"$PROGRAM" generate --seed 4 --entries 20 | awk '{ printf "4%09d %s\n", $1, $2 }' >> score.txt
+expect_checksum "3291294346 13767"
