@@ -7,10 +7,12 @@
 // Only short offsets have rows, and several offsets share each one. So the rows never miss a place,
 // but may leave a false one, and the caller has to look up the notes.
 
+import hint
 import ./keys { Key }
 
 const row_count_bits = 11
 const row_count = 1 << row_count_bits
+const golden_ratio: u64 = 0x9e37_79b9_7f4a_7c15
 
 // An offset is short if the average note has at most this many others that close after it.
 const neighbors_per_note = 48
@@ -61,9 +63,16 @@ fn longest_short_offset(notes: [Key]) -> Int {
   low
 }
 
-// Fibonacci hashing spreads offsets that are close together over different rows.
-fn row_number(offset: Int) -> Size {
-  Int((u64.wrap(offset) *% 0x9e37_79b9_7f4a_7c15) >> (64 - row_count_bits))
+// Fibonacci hashing spreads small offsets more evenly than chance would. But it can crowd the
+// multiples of a long step into a few rows, so a large offset is hashed twice.
+inline fn row_number(offset: Int) -> Size {
+  var hash = u64.wrap(offset) *% golden_ratio
+  if not (-(1 << 16) <= offset < 1 << 16) {
+    hint.cold_path()
+    hash = hash.swap_bytes() *% golden_ratio
+  }
+
+  Int(hash >> (64 - row_count_bits))
 }
 
 // Returns a row that has every position from which the offset reaches a note. A long offset gets
