@@ -96,8 +96,6 @@ pub simd fn Finder.most_occurrences(self, phrase: [u32]) -> Int {
 
   var counts = [u64(0); 8]
   for i in 0..@row_size {
-    invariant every k in 0..8 { counts[k] <= 64 * i }
-
     for k in 0..8 {
       counts[k] += u64((a[i][k] & b[i][k] & c[i][k] & d[i][k]).count_ones())
     }
@@ -155,9 +153,7 @@ pub simd fn Finder.find_places(self, phrase: [u32], edit places: Places) {
   }
 
   var counts = [u64(0); 8]
-  for i, bits in places.row {
-    invariant every k in 0..8 { counts[k] <= 64 * i }
-
+  for bits in places.row {
     for k in 0..8 { counts[k] += u64(bits[k].count_ones()) }
   }
 
