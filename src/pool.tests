@@ -1,3 +1,8 @@
+import random
+import ./keys
+import ./recurrences { Finder }
+import ./samples { noise }
+
 test "each position knows how far on the next change is, up to the largest distance" {
   changes = Changes.of(70_000, [69_000, 2, 4])
   expect changes.distances[..6] == [2, 1, 0, 1, 0, 65_535]
@@ -19,4 +24,46 @@ test "a run is due if it may win, or if a note was covered on either side of its
   var due = [u8(0); batch_size]
   count = find_due(batch, changes, 300, edit due)
   expect due[..count] == [1, 3, 4]
+}
+
+type Runs = Set<(Int, List<u32>)>
+
+fn Pool.kept_runs(self, coverage: Coverage) -> Runs {
+  Set.of(@runs.map(run => {
+    var positions: List<u32> = [run.first]
+    for gap in @gaps[run.gaps_start..] {
+      if gap == 0 { break }
+      positions.push(positions[positions.size - 1] + gap)
+    }
+
+    (coverage.notes[run.partner] - coverage.notes[run.first], positions)
+  }))
+}
+
+fn all_runs(coverage: Coverage) -> Runs {
+  var found: Runs = Set()
+  whole = Share { index: 0, count: 1 }
+  Grouping.by_sorting.each_run(coverage, whole, min_motif_size, Int.max_value(), (shift, run) => {
+    found.add((shift, copy run))
+    min_motif_size
+  })
+
+  found
+}
+
+test "as notes are covered and shorter runs let in, it keeps every longer run, and no false one" {
+  notes = keys.of_score(noise(each(1, 2), 150, each(60, 200), 12))
+  var scene = Scene { coverage: Coverage.new(notes), finder: Finder.new(notes) }
+  var pool = Pool.new(notes.size, Share { index: 0, count: 1 }, 1 << 20), rng = random.new(1)
+  pool.start(scene, Grouping.of(scene.coverage), copy pool.leader(), keeps_runs: false)
+  for min_size in [9, 9, 7, 7, 6, 6, 6, 4, 3, 3] {
+    uncovered = scene.coverage.uncovered_positions()
+    covered = Set.of(List.filled_by(4, _ => uncovered[rng.below(uncovered.size)])).keys()
+    for position in covered { scene.coverage.cover(position) }
+    pool.revise(scene, Changes.of(notes.size, covered), min_size, Grouping.of(scene.coverage))
+
+    (kept, real) = (pool.kept_runs(scene.coverage), all_runs(scene.coverage))
+    expect real.has_all(kept)
+    expect real.all(run => run.1.size <= min_size or kept.has(run))
+  }
 }

@@ -20,11 +20,15 @@ fn runs_of(grouping: Grouping, coverage: Coverage, min_size: Int, too_long: Int)
 // Sorting is the plain way, and has its own tests in patterns.tests.
 fn expect_plain_runs(score: Score, percent_covered: Int, min_size: Int) {
   notes = keys.of_score(score)
-  var coverage = Coverage.new(notes), rng = random.new(notes.size)
+  var coverage = Coverage.new(notes), rng = random.new(notes.sum())
   for position in 0..notes.size {
     if rng.below(100) < percent_covered { coverage.cover(u32(position)) }
   }
 
+  expect_runs_by_sorting(coverage, min_size)
+}
+
+fn expect_runs_by_sorting(coverage: Coverage, min_size: Int) {
   expected = runs_of(:by_sorting, coverage, min_size, Int.max_value())
   for too_long in [min_size + 1, min_size + 4, min_size + 32, Int.max_value()] {
     expect runs_of(Grouping.of(coverage), coverage, min_size, too_long)
@@ -49,6 +53,13 @@ test "and over many blocks, with pitches that share a lane, and blocks that are 
 
 test "and for runs as long as a lane can count, or longer" {
   expect_plain_runs(noise(1, 130, each(130, 200), 1), 0, each(16, 31, 32, 33, 70))
+}
+
+test "and across several blocks in a row that are all covered" {
+  notes = keys.of_score(noise(1, 260, 200, 3))
+  var coverage = Coverage.new(notes)
+  for position in 64..each(96, 128, 160, 192) { coverage.cover(u32(position)) }
+  expect_runs_by_sorting(coverage, 4)
 }
 
 test "and for generated scores" (seed: Int, times: u8, pitches: u8, percent_covered: u8) {
