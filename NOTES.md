@@ -25,6 +25,8 @@
   that lies mostly inside earlier entries isn't listed.
 - A motif is kept only if it covers more new notes than its notes and shifts, plus one. Motifs are
   lettered in the order they were chosen.
+- Of two motifs that are worth the same, the one found by the longer shift is chosen, then the one
+  that was found earlier in the score, and then the longer one.
 - `pack` and `demo --out` replace an existing packed file without asking.
 - A file with bytes after its end is refused.
 - A generated fugue is in C major, F major or G minor, and has from 5 to 10,000 entries of its subject.
