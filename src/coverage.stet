@@ -3,7 +3,6 @@
 // Every key has a bit, so a lookup needs no search. A score with long silences keeps only the words
 // that have a note, and finds those by a map.
 
-import hint
 import ./keys { Key, Offset }
 
 // With more words than this for each note, they're found by the map.
@@ -54,12 +53,6 @@ pub fn Coverage.new(notes: [Key]) -> Coverage {
 inline fn Coverage.slot_of(self, key: Int) -> Size {
   word = u64.wrap(key >> 6)
   if word < u64(@direct_words) { return Int(word) }
-  hint.cold_path()
-  @mapped_slot_of(key)
-}
-
-fn Coverage.mapped_slot_of(self, key: Int) -> Size {
-  hint.no_inline()
   @slots.get(key >> 6) else @note_bits.size - 1
 }
 

@@ -1,7 +1,6 @@
 // Works out which of a phrase's occurrences would be its entries, if it became the next motif. An
 // occurrence only counts as an entry if more than half of its notes are new.
 
-import hint
 import ./coverage { Coverage }
 import ./keys { Key, Offset }
 import ./recurrences { Places }
@@ -64,8 +63,6 @@ pub simd fn Tally.survey(
 // Moves to the front the sightings from which the offset lands on a note, and returns how many
 // there are. It counts that note too, if it's uncovered.
 simd fn keep_landing(edit sightings: [Sighting], coverage: Coverage, offset: Offset) -> Size {
-  hint.no_inline()
-
   var size = 0
   for i in 0..sightings.size {
     at = copy sightings[i]

@@ -3,7 +3,6 @@
 //
 // Each test gives a grade that the phrase can't exceed in any later round either.
 
-import hint
 import ./coverage { Coverage }
 import ./entries { Tally }
 import ./recurrences { Finder, Places }
@@ -140,8 +139,6 @@ fn Scene.grade_for_occurrences(self, size: Int, occurrences: Int) -> Grade {
 }
 
 fn Judge.try_closely(edit self, scene: Scene, phrase: [u32], shift: Int) -> Grade {
-  hint.no_inline()
-
   // A real motif often has a note or two before or after it by luck, which makes that end rare.
   if phrase.size > 6 {
     at_start = scene.finder.most_occurrences(phrase.first_items(5))

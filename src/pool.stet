@@ -3,7 +3,6 @@
 // Covering notes can only shorten a run or break it up, so the pairs needn't be grouped again. A
 // round tries just the runs that have lost a note, and those whose grade says that they might win.
 
-import hint
 import ./coverage { Coverage }
 import ./judge { Judge, Leader, Scene, min_motif_size, min_size_to_match }
 import ./keys { Offset }
@@ -154,7 +153,6 @@ simd fn Pool.revise_kept(edit self, scene: Scene, changes: Changes, min_size: In
 fn find_due(batch: [Run], changes: Changes, leading: Grade, edit due: [u8; batch_size]) -> Size {
   require batch.size <= batch_size
 
-  hint.no_inline()
   distances = changes.distances[..]
   var count = 0
   for i, run in batch {
@@ -175,8 +173,6 @@ simd fn read_remains(
   shift: Offset,
   edit positions: [u32],
 ) -> (Size, Size) {
-  hint.no_inline()
-
   var size = 0, position = first
   for i, gap in gaps {
     positions[size] = position

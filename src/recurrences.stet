@@ -7,7 +7,6 @@
 // Only short offsets have rows, and several offsets share each one. So the rows never miss a place,
 // but may leave a false one, and the caller has to look up the notes.
 
-import hint
 import ./keys { Key }
 
 const row_count_bits = 11
@@ -67,10 +66,7 @@ fn longest_short_offset(notes: [Key]) -> Int {
 // multiples of a long step into a few rows, so a large offset is hashed twice.
 inline fn row_number(offset: Int) -> Size {
   var hash = u64.wrap(offset) *% golden_ratio
-  if not (-(1 << 16) <= offset < 1 << 16) {
-    hint.cold_path()
-    hash = hash.swap_bytes() *% golden_ratio
-  }
+  if not (-(1 << 16) <= offset < 1 << 16) { hash = hash.swap_bytes() *% golden_ratio }
 
   Int(hash >> (64 - row_count_bits))
 }

@@ -13,7 +13,6 @@
 // only the shift that's from -32 to 31 semitones, and are exactly a run of its pattern. The others
 // are mixed, and have to be sorted out by looking up their notes.
 
-import hint
 import ./coverage { Coverage }
 import ./judge { widest_gap }
 import ./keys
@@ -180,8 +179,6 @@ simd fn Roll.find_endings(
   edit joins: [Lanes],
   edit endings: [Ending],
 ) -> Size {
-  hint.no_inline()
-
   // A count starts so high that it wraps around when the stretch is long enough.
   enough = min(min_size, count_limit)
   start = counts_of(count_limit - enough)
@@ -298,8 +295,6 @@ inline fn Roll.read_members(
 }
 
 simd fn transpose_block(words: [u64], spots: [Spot; block_size], edit transposed: Transposed) {
-  hint.no_inline()
-
   for part in 0..block_size / 8 {
     var rows = [no_lanes; 8]
     for i in 0..8 { rows[i] = hits(words, spots[8 * part + i]) }

@@ -1,7 +1,6 @@
 // Finds the runs of the uncovered notes' maximal translatable patterns. A run is a part of a
 // pattern in which no note is more than the widest gap after the one before.
 
-import hint
 import ./coverage { Coverage }
 import ./judge { widest_gap }
 import ./keys { Offset }
@@ -90,8 +89,6 @@ fn each_run_by_sorting(
 
 // Moves to the front the positions that are in the shift's pattern, and returns how many there are.
 simd fn keep_in_pattern(coverage: Coverage, shift: Offset, edit positions: [u32]) -> Size {
-  hint.no_inline()
-
   var size = 0
   for i in 0..positions.size {
     position = positions[i]
