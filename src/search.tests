@@ -74,13 +74,21 @@ test "the cover of a dense score is sound" {
   expect_sound_cover(noise(each(1, 2), 60, 16, each(4, 8)))
 }
 
-test "in a fugue, the first motif is the subject, with every entry" {
+test "in these four fugues, the first motif is the subject, with every entry" {
   fugue = composer.compose(each(1..4), 7)
   found = compress(fugue.notes())
   first = found.motifs[0]
   planned = fugue.plan.filter(statement => statement.material == :subject)
   expect first.shifts.map(shift => first.entry(shift)) == planned.map(statement => statement.notes)
   expect found.leftovers.size < fugue.notes().size / 4
+}
+
+test "a countersubject can be worth more, and then the subject comes second" {
+  set_time_limit(120s)
+  fugue = composer.compose(22, 20)
+  second = compress(fugue.notes()).motifs[1]
+  planned = fugue.plan.filter(statement => statement.material == :subject)
+  expect second.shifts.map(shift => second.entry(shift)) == planned.map(each => each.notes)
 }
 
 // ## A plain version of the search, with no keys, indexes, pruning or memory of earlier rounds
