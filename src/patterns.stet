@@ -14,14 +14,25 @@ const least_band_size_per_note = 32
 
 data Pair { shift: Int, from: u32 }
 
-// Calls `visit` with each forward shift whose pattern has at least `min_size` notes, and those
-// notes' indexes in ascending order. The longest shift comes first. `notes` has to be ascending.
-pub fn each_pattern(notes: [Key], min_size: Size, visit: fn(Int, [u32])) {
+// Calls `visit` with each wanted forward shift whose pattern has at least `min_size` notes, and
+// their indexes in ascending order. The longest shift comes first. `notes` has to be ascending.
+pub fn each_pattern(
+  notes: [Key],
+  min_size: Size,
+  is_wanted: fn(Int) -> Bool,
+  visit: fn(Int, [u32]),
+) {
   band_size = max(usual_band_size, least_band_size_per_note * notes.size)
-  each_pattern_in_bands(notes, min_size, band_size, visit)
+  each_pattern_in_bands(notes, min_size, band_size, is_wanted, visit)
 }
 
-fn each_pattern_in_bands(notes: [Key], min_size: Size, band_size: Int, visit: fn(Int, [u32])) {
+fn each_pattern_in_bands(
+  notes: [Key],
+  min_size: Size,
+  band_size: Int,
+  is_wanted: fn(Int) -> Bool,
+  visit: fn(Int, [u32]),
+) {
   require band_size >= notes.size  // So that the pairs of any one shift fit in a band.
 
   if notes.size < 2 { return }
@@ -37,7 +48,8 @@ fn each_pattern_in_bands(notes: [Key], min_size: Size, band_size: Int, visit: fn
       var end = ends[i]
       while notes[end - 1] - note >= lowest {
         end -= 1
-        pairs.push(Pair { shift: notes[end] - note, from: u32(i) })
+        shift = notes[end] - note
+        if is_wanted(shift) { pairs.push(Pair { shift, from: u32(i) }) }
       }
 
       ends[i] = end

@@ -5,9 +5,13 @@ type Found = List<(Int, List<u32>)>
 
 fn found_in_bands(notes: [Key], min_size: Size, band_size: Int) -> Found {
   var found: Found = []
-  each_pattern_in_bands(notes, min_size, band_size, (shift, pattern) => {
-    found.push((shift, copy pattern))
-  })
+  each_pattern_in_bands(
+    notes,
+    min_size,
+    band_size,
+    _ => true,
+    (shift, pattern) => { found.push((shift, copy pattern)) },
+  )
 
   found
 }

@@ -35,6 +35,9 @@ fn Share.bands(self, band_count: Size) -> List<Int> {
   bands.filter(band => band < band_count)
 }
 
+// Divides the shifts when they're sorted. The prime spreads out the multiples of a bar.
+fn Share.has_shift(self, shift: Int) -> Bool { @count == 1 or shift % 1021 % @count == @index }
+
 // Calls `visit` with the shift and the positions of each run in the share that has at least
 // `min_size` notes, and fewer than `too_long`. `visit` returns the least size that it wants from
 // then on.
@@ -47,9 +50,8 @@ pub fn Grouping.each_run(
   visit: fn(Int, [u32]) -> Int,
 ) {
   :in_lanes(sheet) = self else {
-    // Sorting is done all at once, by the first share.
-    if share.index > 0 or share.is_sample { return }
-    return each_run_by_sorting(coverage, min_size, too_long, visit)
+    if share.is_sample { return }
+    return each_run_by_sorting(coverage, share, min_size, too_long, visit)
   }
 
   var wanted = min_size, scratch = roll.Scratch.new(), pattern = List<u32>()
@@ -72,19 +74,26 @@ pub fn Grouping.each_run(
 
 fn each_run_by_sorting(
   coverage: Coverage,
+  share: Share,
   min_size: Int,
   too_long: Int,
   visit: fn(Int, [u32]) -> Int,
 ) {
   uncovered = coverage.uncovered_positions()
   var wanted = min_size, pattern = List<u32>()
-  patterns.each_pattern(uncovered.map(at => coverage.notes[at]), min_size, (shift, indexes) => {
-    pattern.clear()
-    for index in indexes { pattern.push(uncovered[index]) }
-    cut(pattern, wanted, run => {
-      if run.size < too_long { wanted = visit(shift, run) }
-    })
-  })
+  notes = uncovered.map(at => coverage.notes[at])
+  patterns.each_pattern(
+    notes,
+    min_size,
+    shift => share.has_shift(shift),
+    (shift, indexes) => {
+      pattern.clear()
+      for index in indexes { pattern.push(uncovered[index]) }
+      cut(pattern, wanted, run => {
+        if run.size < too_long { wanted = visit(shift, run) }
+      })
+    },
+  )
 }
 
 // Moves to the front the positions that are in the shift's pattern, and returns how many there are.

@@ -16,7 +16,6 @@ import ./judge { Leader, Scene, min_motif_size, min_size_to_match }
 import ./keys { Key }
 import ./pool { Changes, Pool }
 import ./recurrences { Finder, Places }
-import ./roll
 import ./runs { Grouping, Share }
 import ./score { Note, Score }
 
@@ -63,7 +62,7 @@ type Search {
 
 fn Search.new(notes: [Key], limits: Limits) -> Search {
   scene = Scene { coverage: Coverage.new(notes), finder: Finder.new(notes) }
-  count = if roll.suits(scene.coverage) { limits.pool_count } else { 1 }
+  count = limits.pool_count
   pools = List.filled_by(count, index => {
     Pool.new(notes.size, Share { index, count }, limits.pool_bytes / count)
   })

@@ -1,9 +1,19 @@
 #!/bin/sh
-# Packs and unpacks large scores of every texture, each within a time limit.
+# Packs and unpacks large scores of every texture, each within a limit on time and memory.
 set -eu
 
+most_kilobytes=24000
+export STET_CORES=4
+
+if ! env time -f %M -o peak.txt true; then
+  echo "measuring memory needs GNU time" > "$SKIP_FILE"
+  exit 0
+fi
+
 round_trip() {
-  timeout 30 "$PROGRAM" pack "$1" --out packed.fug > analysis.txt
+  env time -f %M -o peak.txt timeout 30 "$PROGRAM" pack "$1" --out packed.fug > analysis.txt
+  echo "$1 took $(cat peak.txt) KB"
+  test "$(cat peak.txt)" -le "$most_kilobytes"
   "$PROGRAM" unpack packed.fug | cmp - "$1"
 }
 
@@ -20,12 +30,32 @@ scatter() {
 }
 
 scatter 900 1     # one repeated note
-scatter 950 1     # the same with a few holes, which is about the slowest kind
+scatter 950 1     # the same with a few holes
 scatter 30 30     # a solid block
 scatter 25 40
 scatter 45 40
 scatter 900 40
 scatter 9000 128  # next to nothing recurs
+
+# Writes 1,100 notes with about one in thirty missing, and then one at the end of time. They go
+# round the given pitches, with so many at each time.
+nearly_regular() {
+  awk -v at_once="$1" -v pitches="$2" 'BEGIN {
+    split("C C# D Eb E F F# G Ab A Bb B", names, " ")
+    count = split(pitches, cycle, " ")
+    for (i = 0; i < 1100; i++) {
+      draw = (draw * 75 + 74) % 65537
+      pitch = cycle[i % count + 1]
+      if (draw % 30 > 0) print int(i / at_once), names[pitch % 12 + 1] (int(pitch / 12) - 1)
+    }
+    print "4294967295 C4"
+  }' > regular.txt
+  round_trip regular.txt
+}
+
+nearly_regular 1 "60 62 64 65 67 69 71 72"  # a scale
+nearly_regular 1 60                         # one note
+nearly_regular 128 "$(seq -s ' ' 0 127)"    # the whole keyboard, which is about the slowest kind
 
 # A fugue of over 4,000 notes, whose first motif has all 50 entries.
 "$PROGRAM" generate --entries 50 > long.txt
