@@ -1,4 +1,5 @@
 import ./cover { Cover, Motif }
+import ./readers
 import ./score { Shift, in_order, parse }
 
 fn motif(notes: Str, times: [score.Time]) -> Motif {
@@ -31,6 +32,29 @@ test "the timeline fits the page, however long the score is" {
 
     """
   expect timeline(lanes(Analysis { themes: [], leftovers: [] })) == ""
+}
+
+test "each mark of the timeline is under the time of its note" (
+  first: u16,
+  length: u16,
+  lone: u16,
+) {
+  note = Note { time: first, pitch: 60 }
+  entry = [note, Note { time: Int(first) + length, pitch: 61 }]
+
+  // Two more notes make the score start in bar 1, and have at least two numbered bars.
+  rows = [
+    Lane { label: "entry", spans: [entry] },
+    Lane { label: "lone", spans: [[Note { ..note, time: lone }]] },
+    Lane { label: "more", spans: [[Note { ..note, time: 0 }], [Note { ..note, time: 16 }]] },
+  ]
+
+  text = timeline(rows)
+  lines = text.lines().map(row => row[11..])
+  column_time = (readers.number(lines[0][8..].cut(' ').0) - 1) * 16 / 8
+  (from, to) = (first / column_time, entry[1].time / column_time)
+  expect lines[1] == "{" ".repeat(from)}[{"=".repeat(to - from)}"
+  expect lines[2] == "{" ".repeat(lone / column_time)}."
 }
 
 test "the piano roll marks each note with its motif" {

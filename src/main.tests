@@ -5,6 +5,9 @@ import server/scenarios {
 import ./cover { Cover }
 import ./envelope
 import ./packed
+import ./readers { number, read_motifs, read_roll }
+import ./samples { Crowded, crowded_score, noise, planted_score }
+import ./score { Note, Score, in_order }
 
 const tune = "0 C4\n1 D4\n3 F4\n7 B6\n16 G4\n17 A4\n19 C5\n36 C3\n37 D3\n39 F3\n"
 
@@ -118,4 +121,78 @@ test "demo finds the subject, and keeps the fugue that generate prints" with sce
     expect shown.stdout.contains("\n  subject    100% in A\n")
     expect run_command("unpack a.fug") == run_command("generate --seed 2 --entries 7")
   })
+}
+
+// ## What's printed is true of the score
+
+fn expect_true_analysis(notes: Score) {
+  unpacked = archive.unpack(archive.pack(notes))
+  text = describe(unpacked, with_roll: false)
+  told = read_motifs(text)
+  expect told.size == unpacked.cover.motifs.size
+
+  var marks = Map.of(notes.keys(), note => (note, u8('.')))
+  for i, motif in unpacked.cover.motifs {
+    letter = if i < 26 { told[i].name[0] } else { u8('#') }
+    for note in notes_told(told[i], motif) {
+      expect notes.has(note)
+      marks[note] = if marks[note] == '.' { letter } else { '+' }
+    }
+  }
+
+  roll = read_roll(describe(unpacked, with_roll: true).trim_prefix(text))
+  expect roll.size == notes.size and Map.of_pairs(roll) == marks
+
+  words = text.lines()[0].words().list()
+  expect [0, 3, 8, 11].map(at => number(words[at]))
+    == [notes.size, unpacked.file_size, told.size, marks.count((_, mark) => mark == '.')]
+}
+
+// Returns the notes of all the entries that are listed. Only their rhythm is taken from the file,
+// since that isn't printed.
+fn notes_told(told: readers.Told, stored: cover.Motif) -> Score {
+  rhythm = Set.of(stored.notes.map(note => note.time)).keys().sorted()
+  expect told.chords.size == rhythm.size and told.note_count == stored.notes.size
+  expect told.chords.sum(chord => chord.size) == told.note_count
+  expect told.entries.size == told.entry_count and told.entry_count == stored.shifts.size
+  firsts = told.entries.map(entry => entry.first)
+  expect firsts == in_order(Set.of(firsts))
+
+  var notes = Set<Note>()
+  for entry in told.entries {
+    expect entry.first.pitch == told.chords[0][0] + entry.interval
+    for i, chord in told.chords {
+      time = entry.first.time + rhythm[i] - rhythm[0]
+      for pitch in chord { notes.add(Note { time, pitch: pitch + entry.interval }) }
+    }
+  }
+
+  notes
+}
+
+test "each entry that's listed is in the score, and the roll marks each note" (
+  crowd: List<Crowded>,
+) {
+  expect_true_analysis(crowded_score(crowd))
+}
+
+test "and for notes that are anywhere" (notes: List<Note>) { expect_true_analysis(Set.of(notes)) }
+
+test "and for motifs that overlap, at any tempo" (seed: Int) {
+  expect_true_analysis(planted_score(seed, [1, 7, 17_000_001][seed.floor_mod(3)]))
+}
+
+test "and for a fugue" { expect_true_analysis(composer.compose(5, 9).notes()) }
+
+test "and for more motifs than there are letters" {
+  set_time_limit(120s)
+  var notes = Set<Note>()
+  for i in 0..90 {
+    for note in noise(i / 3, 4, 12, 100) {
+      notes.add(Note { ..note, time: note.time + i * i + 12 * i })
+    }
+  }
+
+  expect archive.unpack(archive.pack(notes)).cover.motifs.size > 26
+  expect_true_analysis(notes)
 }

@@ -21,3 +21,22 @@ pub fn noise(seed: Int, count: Int, times: Int, pitches: Int) -> Score {
 
   notes
 }
+
+// Motifs of several sizes, so that the best worth falls by stages, and shorter runs are let in.
+// Their entries may overlap, lose a note, or be as much as the whole keyboard apart.
+pub fn planted_score(seed: Int, time_scale: Int) -> Score {
+  var rng = random.new(seed), notes = Set<Note>()
+  (times, pitches) = (30 + rng.below(200), [5, 50, 116][rng.below(3)])
+  for (size, entries) in [(14 + rng.below(8), 3), (7, 2 + rng.below(5)), (4, 4)] {
+    motif = noise(rng.below(1000), size, 1 + rng.below(20), 24).keys()
+    for _ in 0..entries {
+      (time, pitch) = (rng.below(times), rng.below(pitches))
+      for note in motif {
+        if rng.below(40) == 0 { continue }
+        notes.add(Note { time: (time + note.time) * time_scale, pitch: pitch + note.pitch / 2 })
+      }
+    }
+  }
+
+  notes
+}

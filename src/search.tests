@@ -1,6 +1,5 @@
-import random
 import ./composer
-import ./samples { Crowded, crowded_score, noise }
+import ./samples { Crowded, crowded_score, noise, planted_score }
 import ./score { Shift, in_order, parse }
 
 // Checks the rules without the cover's own code, and that the motifs are worth their storage.
@@ -189,25 +188,6 @@ test "and in longer scores, from a solid block to a thin scatter" {
 test "and in a fugue" {
   set_time_limit(120s)
   expect_plain_motifs(Set.of(in_order(composer.compose(1, 5).notes()).first_items(170)))
-}
-
-// Motifs of several sizes, so that the best worth falls by stages, and shorter runs are let in.
-// Their entries may overlap, lose a note, or be as much as the whole keyboard apart.
-fn planted_score(seed: Int, time_scale: Int) -> Score {
-  var rng = random.new(seed), notes = Set<Note>()
-  (times, pitches) = (30 + rng.below(200), [5, 50, 116][rng.below(3)])
-  for (size, entries) in [(14 + rng.below(8), 3), (7, 2 + rng.below(5)), (4, 4)] {
-    motif = noise(rng.below(1000), size, 1 + rng.below(20), 24).keys()
-    for _ in 0..entries {
-      (time, pitch) = (rng.below(times), rng.below(pitches))
-      for note in motif {
-        if rng.below(40) == 0 { continue }
-        notes.add(Note { time: (time + note.time) * time_scale, pitch: pitch + note.pitch / 2 })
-      }
-    }
-  }
-
-  notes
 }
 
 test "and in generated scores, with their notes close together or far apart" (seed: Int) {
