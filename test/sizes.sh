@@ -5,15 +5,19 @@ set -eu
 most_kilobytes=24000
 export STET_CORES=4
 
+within_memory() {
+  env time -f %M -o peak.txt "$@"
+  echo "$(cat peak.txt) KB: $*" >&2
+  test "$(cat peak.txt)" -le "$most_kilobytes"
+}
+
 if ! env time -f %M -o peak.txt true; then
-  echo "measuring memory needs GNU time" > "$SKIP_FILE"
-  exit 0
+  echo "memory wasn't checked, since that needs GNU time" > "$SKIP_FILE"
+  within_memory() { "$@"; }
 fi
 
 round_trip() {
-  env time -f %M -o peak.txt timeout 30 "$PROGRAM" pack "$1" --out packed.fug > analysis.txt
-  echo "$1 took $(cat peak.txt) KB"
-  test "$(cat peak.txt)" -le "$most_kilobytes"
+  within_memory timeout 30 "$PROGRAM" pack "$1" --out packed.fug > analysis.txt
   "$PROGRAM" unpack packed.fug | cmp - "$1"
 }
 
