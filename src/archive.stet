@@ -28,6 +28,14 @@ pub fn unpacks_exactly(notes: Score, core_count: Int) -> ProofOnly<Bool> {
   proof_only(unpacked.notes == notes and cover.stands_for(unpacked.cover, notes))
 }
 
+// A score's text that's read, packed, unpacked and printed lists the same notes, and no others.
+pub fn text_comes_back(text: [u8], core_count: Int) -> ProofOnly<Bool> {
+  claim if score.is_score(text) { succeeds and result }
+
+  printed = score.to_text(unpack(pack(score.parse(text), core_count)).notes)
+  proof_only(every note: score.Note { score.lists(printed, note) == score.lists(text, note) })
+}
+
 // Whatever is packed is refused as truncated, if only its first bytes are kept.
 pub fn truncation_is_refused(notes: Score, core_count: Int, kept: Size) -> Bool {
   claim result

@@ -61,6 +61,9 @@ Show is cli.Cli
 data Refused { input: Text, reason: Text }
 data WouldOverwriteScore {}
 
+// A file is only ever written whole.
+claim never uses files except [files.read, io.save]
+
 fn main() -> u8 {
   options = cli.read<Options>("fugue") catch e { return cli.report(e) }
   run(options.command) catch e {
@@ -79,6 +82,13 @@ fn complain(exit_code: u8, message: Str) -> u8 {
 }
 
 fn run(command: Command) {
+  // `unpack` prints the notes that were unpacked, and nothing else.
+  claim if succeeds and command is :unpack(_) {
+    any archive.unpack(_) returned unpacked {
+      io.printed() == score.listing(score.in_order(unpacked.notes))
+    }
+  }
+
   match command {
     :demo(options) => demo(options)
     :generate(options) => print_score(composer.compose(options.seed, options.entries).notes())
@@ -96,6 +106,17 @@ fn demo(options: Demo) {
 }
 
 fn pack(input: cli.FileOrDash, output: Path) {
+  // What's saved is the packed form of the notes in the text that was read.
+  claim before io.save(path, saved, _) {
+    path == output and any archive.pack(notes, _) returned file {
+      file == saved and any read_unless_same(_, _) returned text {
+        every note: score.Note { notes.has(note) == score.lists(text, note) }
+      }
+    }
+  }
+
+  claim if succeeds { io.save returned _ }
+
   text = read_unless_same(input, output)
   notes = score.parse(text) catch e { fail refusal(input, "{e}") }
   print(describe(pack_and_read_back(notes, output), with_roll: false))

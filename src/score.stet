@@ -4,6 +4,10 @@
 // sixteenths, and then its pitch, as a MIDI number or a name such as F#4. Blank lines are skipped,
 // and so are lines that begin with #.
 
+must not panic
+
+part proofs/score
+
 pub const max_time = 0xffff_ffff
 pub const max_pitch = 127
 
@@ -27,6 +31,9 @@ pub fn Note.moved(self, shift: Shift) -> Note? {
 
 // Returns the notes by time, and those that start together from the lowest up.
 pub fn in_order(score: Score) -> List<Note> {
+  claim every note: Note { result.has(note) == score.has(note) }
+  claim result.size == score.size and is_in_order(result)
+
   score.keys().sorted_by(note => (note.time, note.pitch))
 }
 
@@ -34,9 +41,17 @@ pub fn in_order(score: Score) -> List<Note> {
 
 const pitch_classes: List<Text> = ["C", "C#", "D", "Eb", "E", "F", "F#", "G", "Ab", "A", "Bb", "B"]
 
-pub fn class_name(pitch: Pitch) -> Text { pitch_classes[pitch % 12] }
+pub fn class_name(pitch: Pitch) -> Text {
+  claim result == class_spelling(pitch % 12) by { cases pitch % 12 }
 
-pub fn pitch_name(pitch: Pitch) -> Text { "{class_name(pitch)}{pitch / 12 - 1}" }
+  pitch_classes[pitch % 12]
+}
+
+pub fn pitch_name(pitch: Pitch) -> Text {
+  claim result == spelling(pitch)
+
+  "{class_name(pitch)}{pitch / 12 - 1}"
+}
 
 table semitones_above_c(letter: u8) -> Int? {
   'C'  => 0
@@ -50,6 +65,8 @@ table semitones_above_c(letter: u8) -> Int? {
 }
 
 fn parse_pitch(word: [u8]) -> Pitch? {
+  claim result == pitch_in(word)
+
   if word.parse_digits(10) is some(number) { return Pitch.of(number) }
 
   natural = try semitones_above_c(try word.first())
@@ -74,6 +91,8 @@ BadLine is Shown {
 }
 
 fn parse_note(line: [u8]) -> Note {
+  claim if succeeds { note_in(line) == result } else { note_in(line) is none }
+
   [time_word, pitch_word] = line.words().list() else fail Mistake.not_two_words
   number = time_word.parse_digits(10) else fail Mistake.bad_time
   time = Time.of(number) else fail Mistake.bad_time
@@ -82,8 +101,20 @@ fn parse_note(line: [u8]) -> Note {
 }
 
 pub fn parse(text: [u8]) -> Score {
+  claim succeeds == is_score(text)
+  claim if succeeds {
+    every note: Note { result.has(note) == lists(text, note) }
+  }
+
   var score = Set<Note>(), number = 0
+  spec lines = text.parts('\n')
   for untrimmed in text.split('\n') {
+    invariant 0 <= number <= lines.size and _rest.remaining() == lines[number..]
+    invariant every i in 0..number { is_skipped(lines[i]) or note_on(lines[i]) is not none }
+    invariant every note: Note {
+      score.has(note) == any i in 0..number { note_on(lines[i]) == note }
+    }
+
     number += 1
     line = untrimmed.trim()
     if line.is_empty() or line.starts_with("#") { continue }
@@ -95,7 +126,107 @@ pub fn parse(text: [u8]) -> Score {
 }
 
 pub fn to_text(score: Score) -> Text {
+  claim result == listing(in_order(score))
+  claim is_score(result) and every note: Note { lists(result, note) == score.has(note) }
+
   var text = ""
-  for note in in_order(score) { text.add("{note.time} {pitch_name(note.pitch)}\n") }
+  notes = in_order(score)
+  proof listing_lists(notes)
+  for i, note in notes {
+    invariant text == listing(notes[..i])
+
+    text.add("{note.time} {pitch_name(note.pitch)}\n")
+  }
+
   text
+}
+
+// What's printed for a score is read back as the same notes.
+pub fn reads_back(score: Score) -> Bool {
+  claim succeeds and result
+
+  parse(to_text(score)) == score
+}
+
+// ## What a text means
+// These are for the claims, and share nothing with the code above.
+
+pub spec fn is_in_order(notes: [Note]) -> Bool {
+  every j in 0..notes.size {
+    every i in 0..j {
+      (notes[i].time, notes[i].pitch) < (notes[j].time, notes[j].pitch)
+    }
+  }
+}
+
+pub spec fn is_score(text: [u8]) -> Bool {
+  every line in text.parts('\n') { is_skipped(line) or note_on(line) is not none }
+}
+
+pub spec fn lists(text: [u8], note: Note) -> Bool {
+  any line in text.parts('\n') { note_on(line) == note }
+}
+
+spec fn is_skipped(line: [u8]) -> Bool { line.trim().size == 0 or line.trim()[0] == '#' }
+
+spec fn note_on(line: [u8]) -> Note? {
+  if is_skipped(line) { none } else { note_in(line.trim()) }
+}
+
+spec fn note_in(line: [u8]) -> Note? {
+  words = line.word_list()
+  if words.size != 2 { return none }
+  time = try words[0].parse_digits(10)
+  pitch = try pitch_in(words[1])
+  if 0 <= time <= 0xffff_ffff { Note { time, pitch } } else { none }
+}
+
+spec fn pitch_in(word: [u8]) -> Pitch? {
+  pitch = try (word.parse_digits(10) else named_pitch(word))
+  if 0 <= pitch <= 127 { pitch } else { none }
+}
+
+spec fn named_pitch(word: [u8]) -> Int? {
+  if word.size < 2 { return none }
+  in_octave_4 = match word[0] {
+    'C' => 60
+    'D' => 62
+    'E' => 64
+    'F' => 65
+    'G' => 67
+    'A' => 69
+    'B' => 71
+    else => return none
+  }
+
+  match word[1] {
+    '#' => in_octave_4 + 1 + 12 * ((try parsed_int(word[2..])) - 4)
+    'b' => in_octave_4 - 1 + 12 * ((try parsed_int(word[2..])) - 4)
+    else => in_octave_4 + 12 * ((try parsed_int(word[1..])) - 4)
+  }
+}
+
+pub spec fn listing(notes: [Note]) -> [u8] { notes.flat_map(note => line_of(note) + ['\n']) }
+
+spec fn line_of(note: Note) -> [u8] { signed_decimal(note.time) + [' '] + spelling(note.pitch) }
+
+spec fn spelling(pitch: Pitch) -> [u8] {
+  class_spelling(pitch % 12) + signed_decimal(pitch / 12 - 1)
+}
+
+spec fn class_spelling(class: Int) -> [u8] {
+  match class {
+    0 => "C"
+    1 => "C#"
+    2 => "D"
+    3 => "Eb"
+    4 => "E"
+    5 => "F"
+    6 => "F#"
+    7 => "G"
+    8 => "Ab"
+    9 => "A"
+    10 => "Bb"
+    else => "B"
+  }
 }
