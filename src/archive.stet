@@ -6,7 +6,12 @@ import ./packed
 import ./score { Score }
 import ./search
 
-pub data Unpacked { cover: Cover, notes: Score, file_size: Size }
+pub type Unpacked {
+  pub readonly cover: Cover,
+  pub readonly notes: Score,
+  pub readonly file_size: Size,
+}
+  claim cover.stands_for(@cover, @notes)
 
 pub fn pack(notes: Score, core_count: Int = 1) -> List<u8> {
   envelope.seal(packed.encode(search.compress(notes, core_count)))

@@ -72,11 +72,26 @@ pub fn piano_roll(found: Analysis) -> Text {
 }
 
 fn marks_of(found: Analysis) -> Map<Note, u8> {
+  claim every note: Note { result.has(note) == analysis.shows(found, note) }
+
   var marks = Map<Note, u8>()
   for note in found.leftovers { marks[note] = '.' }
-  for theme in found.themes {
+  for i, theme in found.themes {
+    invariant every note: Note {
+      marks.has(note)
+        == (found.leftovers.has(note)
+          or any done in found.themes[..i] { analysis.has_note(done, note) })
+    }
+
     letter = if theme.name.size == 1 { theme.name[0] } else { u8('#') }
-    for note in Set.of(theme.entries.flat_map(entry => entry.notes)) {
+    notes = Set.of(theme.entries.flat_map(entry => entry.notes))
+    prove every note: Note { notes.has(note) == analysis.has_note(theme, note) }
+    spec before = marks
+    for note in notes {
+      invariant every other: Note {
+        marks.has(other) == (before.has(other) or (notes.has(other) and not _rest.has(other)))
+      }
+
       marks[note] = if marks.has(note) { '+' } else { letter }
     }
   }

@@ -70,6 +70,7 @@ fn Motif.play_into(self, edit played: Score) fails OutOfRange {
 // Returns the motif's notes as they sound after one shift.
 pub fn Motif.entry(self, shift: Shift) -> List<Note> fails OutOfRange {
   claim succeeds == every note in @notes { lands_in_range(note, shift) }
+  claim if succeeds { result.size == @notes.size }
   claim if succeeds {
     every to: Note {
       result.has(to) == any note in @notes { lands_on(note, shift, to) }
@@ -98,23 +99,23 @@ pub spec fn fits(motif: Motif, score: Score) -> Bool {
     })
 }
 
-spec fn sounds(cover: Cover, note: Note) -> Bool {
+pub spec fn sounds(cover: Cover, note: Note) -> Bool {
   cover.leftovers.has(note) or any motif in cover.motifs { plays(motif, note) }
 }
 
-spec fn plays(motif: Motif, to: Note) -> Bool {
+pub spec fn plays(motif: Motif, to: Note) -> Bool {
   any shift in motif.shifts {
     any note in motif.notes { lands_on(note, shift, to) }
   }
 }
 
-spec fn stays_in_range(motif: Motif) -> Bool {
+pub spec fn stays_in_range(motif: Motif) -> Bool {
   every shift in motif.shifts {
     every note in motif.notes { lands_in_range(note, shift) }
   }
 }
 
-spec fn lands_on(note: Note, shift: Shift, to: Note) -> Bool {
+pub spec fn lands_on(note: Note, shift: Shift, to: Note) -> Bool {
   to.time == note.time + shift.time and to.pitch == note.pitch + shift.pitch
 }
 
