@@ -4,9 +4,16 @@
 // stands for just one shift, and adding it to a third gives that note's key after the same shift,
 // or else a number that's no note's key.
 
-import ./score { Note, Score, Shift, in_order }
+must not panic
+
+part proofs/keys
+
+import ./score { Note, Score, Shift, Time, in_order }
 
 const stride = 256
+
+// The search counts up to 64 times for each note in 32 bits, and a file's size in 32 bits too.
+pub const max_notes = 50_000_000
 
 pub type Key = Int where 0 <= it < 1 << 40
 
@@ -14,29 +21,73 @@ pub type Key = Int where 0 <= it < 1 << 40
 pub type Offset = Int where -(1 << 41) < it < 1 << 41
 
 // Returns the keys of a score in ascending order. A note's index in this list is its position.
-pub fn of_score(notes: Score) -> List<Key> { in_order(notes).map(of_note) }
+pub fn of_score(notes: Score) -> List<Key> {
+  proved require notes.size <= max_notes
+  claim are_keys(result) and result.size == notes.size
+  claim every key in result { notes.has(to_note(key)) }
+
+  in_order(notes).map(of_note)
+}
 
 // Returns the same notes from time 0, at the fastest tempo that keeps their times whole. They have
 // the same positions and the same patterns, and their shifts are in the same order.
 pub fn compacted(notes: [Key]) -> List<Key> {
+  proved require are_keys(notes)
+  claim are_keys(result) and result.size == notes.size
+  claim every phrase: List<u32> {
+    every start: u32 {
+      if occurs(result, phrase, start) { occurs(notes, phrase, start) }
+    }
+  }
+
   start = to_note(notes.first() else return []).time
+  tick = max(common_step(notes, start), 1)
+  compact = notes.map(key => sped_up(key, start, tick))
+  proof tempo_keeps_patterns(compact, notes, start, tick)
+  compact
+}
+
+fn common_step(notes: [Key], start: Time) -> Int {
+  proved require are_keys(notes), every key in notes { key / 256 >= start }
+  claim result >= 0 and every key in notes { divides(result, key / 256 - start) }
+
   var tick = 0
-  for key in notes {
+  for i, key in notes {
+    invariant tick >= 0 and every done in notes[..i] { divides(tick, done / 256 - start) }
+
+    spec before = tick
     tick = tick.gcd(to_note(key).time - start)
+    prove every done in notes[..i] { divides(tick, done / 256 - start) } by {
+      divides_multiples(tick, before, done / 256 - start)
+    }
+
     if tick == 1 { break }
   }
 
-  notes.map(key => {
-    note = to_note(key)
-    of_note(Note { ..note, time: (note.time - start) / max(tick, 1) })
-  })
+  tick
+}
+
+fn sped_up(key: Key, start: Time, tick: Int) -> Key {
+  proved require key % 256 < 128, key / 256 >= start, tick > 0, divides(tick, key / 256 - start)
+  claim is_sped_up(result, key, start, tick)
+
+  note = to_note(key)
+  of_note(Note { ..note, time: (note.time - start) / tick })
 }
 
 pub fn of_note(note: Note) -> Key { note.time * stride + note.pitch }
 
-pub fn of_shift(time: Int, pitch: Int) -> Offset { time * stride + pitch }
+pub fn of_shift(time: Int, pitch: Int) -> Offset {
+  proved require 0 <= time < 1 << 32, -128 <= pitch < 128
 
-pub fn to_note(key: Key) -> Note { Note { time: key / stride, pitch: key % stride } }
+  time * stride + pitch
+}
+
+pub fn to_note(key: Key) -> Note {
+  require key % stride < 128
+
+  Note { time: key / stride, pitch: key % stride }
+}
 
 // Returns the shift that takes one note to another.
 pub fn shift_between(from: Note, to: Note) -> Shift {
@@ -50,4 +101,39 @@ pub proof fn keys_add_as_notes_move(a: Note, b: Note, from: Note, to: Note) {
   claim (of_note(from) + of_note(b) - of_note(a) == of_note(to))
     == (from.moved(shift_between(a, b)) == to)
   claim to_note(of_note(a)) == a
+}
+
+// ## Terms for the search's claims
+
+// These are the keys of some score that isn't too long, in ascending order.
+pub spec fn are_keys(notes: [Key]) -> Bool {
+  notes.size <= max_notes
+    and (every key in notes { key % 256 < 128 })
+    and every j in 0..notes.size {
+      every i in 0..j { notes[i] < notes[j] }
+    }
+}
+
+pub spec fn is_note(notes: [Key], key: Int) -> Bool {
+  any note in notes { note == key }
+}
+
+pub spec fn ascends(positions: [u32]) -> Bool {
+  every j in 0..positions.size {
+    every i in 0..j { positions[i] < positions[j] }
+  }
+}
+
+// A phrase is some ascending positions of a score with this many notes.
+pub spec fn is_phrase(phrase: [u32], note_count: Int) -> Bool {
+  0 < phrase.size <= note_count
+    and ascends(phrase)
+    and every position in phrase { position < note_count }
+}
+
+// Moving the phrase's first note to `start` lands all of its notes on others.
+pub spec fn occurs(notes: [Key], phrase: [u32], start: u32) -> Bool {
+  phrase.size > 0 and phrase[0] < notes.size and start < notes.size and every position in phrase {
+    position < notes.size and is_note(notes, notes[start] + notes[position] - notes[phrase[0]])
+  }
 }
