@@ -38,7 +38,10 @@ pub simd fn Tally.survey(
   }
 
   @sightings.clear()
-  places.each(place => @sightings.push(Sighting { anchor: notes[place], uncovered: 0 }))
+  places.list(edit @landed)
+  for place in @landed {
+    @sightings.push(Sighting { anchor: notes[place], uncovered: 0 })
+  }
 
   // A false place is usually wrong at an end, which was too far from the anchor to have a row.
   for i in 0..phrase.size {

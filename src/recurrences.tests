@@ -5,7 +5,7 @@ import ./score { Note, Score, in_order, parse }
 fn occurrences(finder: Finder, phrase: [u32]) -> List<List<u32>> {
   var found = Places.new(), places = List<u32>()
   finder.find_places(phrase, edit found)
-  found.each(place => places.push(place))
+  found.list(edit places)
   places.sort()
   anchor = finder.notes[phrase[found.anchor]]
   landings = places.map(place => phrase.filter_map(position => {
