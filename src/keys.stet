@@ -118,6 +118,8 @@ pub spec fn is_note(notes: [Key], key: Int) -> Bool {
   any note in notes { note == key }
 }
 
+pub spec fn is_forward(shift: Int) -> Bool { 0 < shift < 1 << 41 }
+
 pub spec fn ascends(positions: [u32]) -> Bool {
   every j in 0..positions.size {
     every i in 0..j { positions[i] < positions[j] }
