@@ -4,7 +4,9 @@
 // A table of every pair would take memory in proportion to the square of the notes. So the shifts
 // are taken in bands, each of which has only as many pairs as fit in one small buffer.
 
-import ./keys { Key }
+must not panic
+
+import ./keys { Key, are_keys, is_forward, is_note, is_phrase }
 
 // This many pairs stay in the processor's cache while they're sorted.
 const usual_band_size = 1 << 15
@@ -12,11 +14,11 @@ const usual_band_size = 1 << 15
 // Choosing a band takes a few dozen passes over the notes, so a long score gets larger bands.
 const least_band_size_per_note = 32
 
-data Pair { shift: Int, from: u32 }
+data Pair { shift: keys.Offset, from: u32 }
 
 // Calls `visit` with each wanted forward shift whose pattern has at least `min_size` notes, and
 // their indexes in ascending order. The longest shift comes first. `notes` has to be ascending.
-pub fn each_pattern(
+pub inline fn each_pattern(
   notes: [Key],
   min_size: Size,
   is_wanted: fn(Int) -> Bool,
@@ -26,7 +28,7 @@ pub fn each_pattern(
   each_pattern_in_bands(notes, min_size, band_size, is_wanted, visit)
 }
 
-fn each_pattern_in_bands(
+inline fn each_pattern_in_bands(
   notes: [Key],
   min_size: Size,
   band_size: Int,
@@ -37,39 +39,92 @@ fn each_pattern_in_bands(
 
   if notes.size < 2 { return }
 
-  // Note i has been paired with the notes from ends[i] on, by the shifts from `above` up.
-  var ends = List.filled(notes.size, notes.size)
-  var above = notes[notes.size - 1] - notes[0] + 1
-  var pairs = List<Pair>(), pattern = List<u32>()
-  while above > 1 {
-    lowest = lowest_shift_of_band(notes, above, band_size)
-    pairs.clear()
-    for i, note in notes {
-      var end = ends[i]
-      while notes[end - 1] - note >= lowest {
-        end -= 1
-        shift = notes[end] - note
-        if is_wanted(shift) { pairs.push(Pair { shift, from: u32(i) }) }
+  var band = Band.before_any(notes), pattern = List<u32>()
+  while band.lowest > 1 {
+    band.advance(band_size, is_wanted)
+    var start: Size = 0
+    while start < band.pairs.size {
+      band.read_pattern(start, edit pattern)
+      if pattern.size >= min_size { visit(band.pairs[start].shift, pattern) }
+      start += pattern.size
+    }
+  }
+}
+
+// The pairs of one band, from its longest shift down to `lowest`.
+type Band {
+  notes: [Key],
+  lowest: Int,
+  pairs: List<Pair> = [],
+  ends: List<Size>,  // By this band and earlier ones, note i is paired with those from ends[i] on.
+}
+  claim are_keys(@notes) and 0 < @lowest <= 1 << 40
+  claim @ends.size == @notes.size and every i, end in @ends { i < end <= @notes.size }
+  claim every pair in @pairs { pair.is_in(@notes) }
+  claim has_ascending_patterns(@pairs)
+
+fn Band.before_any(notes: [Key]) -> Band {
+  proved require are_keys(notes), notes.size > 0
+  claim result.notes == notes
+
+  lowest = notes[notes.size - 1] - notes[0] + 1
+  Band { notes, lowest, ends: List.filled(notes.size, Size(notes.size)) }
+}
+
+fn Band.advance(edit self, band_size: Int, is_wanted: fn(Int) -> Bool) {
+  proved require @lowest > 1, 0 <= band_size <= 1 << 40
+  claim @lowest < old @lowest and @notes == old @notes
+
+  above = copy @lowest
+  lowest = lowest_shift_of_band(@notes, above, band_size)
+  @pairs.clear()
+  for i, note in @notes {
+    invariant @ends.size == @notes.size and every j, end in @ends { j < end <= @notes.size }
+    invariant every pair in @pairs { pair.is_in(@notes) and pair.from < i }
+    invariant has_ascending_patterns(@pairs)
+
+    var end = @ends[i]
+    while @notes[end - 1] - note >= lowest {
+      invariant i < end <= @notes.size and has_ascending_patterns(@pairs)
+      invariant every pair in @pairs {
+        pair.is_in(@notes)
+          and (pair.from < i or (pair.from == i and pair.shift > @notes[end - 1] - note))
       }
 
-      ends[i] = end
+      end -= 1
+      shift = @notes[end] - note
+      if is_wanted(shift) { @pairs.push(Pair { shift, from: u32(i) }) }
     }
 
-    pairs.sort_by_int(pair => above - pair.shift)  // It's stable, so each pattern stays in order.
-    for at, pair in pairs {
-      pattern.push(pair.from)
-      if at + 1 == pairs.size or pairs[at + 1].shift != pair.shift {
-        if pattern.size >= min_size { visit(pair.shift, pattern) }
-        pattern.clear()
-      }
-    }
+    @ends[i] = end
+  }
 
-    above = lowest
+  @pairs.sort_by_int(pair => above - pair.shift)  // It's stable, so each pattern stays in order.
+  @lowest = lowest
+}
+
+// Reads the pattern whose first pair is at `start`.
+inline fn Band.read_pattern(self, start: Size, edit pattern: List<u32>) {
+  proved require start < @pairs.size
+  claim start + pattern.size <= @pairs.size and is_pattern(@notes, @pairs[start].shift, pattern)
+
+  shift = @pairs[start].shift
+  pattern.clear()
+  for at in start..@pairs.size {
+    invariant pattern.size == at - start
+      and (at == start or pattern[at - start - 1] >= at - start - 1)
+    invariant every i, from in pattern { @pairs[start + i] == Pair { shift, from } }
+
+    if @pairs[at].shift != shift { break }
+    pattern.push(@pairs[at].from)
   }
 }
 
 // Returns the least shift, of 1 or more, from which at most `band_size` pairs lie below `above`.
 fn lowest_shift_of_band(notes: [Key], above: Int, band_size: Int) -> Int {
+  proved require are_keys(notes), 1 < above <= 1 << 40, 0 <= band_size <= 1 << 40
+  claim 0 < result < above
+
   most = count_pairs_from(notes, above) + band_size
   var low = 1, high = above - 1
   while low < high {
@@ -82,11 +137,36 @@ fn lowest_shift_of_band(notes: [Key], above: Int, band_size: Int) -> Int {
 
 // Counts the pairs whose shift is at least `shift`.
 fn count_pairs_from(notes: [Key], shift: Int) -> Int {
+  proved require are_keys(notes)
+  claim 0 <= result <= 1 << 60
+
   var count = 0, far = 0
-  for note in notes {
+  for i, note in notes {
+    invariant 0 <= far <= notes.size and 0 <= count <= i * keys.max_notes
+
     while far < notes.size and notes[far] - note < shift { far += 1 }
     count += notes.size - far
   }
 
   count
+}
+
+// ## Terms for the search's claims
+
+pub spec fn is_pattern(notes: [Key], shift: Int, pattern: [u32]) -> Bool {
+  is_forward(shift)
+    and is_phrase(pattern, notes.size)
+    and every from in pattern { is_note(notes, notes[from] + shift) }
+}
+
+spec fn Pair.is_in(self, notes: [Key]) -> Bool {
+  is_forward(@shift) and @from < notes.size and is_note(notes, notes[@from] + @shift)
+}
+
+spec fn has_ascending_patterns(pairs: [Pair]) -> Bool {
+  every j in 0..pairs.size {
+    every i in 0..j {
+      if pairs[i].shift == pairs[j].shift { pairs[i].from < pairs[j].from }
+    }
+  }
 }
