@@ -187,3 +187,11 @@ pub spec fn Coverage.has_partner(self, position: Int, shift: Int) -> Bool {
     and not @is_covered[position]
     and is_note(@notes, @notes[position] + shift)
 }
+
+// This is what a pool relies on to keep a run. That runs are cut at just the right gaps is tested.
+pub spec fn Coverage.is_run(self, shift: Int, run: [u32]) -> Bool {
+  keys.is_forward(shift)
+    and @is_new_phrase(run)
+    and keys.is_close(run, 255)
+    and every position in run { @has_partner(position, shift) }
+}

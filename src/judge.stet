@@ -18,6 +18,8 @@ pub const min_motif_size = 3
 // is a phrase, and is cut into more at half that gap, and so on down to 1.
 pub const widest_gap = 32
 
+type Gap = Int where 0 <= it <= widest_gap
+
 // A judge forgets the shapes that it has counted when they take about this many words.
 const most_remembered_words = 1 << 12
 
@@ -117,8 +119,7 @@ pub fn Judge.try_run(edit self, scene: Scene, run: [u32], shift: Int) -> Grade {
 }
 
 // Tries the phrase, and then the pieces that it's cut into at `gap` or a narrower one.
-fn Judge.try_with_pieces(edit self, scene: Scene, phrase: [u32], shift: Int, gap: Int) -> Grade {
-  require 0 <= gap <= widest_gap
+fn Judge.try_with_pieces(edit self, scene: Scene, phrase: [u32], shift: Int, gap: Gap) -> Grade {
   decreases gap
   proved require @is_ready(scene), scene.coverage.is_new_phrase(phrase), is_forward(shift)
   claim @is_ready(scene)
@@ -127,6 +128,8 @@ fn Judge.try_with_pieces(edit self, scene: Scene, phrase: [u32], shift: Int, gap
 
   var grade = @try_phrase(scene, phrase, shift), cut = gap
   if @rules_out(phrase.size - 1) is some(low) { return max(grade, low) }
+
+  if gap == 0 { return grade }  // The pieces would be single notes.
 
   var longest = longest_piece(phrase, cut)
   while longest == phrase.size {

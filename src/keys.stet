@@ -139,3 +139,14 @@ pub spec fn occurs(notes: [Key], phrase: [u32], start: u32) -> Bool {
     position < notes.size and is_note(notes, notes[start] + notes[position] - notes[phrase[0]])
   }
 }
+
+// No position is more than `gap` after the one before.
+pub spec fn is_close(positions: [u32], gap: Int) -> Bool {
+  every i in 1..positions.size { positions[i] - positions[i - 1] <= gap }
+}
+
+pub proof fn ascending_positions_are_few(positions: [u32]) {
+  require ascends(positions)
+
+  claim every i, position in positions { i <= position }
+}

@@ -1,5 +1,7 @@
 // Logic and small counts for 512 lanes at once, each of which has one bit of a vector.
 
+must not panic
+
 pub const lane_words = 8
 
 pub type Lanes = [u64; lane_words]
@@ -7,9 +9,21 @@ pub type Lane = Int where 0 <= it < 512
 
 pub const no_lanes: Lanes = [0; lane_words]
 
-pub inline fn both(a: Lanes, b: Lanes) -> Lanes { lanes_by(k => a[k] & b[k]) }
+pub inline fn both(a: Lanes, b: Lanes) -> Lanes {
+  claim every lane: Lane {
+    has_lane(result, lane) == (has_lane(a, lane) and has_lane(b, lane))
+  }
 
-pub inline fn either(a: Lanes, b: Lanes) -> Lanes { lanes_by(k => a[k] | b[k]) }
+  lanes_by(k => a[k] & b[k])
+}
+
+pub inline fn either(a: Lanes, b: Lanes) -> Lanes {
+  claim every lane: Lane {
+    has_lane(result, lane) == (has_lane(a, lane) or has_lane(b, lane))
+  }
+
+  lanes_by(k => a[k] | b[k])
+}
 
 pub inline fn without(a: Lanes, b: Lanes) -> Lanes { lanes_by(k => a[k] & ~b[k]) }
 
@@ -106,6 +120,14 @@ pub inline fn above(counts: Counts, other: Counts) -> Lanes {
 
 // Rearranges eight vectors so that each lane's eight bits are in one byte, for `byte_of`.
 pub inline fn transpose(edit rows: [Lanes; 8]) {
+  claim every lane: Lane {
+    every i in 0..8 {
+      ((byte_of(rows, lane) >> i) & 1 == 1) == has_lane((old rows)[i], lane)
+    }
+  } by {
+    cases lane / 64
+  }
+
   for i in 0..4 { exchange(edit rows, i, 4, 0x0f0f_0f0f_0f0f_0f0f) }
   for i in 0..4 {
     exchange(edit rows, i / 2 * 4 + i % 2, 2, 0x3333_3333_3333_3333)

@@ -13,13 +13,18 @@
 // only the shift that's from -32 to 31 semitones, and are exactly a run of its pattern. The others
 // are mixed, and have to be sorted out by looking up their notes.
 
+must not panic
+
+part proofs/roll
+
 import ./coverage { Coverage }
 import ./judge { widest_gap }
-import ./keys
+import ./keys { Key, is_note, max_notes }
 import ./lanes {
   Lane, Lanes, both, count_limit, counts_of, either, has_lane, lane_words, lanes_by, no_lanes,
   without,
 }
+import ./score { Pitch, Time }
 
 const block_size = 32
 
@@ -38,10 +43,12 @@ data Dot {
   nearest: u8 where it <= block_size,  // The last block's first dot that's within the widest gap.
 }
 
+// The times and pitches that a roll spans.
+data Frame { start: Time, length: Size, lowest: Pitch, pitch_range: Pitch }
+
 pub type Roll {
+  frame: Frame,
   words: List<u64>,  // The second half is silent, so that no band reads past the end.
-  length: Size,
-  pitch_range: Int,
   spots: List<[Spot; block_size]> = [],
   dots: List<[Dot; 4]> = [],      // Silent dots fill up each block's last four.
   block_starts: List<u32> = [0],  // In `dots`.
@@ -53,63 +60,150 @@ pub fn suits(coverage: Coverage) -> Bool {
   keys.to_note(last).time - keys.to_note(first).time < most_times_per_note * coverage.notes.size
 }
 
-// Takes the notes that are uncovered now.
-pub fn Roll.of(coverage: Coverage) -> Roll {
-  require suits(coverage)
+fn Frame.of(coverage: Coverage) -> Frame {
+  proved require suits(coverage)
+  claim result.holds(coverage.notes)
 
   notes = coverage.notes
-  var lowest = 127, highest = 0
-  for key in notes {
+  var lowest: Pitch = 127, highest: Pitch = 0
+  for i, key in notes {
+    invariant every done in notes[..i] { lowest <= done % 256 <= highest }
+
     (lowest, highest) =
       (min(lowest, keys.to_note(key).pitch), max(highest, keys.to_note(key).pitch))
   }
 
   start = keys.to_note(notes[0]).time
   length = keys.to_note(notes[notes.size - 1]).time + 1 - start
-  words = List.filled(2 * length + lane_words, u64(0))
-  var roll = Roll { words, length, pitch_range: highest - lowest }
-  for first in 0..notes.size by block_size { roll.add_block(coverage, first, start, lowest) }
+  Frame { start, length, lowest, pitch_range: highest - lowest }
+}
+
+// Takes the notes that are uncovered now.
+pub fn Roll.of(coverage: Coverage) -> Roll {
+  require suits(coverage)
+  claim result.is_of(coverage)
+
+  frame = Frame.of(coverage)
+  var roll = Roll { frame, words: List.filled(2 * frame.length + lane_words, u64(0)) }
+  for block in 0..coverage.notes.size.ceil_div(block_size) {
+    invariant roll.spots.size == block and roll.is_part_of(coverage)
+
+    roll.add_block(coverage)
+  }
+
   roll
 }
 
-fn Roll.add_block(edit self, coverage: Coverage, first: Size, start: Int, lowest: Int) {
-  silence = Spot { time: u32(@length), rotation: 0 }
-  var spots = [silence; block_size], count = 0, nearest: u8 = 0
+fn Roll.add_block(edit self, coverage: Coverage) {
+  proved require @is_part_of(coverage), @spots.size * block_size < coverage.notes.size
+  claim @is_part_of(coverage) and @spots.size == old @spots.size + 1
+
+  first = @spots.size * block_size
+  spots = @frame.draw_block(coverage, first, edit @words)
+  dots = @frame.dots_for(coverage, first, spots)
+  @spots.push(spots)
+  @dots.extend(dots)
+  @block_starts.push(u32(@dots.size))
+  prove every block in 0..old @spots.size { @dots_in(block) == (old self).dots_in(block) }
+  prove @dots_in(old @spots.size) == dots
+}
+
+// Sets the bits of a block's uncovered notes, and returns their spots.
+fn Frame.draw_block(
+  self,
+  coverage: Coverage,
+  first: Size,
+  edit words: [u64],
+) -> [Spot; block_size] {
+  proved require @holds(coverage.notes),
+    @has_true_bits(coverage.notes, words),
+    first < coverage.notes.size
+  claim @has_true_bits(coverage.notes, words) and @has_true_spots(coverage, first, result)
+
+  var spots = [@silence(); block_size]
   for position in first..min(first + block_size, coverage.notes.size) {
-    if not coverage.is_covered[position] {
-      note = keys.to_note(coverage.notes[position])
-      bit = (note.pitch - lowest) % 64
-      spot = Spot { time: u32(note.time - start), rotation: u32((64 - bit) % 64) }
-      @words[spot.time] |= u64(1) << bit
-      spots[position - first] = spot
-      if count % 4 == 0 { @dots.push([Dot { mixed: 0, spot: silence, nearest: 0 }; 4]) }
-      @dots[@dots.size - 1][count % 4] = Dot { mixed: @mixed_lanes(bit), spot, nearest }
+    invariant @has_true_bits(coverage.notes, words) and @has_true_spots(coverage, first, spots)
+
+    if coverage.is_covered[position] { continue }
+    note = keys.to_note(coverage.notes[position])
+    bit = (note.pitch - @lowest) % 64
+    spot = Spot { time: u32(note.time - @start), rotation: u32((64 - bit) % 64) }
+    words[spot.time] |= u64(1) << bit
+    spots[position - first] = spot
+  }
+
+  spots
+}
+
+fn Frame.dots_for(
+  self,
+  coverage: Coverage,
+  first: Size,
+  spots: [Spot; block_size],
+) -> List<[Dot; 4]> {
+  proved require @holds(coverage.notes), first % block_size == 0, first < coverage.notes.size
+  claim @has_true_dots(spots, result)
+
+  var dots = [Dot { mixed: 0, spot: @silence(), nearest: 0 }; block_size]
+  var count = 0
+  var nearest: u8 = 0
+  for i, spot in spots {
+    invariant 0 <= count <= i and nearest <= i and every dot in dots { @is_true_dot(spots, dot) }
+    invariant every j in 0..i {
+      spots[j].time == @length or any at in 0..count { dots[at].spot == spots[j] }
+    }
+
+    if spot.time != @length {
+      dots[count] = Dot { mixed: @mixed_lanes(spot), spot, nearest }
       count += 1
     }
 
     if first > 0 {
-      nearest += u8(not coverage.is_covered[position - block_size])
+      nearest += u8(not coverage.is_covered[first + i - block_size])
     }
   }
 
-  @spots.push(spots)
-  @block_starts.push(u32(@dots.size))
+  fours = List.filled_by(count.ceil_div(4), i => [
+    dots[4 * i],
+    dots[4 * i + 1],
+    dots[4 * i + 2],
+    dots[4 * i + 3],
+  ])
+  prove every at in 0..count { fours[at / 4][at % 4] == dots[at] }
+  fours
+}
+
+fn Frame.silence(self) -> Spot {
+  proved require @length < 1 << 32
+
+  Spot { time: u32(@length), rotation: 0 }
 }
 
 // The lower 32 lanes stand for a rise, and the upper 32 for a fall, which is what the rotation has
 // wrapped around. In a score so wide that its own pitches share bits, no lane can be trusted.
-fn Roll.mixed_lanes(self, bit: Int) -> u64 {
+fn Frame.mixed_lanes(self, spot: Spot) -> u64 {
+  claim every bit in 0..64 { ((result >> bit) & 1 == 1) == @mixes(spot, bit) }
+
   if @pitch_range >= 64 { return u64.max_value() }
-  wrapped = ~(u64.max_value() >> bit)
+  wrapped = ~(u64.max_value() >> ((64 - spot.rotation) % 64))
   wrapped ^ 0xffff_ffff_0000_0000
 }
 
-pub fn Roll.band_count(self) -> Int { @length.ceil_div(lane_words) }
+pub fn Roll.band_count(self) -> Int { @frame.length.ceil_div(lane_words) }
 
 // Returns the lanes in which a note reaches another, given the words from a band's first time on.
 inline fn hits(words: [u64], spot: Spot) -> Lanes {
+  proved require spot.time + lane_words <= words.size
+  claim every lane: Lane { has_lane(result, lane) == is_hit(words, spot, lane) }
+
   row = words[spot.time..Int(spot.time) + lane_words]
-  lanes_by(k => row[k].rotate_left(spot.rotation))
+  rotated = lanes_by(k => row[k].rotate_left(spot.rotation))
+  prove every lane: Lane { has_lane(rotated, lane) == is_hit(words, spot, lane) } by {
+    prove rotated[lane / 64] == row[lane / 64].rotate_left(spot.rotation)
+    rotation_moves_bits(row[lane / 64], spot.rotation, lane % 64)
+  }
+
+  rotated
 }
 
 // The stretches whose last block is this one.
@@ -120,12 +214,17 @@ type Transposed = [[Lanes; 8]; block_size / 8]
 
 const cached_blocks = 16
 
+type Cache {
+  hits: List<Transposed> = List.filled(cached_blocks, [[no_lanes; 8]; block_size / 8]),
+  blocks: [Int; cached_blocks] = [-1; cached_blocks],  // Which block each of those is.
+}
+  claim @hits.size == cached_blocks
+
 // Working space for one band at a time.
 pub type Scratch {
   endings: List<Ending> = [],
   joins: List<Lanes> = [],  // For each block, the lanes whose stretch goes on from the one before.
-  cache: List<Transposed> = List.filled(cached_blocks, [[no_lanes; 8]; block_size / 8]),
-  cached: [Int; cached_blocks] = [-1; cached_blocks],  // Which block each of those is.
+  cache: Cache = Cache {},
   members: List<u32> = [],
 }
 
@@ -136,33 +235,52 @@ pub fn Scratch.new() -> Scratch { Scratch {} }
 // is whole in just one call. There may be calls for other runs too.
 pub simd fn Roll.each_stretch(
   self,
+  coverage: Coverage,
   band: Size,
   min_size: Int,
   too_long: Int,
   edit scratch: Scratch,
   visit: fn(Int, [u32], Bool),
 ) {
+  proved require @is_of(coverage), band < @band_count(), 0 < min_size < too_long
+
   words = @words[band * lane_words..]
   scratch.joins.grow_to(@spots.size + 1, no_lanes)
   scratch.endings.grow_to(@spots.size + 1, Ending { block: 0, lanes: no_lanes, mixed: no_lanes })
   count =
     @find_endings(band * lane_words, min_size, too_long, edit scratch.joins, edit scratch.endings)
-  scratch.cached.fill(-1)
+  scratch.cache.blocks.fill(-1)
   for i in 0..count {
+    invariant scratch.cache.is_for(words, @spots)
+
     ending = copy scratch.endings[i]
     lanes.each_lane(ending.lanes, lane => {
-      size = @read_members(words, ending.block, lane, edit scratch)
+      invariant scratch.cache.is_for(words, @spots)
+
+      first = first_block(scratch.joins, ending.block, lane)
+      size =
+        @read_members(words, first, ending.block, lane, edit scratch.cache, edit scratch.members)
+      members = scratch.members[..size]
+      proof stretch_is_true(
+        self,
+        coverage,
+        band * lane_words,
+        scratch.joins,
+        ending,
+        lane,
+        first,
+        members,
+      )
       time = band * lane_words + lane / 64
       is_mixed = has_lane(ending.mixed, lane)
 
       // A mixed stretch is tried for each interval that the lane could stand for.
       var interval = if is_mixed { lane % 64 - 128 } else { (lane + 32) % 64 - 32 }
-      while interval <= @pitch_range {
-        shift = keys.of_shift(time, interval)
-        if interval >= -@pitch_range and shift > 0 {
-          visit(shift, scratch.members[..size], not is_mixed)
-        }
+      while interval <= @frame.pitch_range {
+        invariant -128 <= interval and (is_mixed or interval == (lane + 32) % 64 - 32)
 
+        shift = keys.of_shift(time, interval)
+        if interval >= -@frame.pitch_range and shift > 0 { visit(shift, members, not is_mixed) }
         if not is_mixed { break }
         interval += 64
       }
@@ -179,6 +297,13 @@ simd fn Roll.find_endings(
   edit joins: [Lanes],
   edit endings: [Ending],
 ) -> Size {
+  proved require @has_true_blocks(), @has_room(@words.size - time), 0 < min_size < too_long
+  proved require joins.size > @spots.size,
+    endings.size > @spots.size,
+    is_silent_from(@words[time..], @frame.length)
+  claim result <= endings.size
+  claim every ending in endings[..result] { @is_ending(@words[time..], joins, ending) }
+
   // A count starts so high that it wraps around when the stretch is long enough.
   enough = min(min_size, count_limit)
   start = counts_of(count_limit - enough)
@@ -186,10 +311,23 @@ simd fn Roll.find_endings(
   var counts = copy start, is_long = no_lanes, is_mixed = no_lanes
   var tails: Tails = [[no_lanes; block_size + 1]; 2], count = 0, was_empty = true
   words = @words[time..]
-  for block in 0..=@spots.size {
+  for block in 0..@spots.size + 1 {
+    invariant 0 <= count <= block
+    invariant block > 0 or (is_long == no_lanes and every tail in tails[1] { tail == no_lanes })
+    invariant @has_true_joins(words, joins[..block])
+    invariant @has_true_mixing(words, joins[..block], is_mixed)
+    invariant every ending in endings[..count] {
+      ending.block < block and @is_ending(words, joins, ending)
+    }
+
+    spec before = joins
     dots = @dots_of(block)
     tails[block % 2][4 * dots.size] = no_lanes
-    if replace(edit was_empty, dots.is_empty()) and dots.is_empty() { continue }
+    if replace(edit was_empty, dots.is_empty()) and dots.is_empty() {
+      joins[block] = no_lanes
+      proof one_more_block(self, words, before, joins, block, is_mixed, is_mixed)
+      continue
+    }
 
     found = sum_block(words, dots, edit tails, block % 2)
 
@@ -197,17 +335,20 @@ simd fn Roll.find_endings(
     unwanted = without(lanes.above(counts, most_extra), is_mixed)
     ended = without(without(is_long, found.joins), unwanted)
     if lanes.busy_words(ended) != 0 {
+      prove block > 0
       endings[count] = Ending { block: block - 1, lanes: ended, mixed: is_mixed }
       count += 1
     }
 
-    if dots.first() is some(four) and four[0].spot.time + time >= @length { break }
+    if dots.first() is some(four) and four[0].spot.time + time >= @frame.length { break }
 
     joins[block] = found.joins
     lanes.keep_or_reset(edit counts, found.joins, start)
     has_wrapped = either(found.is_full, lanes.add_counts(edit counts, found.counts))
     is_long = either(both(is_long, found.joins), has_wrapped)
+    spec was_mixed = is_mixed
     is_mixed = either(both(is_mixed, found.joins), found.is_mixed)
+    proof one_more_block(self, words, before, joins, block, was_mixed, is_mixed)
   }
 
   count
@@ -221,11 +362,27 @@ type Tails = [[Lanes; block_size + 1]; 2]
 data BlockSum { counts: lanes.Counts, is_full: Lanes, is_mixed: Lanes, joins: Lanes }
 
 inline fn sum_block(words: [u64], dots: [[Dot; 4]], edit tails: Tails, parity: Size) -> BlockSum {
+  proved require parity < 2, 4 * dots.size <= block_size
+  proved require every four in dots {
+    every dot in four { dot.spot.time + lane_words <= words.size }
+  }
+
+  claim are_joins(words, dots, (old tails)[1 - parity], result.joins)
+  claim has_mixing_from(words, dots, 0, result.is_mixed)
+
   var counts = counts_of(0), is_full = no_lanes, is_mixed = no_lanes, joins = no_lanes
   var tail = no_lanes
   for group in reverse 0..dots.size {
+    invariant tails[1 - parity] == (old tails)[1 - parity]
+    invariant are_joins(words, dots, tails[1 - parity], joins)
+    invariant has_mixing_from(words, dots, 4 * group, is_mixed)
+
     var four = [no_lanes; 4]
     for i in reverse 0..4 {
+      invariant tails[1 - parity] == (old tails)[1 - parity]
+      invariant are_joins(words, dots, tails[1 - parity], joins)
+      invariant has_mixing_from(words, dots, 4 * group + i, is_mixed)
+
       dot = dots[group][i]
       four[i] = hits(words, dot.spot)
       joins = either(joins, both(four[i], tails[1 - parity][dot.nearest]))
@@ -242,6 +399,9 @@ inline fn sum_block(words: [u64], dots: [[Dot; 4]], edit tails: Tails, parity: S
 
 // An empty block after the last one ends every stretch.
 inline fn Roll.dots_of(self, block: Size) -> [[Dot; 4]] {
+  proved require @has_true_blocks(), block <= @spots.size
+  claim result == @dots_in(block)
+
   @dots[@block_starts[block]..@block_starts[min(block + 1, @spots.size)]]
 }
 
@@ -263,41 +423,136 @@ fn list_set_bits() -> [[u32; 8]; 256] {
   lists
 }
 
-// Puts a stretch's positions at the start of `scratch.members`, and returns how many there are. It
-// writes eight for each byte, and keeps those that count, so as not to branch on each hit.
+inline fn first_block(joins: [Lanes], last: Size, lane: Lane) -> Size {
+  proved require last < joins.size, not has_lane(joins[0], lane)
+  claim result <= last and every block in result + 1..last + 1 { has_lane(joins[block], lane) }
+
+  var first = last
+  while has_lane(joins[first], lane) { first -= 1 }
+  first
+}
+
+// Puts a stretch's positions at the start of `members`, and returns how many there are.
 inline fn Roll.read_members(
   self,
   words: [u64],
+  first: Size,
   last: Size,
   lane: Lane,
-  edit scratch: Scratch,
+  edit cache: Cache,
+  edit members: List<u32>,
 ) -> Size {
-  var first = last, size = 0
-  while has_lane(scratch.joins[first], lane) { first -= 1 }
-  scratch.members.grow_to((last + 1 - first) * block_size, 0)
-  for block in first..=last {
-    slot = block % cached_blocks
-    if scratch.cached[slot] != block {
-      transpose_block(words, @spots[block], edit scratch.cache[slot])
-      scratch.cached[slot] = block
-    }
+  proved require first <= last < @spots.size <= max_notes,
+    @has_room(words.size),
+    cache.is_for(words, @spots)
+  proved require every block in first + 1..last + 1 { @has_hit(words, block, lane) }
+  claim cache.is_for(words, @spots) and result <= members.size
+  claim @are_hits(words, lane, members[..result], first * block_size, (last + 1) * block_size)
 
+  var size: Size = 0
+  members.grow_to((last + 1 - first) * block_size, 0)
+  for block in first..last + 1 {
+    invariant cache.is_for(words, @spots) and size <= (block - first) * block_size
+    invariant @are_hits(words, lane, members[..size], first * block_size, block * block_size)
+    invariant size == 0 or members[size - 1] >= (block - 1) * block_size
+
+    slot = cache.fetch(words, @spots, block)
     for part in 0..block_size / 8 {
-      byte = lanes.byte_of(scratch.cache[slot][part], lane)
+      invariant size <= (block - first) * block_size + 8 * part
+      invariant @are_hits(
+        words,
+        lane,
+        members[..size],
+        first * block_size,
+        block * block_size + 8 * part,
+      )
+      invariant size == 0 or members[size - 1] >= (block - 1) * block_size
+      invariant every i in 0..8 * part {
+        if is_hit(words, @spots[block][i], lane) {
+          size > 0 and members[size - 1] >= block * block_size
+        }
+      }
+
+      byte = lanes.byte_of(cache.hits[slot][part], lane)
       base = u32(block * block_size + 8 * part)
-      edit members = scratch.members[size..size + 8]
-      for k in 0..8 { members[k] = base | set_bits[byte][k] }
-      size += byte.count_ones()
+      prove every i in 8 * part..8 * part + 8 {
+        has_bit(byte, i - 8 * part) == is_hit(words, @spots[block][i], lane)
+      }
+
+      spec before = members[..size]
+      count = put_bits(byte, base, edit members[size..size + 8])
+      prove members[..size + count] == before + members[size..size + count]
+      proof more_hits(
+        self,
+        words,
+        lane,
+        first * block_size,
+        before,
+        byte,
+        base,
+        members[size..size + count],
+      )
+      size += count
     }
   }
 
   size
 }
 
+// Writes the positions of a byte's set bits, and returns how many there are. It always writes
+// eight, so as not to branch on each bit.
+inline fn put_bits(byte: u8, base: u32, edit positions: [u32]) -> Size {
+  proved require positions.size == 8, base % 8 == 0
+  claim result <= 8 and are_bits_of(byte, base, positions[..result])
+
+  proof set_bits_are_right(byte)
+  prove every bit: u32 {
+    if bit < 8 { base | bit == base + bit }
+  }
+
+  for k in 0..8 {
+    invariant every j in 0..k { positions[j] == base | set_bits[byte][j] }
+
+    positions[k] = base | set_bits[byte][k]
+  }
+
+  prove every k in 0..byte.count_ones() { positions[k] == base + set_bits[byte][k] }
+  byte.count_ones()
+}
+
+// Returns the slot that has the block's hits.
+inline fn Cache.fetch(edit self, words: [u64], spots: [[Spot; block_size]], block: Size) -> Size {
+  proved require @is_for(words, spots), block < spots.size
+  proved require every spot in spots[block] { spot.time + lane_words <= words.size }
+  claim @is_for(words, spots) and result < cached_blocks and @blocks[result] == block
+
+  slot = block % cached_blocks
+  if @blocks[slot] != block {
+    transpose_block(words, spots[block], edit @hits[slot])
+    @blocks[slot] = block
+  }
+
+  slot
+}
+
 simd fn transpose_block(words: [u64], spots: [Spot; block_size], edit transposed: Transposed) {
+  proved require every spot in spots { spot.time + lane_words <= words.size }
+  claim every part, rows in transposed { is_transposed(words, spots, part, rows) }
+
   for part in 0..block_size / 8 {
+    invariant every done in 0..part { is_transposed(words, spots, done, transposed[done]) }
+
     var rows = [no_lanes; 8]
-    for i in 0..8 { rows[i] = hits(words, spots[8 * part + i]) }
+    for i in 0..8 {
+      invariant every j in 0..i {
+        every lane: Lane {
+          has_lane(rows[j], lane) == is_hit(words, spots[8 * part + j], lane)
+        }
+      }
+
+      rows[i] = hits(words, spots[8 * part + i])
+    }
+
     lanes.transpose(edit rows)
     transposed[part] = rows
   }

@@ -56,19 +56,26 @@ pub fn Grouping.each_run(
 
   var wanted = min_size, scratch = roll.Scratch.new(), pattern = List<u32>()
   for band in share.bands(sheet.band_count()) {
-    sheet.each_stretch(band, copy wanted, too_long, edit scratch, (shift, members, is_run) => {
-      if is_run {
-        if wanted <= members.size < too_long { wanted = visit(shift, members) }
-        return
-      }
+    sheet.each_stretch(
+      coverage,
+      band,
+      copy wanted,
+      too_long,
+      edit scratch,
+      (shift, members, is_run) => {
+        if is_run {
+          if wanted <= members.size < too_long { wanted = visit(shift, members) }
+          return
+        }
 
-      pattern.clear()
-      pattern.extend(members)
-      size = keep_in_pattern(coverage, shift, edit pattern)
-      cut(pattern[..size], wanted, run => {
-        if run.size < too_long { wanted = visit(shift, run) }
-      })
-    })
+        pattern.clear()
+        pattern.extend(members)
+        size = keep_in_pattern(coverage, shift, edit pattern)
+        cut(pattern[..size], wanted, run => {
+          if run.size < too_long { wanted = visit(shift, run) }
+        })
+      },
+    )
   }
 }
 
