@@ -195,3 +195,9 @@ pub spec fn Coverage.is_run(self, shift: Int, run: [u32]) -> Bool {
     and keys.is_close(run, 255)
     and every position in run { @has_partner(position, shift) }
 }
+
+pub spec fn Coverage.is_in_pattern(self, shift: Int, positions: [u32]) -> Bool {
+  positions.size <= @notes.size
+    and keys.ascends(positions)
+    and every position in positions { @has_partner(position, shift) }
+}

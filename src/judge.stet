@@ -252,10 +252,10 @@ pub spec fn Leader.is_sound(self, coverage: Coverage) -> Bool {
 
 pub spec fn Judge.note_count(self) -> Int { @tally.note_count() }
 
-pub spec fn Judge.is_for(self, scene: Scene) -> Bool {
-  scene.finder.notes == scene.coverage.notes and @note_count() == scene.coverage.notes.size
-}
+pub spec fn Scene.is_sound(self) -> Bool { @finder.notes == @coverage.notes }
 
 pub spec fn Judge.is_ready(self, scene: Scene) -> Bool {
-  @is_for(scene) and @leader.is_sound(scene.coverage)
+  scene.is_sound()
+    and @note_count() == scene.coverage.notes.size
+    and @leader.is_sound(scene.coverage)
 }

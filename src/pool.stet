@@ -3,9 +3,13 @@
 // Covering notes can only shorten a run or break it up, so the pairs needn't be grouped again. A
 // round tries just the runs that have lost a note, and those whose grade says that they might win.
 
+must not panic
+
+part proofs/pool
+
 import ./coverage { Coverage }
-import ./judge { Judge, Leader, Scene, min_motif_size, min_size_to_match }
-import ./keys { Offset }
+import ./judge { Judge, Leader, Scene, is_min_size, min_motif_size, min_size_to_match }
+import ./keys { Offset, max_notes }
 import ./runs { Grouping, Share }
 import ./worth { Grade }
 
@@ -18,10 +22,15 @@ fn distance_of(positions: Int) -> Distance { u16(min(positions, 0xffff)) }
 pub type Changes { distances: List<Distance> }
 
 pub fn Changes.of(note_count: Size, covered: [u32]) -> Changes {
+  proved require every position in covered { position < note_count }
+  claim result.note_count() == note_count
+
   var distances = List.filled(note_count, u16.max_value())
   for position in covered { distances[position] = 0 }
   var next = 2 * note_count
   for position in reverse 0..note_count {
+    invariant position <= next <= 2 * note_count
+
     if distances[position] == 0 { next = position }
     distances[position] = distance_of(next - position)
   }
@@ -49,6 +58,7 @@ pub type Pool {
   share: Share,
   runs: List<Run> = [],
   gaps: List<u8> = [],  // For each run, the steps between its positions, and then a 0.
+  positions: ProofOnly<List<u32>> = proof_only([]),  // The position that each gap comes after.
 
   // Every longer run is kept. One of just this size would be too short if it lost a note, so it's
   // only kept if it may win as it is.
@@ -58,8 +68,12 @@ pub type Pool {
   judge: Judge,
   _padding: [u8; 128] = [0; 128],  // So that two threads' pools don't share a line of the cache.
 }
+  claim is_min_size(@min_size) and @gaps.size <= @most_bytes < 1 << 32
 
 pub fn Pool.new(note_count: Size, share: Share, most_bytes: Int) -> Pool {
+  proved require note_count <= max_notes, 0 <= most_bytes < 1 << 32
+  claim result.is_for(note_count) and result.leader().is_nobody()
+
   var pool = Pool { share, most_bytes, judge: Judge.new(note_count) }
 
   // Lists that grew by themselves would leave old copies behind. Room that isn't used costs
@@ -74,8 +88,13 @@ pub fn Pool.leader(self) -> read Leader { @judge.leader }
 
 // Looks for a good phrase among a few long runs, so that the first round can skip the short ones.
 pub fn Pool.scout(edit self, scene: Scene, grouping: Grouping) {
+  proved require @is_ready(scene), grouping.is_of(scene.coverage)
+  claim @is_ready(scene)
+
   sample = Share { ..@share, is_sample: true }
   grouping.each_run(scene.coverage, sample, scouted_size, Int.max_value(), (shift, run) => {
+    invariant @is_ready(scene)
+
     _ = @judge.try_run(scene, run, shift)
     scouted_size
   })
@@ -84,10 +103,15 @@ pub fn Pool.scout(edit self, scene: Scene, grouping: Grouping) {
 // Holds the first round, in which it asks for longer runs as the leader gets better. A few short
 // ones stay in the pool, and may be added again later, which does no harm.
 pub fn Pool.start(edit self, scene: Scene, grouping: Grouping, scouted: Leader, keeps_runs: Bool) {
+  proved require @is_ready(scene), grouping.is_of(scene.coverage), scouted.is_sound(scene.coverage)
+  claim @is_ready(scene)
+
   @is_keeping = keeps_runs
   @judge.set_leader(scouted)
   @min_size = min_size_to_match(scouted.worth)
   grouping.each_run(scene.coverage, copy @share, @min_size, Int.max_value(), (shift, run) => {
+    invariant @is_ready(scene)
+
     @add(scene, run, shift)
     @min_size = min_size_to_match(@judge.leader.worth)
     @min_size
@@ -99,6 +123,12 @@ pub fn Pool.has_runs_from(self, min_size: Int) -> Bool { @is_keeping and @min_si
 // Holds a later round, among the phrases of at least `min_size` notes. It needs a grouping unless
 // it has all of their runs.
 pub fn Pool.revise(edit self, scene: Scene, changes: Changes, min_size: Int, grouping: Grouping?) {
+  proved require scene.is_sound(), @is_for(scene.coverage.notes.size), is_min_size(min_size)
+  proved require changes.note_count() == scene.coverage.notes.size
+  proved require @has_runs_from(min_size)
+    or (grouping is some(source) and source.is_of(scene.coverage))
+  claim @is_ready(scene)
+
   // If runs are missing, the grouping gives all those that aren't sure to be kept.
   is_complete = @has_runs_from(min_size)
   too_long = if @is_keeping { @min_size + 1 } else { Int.max_value() }
@@ -108,8 +138,10 @@ pub fn Pool.revise(edit self, scene: Scene, changes: Changes, min_size: Int, gro
   @revise_kept(scene, changes, if is_complete { min_size } else { too_long })
   if is_complete { return }
 
-  some(source) = grouping else panic("there's a grouping if runs are missing")
+  some(source) = grouping else never
   source.each_run(scene.coverage, copy @share, min_size, too_long, (shift, run) => {
+    invariant @is_ready(scene)
+
     @add(scene, run, shift)
     min_size
   })
@@ -118,9 +150,13 @@ pub fn Pool.revise(edit self, scene: Scene, changes: Changes, min_size: Int, gro
 // Drops each piece of a broken run that has fewer than `min_size` notes. It works from the end, so
 // that removing a run or adding one only moves those that have had their turn.
 simd fn Pool.revise_kept(edit self, scene: Scene, changes: Changes, min_size: Int) {
-  coverage = scene.coverage
-  var due = [u8(0); batch_size], positions = List.filled(coverage.notes.size, u32(0))
+  proved require @is_ready(scene), changes.note_count() == scene.coverage.notes.size
+  claim @is_ready(scene)
+
+  var due = [u8(0); batch_size], remains = List.filled(scene.coverage.notes.size, u32(0))
   for batch in reverse 0..@runs.size.ceil_div(batch_size) {
+    invariant @is_ready(scene) and (batch - 1) * batch_size <= @runs.size
+
     start = batch * batch_size
     count =
       find_due(@runs[start..].first_items(batch_size), changes, @judge.leading_grade, edit due)
@@ -128,23 +164,48 @@ simd fn Pool.revise_kept(edit self, scene: Scene, changes: Changes, min_size: In
     // The processor doesn't guess that the batches go backward. A line of its cache has four runs.
     for line in 0..batch_size by 4 { @runs.prefetch(start - batch_size + line) }
     for at in due[..count] { @gaps.prefetch(@runs[start + at].gaps_start) }
-    for at in reverse due[..count] {
-      run = copy @runs[start + at]
-      shift = coverage.notes[run.partner] - coverage.notes[run.first]
-      (size, old_size) =
-        read_remains(coverage, run.first, @gaps[run.gaps_start..], shift, edit positions)
-      if size == old_size and run.grade < @judge.leading_grade { continue }
+    for i in reverse 0..count {
+      invariant @is_ready(scene)
+        and start <= @runs.size
+        and (i == 0 or start + due[i - 1] < @runs.size)
 
-      // The pieces take the old run's place in `gaps`.
-      _ = @runs.swap_remove(start + at)
-      var gaps_start = Int(run.gaps_start)
-      runs.cut(positions[..size], min_size, piece => {
-        grade = @judge.try_run(scene, piece, shift)
-        if not @should_keep(piece.size, grade) { return }
-        @write(coverage, piece, shift, grade, gaps_start)
-        gaps_start += piece.size
-      })
+      @revise_run(scene, start + due[i], min_size, edit remains)
     }
+  }
+}
+
+inline fn Pool.revise_run(
+  edit self,
+  scene: Scene,
+  index: Size,
+  min_size: Int,
+  edit remains: [u32],
+) {
+  proved require @is_ready(scene), index < @runs.size, remains.size == scene.coverage.notes.size
+  claim @is_ready(scene) and @runs.size >= old @runs.size - 1
+
+  coverage = scene.coverage
+  run = copy @runs[index]
+  shift = coverage.notes[run.partner] - coverage.notes[run.first]
+  (size, old_size) = @read_remains(coverage, run, shift, edit remains)
+  if size == old_size and run.grade < @judge.leading_grade { return }
+
+  // The pieces take the old run's place in `gaps`.
+  _ = @runs.swap_remove(index)
+  var gaps_start = Size(run.gaps_start), start: Size = 0
+  while start < size and size - start >= min_size {
+    invariant @is_ready(scene) and @runs.size >= old @runs.size - 1
+    invariant gaps_start <= run.gaps_start + start
+      and @is_free(gaps_start, run.gaps_start + old_size)
+
+    piece = remains[start..runs.end_of_run(remains[..size], start)]
+    prove coverage.is_run(shift, piece)
+    start += piece.size
+    if piece.size < min_size { continue }
+    grade = @judge.try_run(scene, piece, shift)
+    if not @should_keep(piece.size, grade) { continue }
+    @write(coverage, piece, shift, grade, gaps_start)
+    gaps_start += piece.size
   }
 }
 
@@ -152,10 +213,14 @@ simd fn Pool.revise_kept(edit self, scene: Scene, changes: Changes, min_size: In
 // are. Which those are is hard to predict, so the loop doesn't branch on it.
 fn find_due(batch: [Run], changes: Changes, leading: Grade, edit due: [u8; batch_size]) -> Size {
   require batch.size <= batch_size
+  proved require every run in batch { run.first < run.partner < changes.note_count() }
+  claim result <= batch.size and are_indexes(due[..result], batch.size)
 
   distances = changes.distances[..]
   var count = 0
   for i, run in batch {
+    invariant 0 <= count <= i and are_indexes(due[..count], i)
+
     due[count] = u8(i)
     is_touched = min(distances[run.first], distances[run.partner]) <= run.span
     count += Int(is_touched | (run.grade >= leading))
@@ -164,24 +229,34 @@ fn find_due(batch: [Run], changes: Changes, leading: Grade, edit due: [u8; batch
   count
 }
 
-// Puts the notes of a run that are still in its pattern at the front of `positions`. Returns how
+// Puts the notes of a run that are still in its pattern at the front of `remains`. Returns how
 // many there are, and how many it had.
-simd fn read_remains(
+simd fn Pool.read_remains(
+  self,
   coverage: Coverage,
-  first: u32,
-  gaps: [u8],
+  run: Run,
   shift: Offset,
-  edit positions: [u32],
+  edit remains: [u32],
 ) -> (Size, Size) {
-  var size = 0, position = first
-  for i, gap in gaps {
-    positions[size] = position
+  proved require @has_true_runs(remains.size), @runs.has(run), remains.size == coverage.notes.size
+  claim result.0 <= remains.size and coverage.is_in_pattern(shift, remains[..result.0])
+  claim result.0 <= result.1 and run.gaps_start + result.1 <= @gaps.size
+  claim every at in Int(run.gaps_start)..run.gaps_start + result.1 - 1 { @gaps[at] != 0 }
+
+  var size = 0, position = run.first
+  for i, gap in @gaps[run.gaps_start..] {
+    invariant run.gaps_start + i < @gaps.size and position == @positions[run.gaps_start + i]
+    invariant every at in Int(run.gaps_start)..run.gaps_start + i { @gaps[at] != 0 }
+    invariant 0 <= size <= i <= position and coverage.is_in_pattern(shift, remains[..size])
+    invariant size == 0 or remains[size - 1] < position
+
+    remains[size] = position
     size += coverage.one_if_in_pattern(position, shift)
     if gap == 0 { return (size, i + 1) }
     position += gap
   }
 
-  panic("a run's gaps end with 0")
+  never
 }
 
 fn Pool.should_keep(self, size: Int, grade: Grade) -> Bool {
@@ -189,18 +264,23 @@ fn Pool.should_keep(self, size: Int, grade: Grade) -> Bool {
 }
 
 fn Pool.add(edit self, scene: Scene, run: [u32], shift: Int) {
+  proved require @is_ready(scene), scene.coverage.is_run(shift, run)
+  claim @is_ready(scene)
+
   grade = @judge.try_run(scene, run, shift)
   if not @is_keeping or not @should_keep(run.size, grade) { return }
 
   if bytes_per_run * (@runs.size + 1) + @gaps.size + run.size > @most_bytes {
     @runs.clear()
     @gaps.clear()
+    @positions = proof_only([])
     @is_keeping = false
     return
   }
 
   gaps_start = @gaps.size
   @gaps.grow_by(run.size, 0)
+  @positions = proof_only(@positions + run)
   @write(scene.coverage, run, shift, grade, gaps_start)
 }
 
@@ -213,9 +293,15 @@ fn Pool.write(
   grade: Grade,
   gaps_start: Size,
 ) {
-  edit gaps = @gaps[gaps_start..gaps_start + run.size]
-  for i in 1..run.size { gaps[i - 1] = u8(run[i] - run[i - 1]) }
-  gaps[run.size - 1] = 0
+  proved require @has_true_runs(coverage.notes.size), coverage.is_run(shift, run)
+  proved require @is_free(gaps_start, gaps_start + run.size)
+  claim @has_true_runs(coverage.notes.size) and @runs.size == old @runs.size + 1
+  claim every end in gaps_start + run.size..old @gaps.size + 1 {
+    if (old self).is_free(gaps_start, end) { @is_free(gaps_start + run.size, end) }
+  }
+
+  write_gaps(run, edit @gaps[gaps_start..gaps_start + run.size])
+  @positions = proof_only(@positions[..gaps_start] + run + @positions[gaps_start + run.size..])
 
   (first, last) = (run[0], run[run.size - 1])
   partner = partner_of(coverage, first, shift)
@@ -223,6 +309,31 @@ fn Pool.write(
   @runs.push(Run { first, partner, span, grade, gaps_start: u32(gaps_start) })
 }
 
+inline fn write_gaps(run: [u32], edit gaps: [u8]) {
+  proved require 0 < run.size, gaps.size == run.size, keys.ascends(run), keys.is_close(run, 255)
+  claim gaps[run.size - 1] == 0 and every i in 0..run.size - 1 { gaps[i] == run[i + 1] - run[i] }
+
+  for i in 1..run.size { gaps[i - 1] = u8(run[i] - run[i - 1]) }
+  gaps[run.size - 1] = 0
+}
+
 fn partner_of(coverage: Coverage, position: u32, shift: Int) -> u32 {
-  coverage.position_of(coverage.notes[position] + shift) else panic("it's in the shift's pattern")
+  proved require coverage.has_partner(position, shift), keys.is_forward(shift)
+  claim position < result < coverage.notes.size
+    and coverage.notes[result] == coverage.notes[position] + shift
+
+  coverage.position_of(coverage.notes[position] + shift) else never
+}
+
+// ## Terms for the search's claims
+
+pub spec fn Changes.note_count(self) -> Int { @distances.size }
+
+// This stays true as notes are covered, which can make the leader out of date.
+pub spec fn Pool.is_for(self, note_count: Int) -> Bool {
+  @judge.note_count() == note_count and @has_true_runs(note_count)
+}
+
+pub spec fn Pool.is_ready(self, scene: Scene) -> Bool {
+  @judge.is_ready(scene) and @has_true_runs(scene.coverage.notes.size)
 }
