@@ -1,7 +1,10 @@
 // From a score to a packed file, and back.
 
+must not panic
+
 import ./cover { Cover }
 import ./envelope
+import ./keys { max_notes }
 import ./packed
 import ./score { Score }
 import ./search
@@ -14,7 +17,11 @@ pub type Unpacked {
   claim cover.stands_for(@cover, @notes)
 
 pub fn pack(notes: Score, core_count: Int = 1) -> List<u8> {
-  envelope.seal(packed.encode(search.compress(notes, core_count)))
+  require notes.size <= max_notes
+
+  found = search.compress(notes, core_count)
+  proof packed.size_is_limited(found)
+  envelope.seal(packed.encode(found))
 }
 
 // A file that's returned from here is whole, and all its shifts stay in range.
@@ -27,6 +34,7 @@ pub fn unpack(file: [u8]) -> Unpacked {
 
 // Whatever is packed unpacks to the same notes, and each shift that was stored lands on them.
 pub fn unpacks_exactly(notes: Score, core_count: Int) -> ProofOnly<Bool> {
+  require notes.size <= max_notes
   claim succeeds and result
 
   unpacked = unpack(pack(notes, core_count))
@@ -37,12 +45,15 @@ pub fn unpacks_exactly(notes: Score, core_count: Int) -> ProofOnly<Bool> {
 pub fn text_comes_back(text: [u8], core_count: Int) -> ProofOnly<Bool> {
   claim if score.is_score(text) { succeeds and result }
 
-  printed = score.to_text(unpack(pack(score.parse(text), core_count)).notes)
+  notes = score.parse(text)
+  if notes.size > max_notes { return proof_only(true) }  // The command refuses it.
+  printed = score.to_text(unpack(pack(notes, core_count)).notes)
   proof_only(every note: score.Note { score.lists(printed, note) == score.lists(text, note) })
 }
 
 // Whatever is packed is refused as truncated, if only its first bytes are kept.
 pub fn truncation_is_refused(notes: Score, core_count: Int, kept: Size) -> Bool {
+  require notes.size <= max_notes
   claim result
 
   file = pack(notes, core_count)

@@ -24,6 +24,7 @@ OutOfRange is Shown {
 pub fn Cover.of(score: Score, take motifs: List<Motif>) -> Cover? {
   claim (result is not none) == every motif in old motifs { fits(motif, score) }
   claim if result is some(cover) { cover.motifs == old motifs and stands_for(cover, score) }
+  claim if result is some(cover) { cover.leftovers.size <= score.size }
 
   played = notes_played(motifs) catch _ { return none }
   if not score.has_all(played) { return none }
@@ -91,6 +92,8 @@ pub spec fn stands_for(cover: Cover, score: Score) -> Bool {
   (every motif in cover.motifs { fits(motif, score) })
     and (every note: Note { sounds(cover, note) == score.has(note) })
 }
+
+pub spec fn points_in(motif: Motif) -> Int { motif.notes.size + motif.shifts.size }
 
 pub spec fn fits(motif: Motif, score: Score) -> Bool {
   stays_in_range(motif)

@@ -171,6 +171,22 @@ pub fn Coverage.cover(edit self, position: u32) {
   @uncovered_count -= 1
 }
 
+pub fn Coverage.cover_all(edit self, positions: [u32]) {
+  proved require every position in positions { @is_covered.get(position) == false }
+  proved require every j in 0..positions.size {
+    every i in 0..j { positions[i] != positions[j] }
+  }
+
+  claim @notes == old @notes and @uncovered_count == old @uncovered_count - positions.size
+
+  for i, position in positions {
+    invariant @notes == old @notes and @uncovered_count == old @uncovered_count - i
+    invariant every later in positions[i..] { @is_covered.get(later) == false }
+
+    @cover(position)
+  }
+}
+
 // ## Terms for the search's claims
 
 pub spec fn Coverage.is_uncovered_note(self, key: Int) -> Bool {
@@ -178,6 +194,8 @@ pub spec fn Coverage.is_uncovered_note(self, key: Int) -> Bool {
 }
 
 pub spec fn Coverage.is_new_phrase(self, phrase: [u32]) -> Bool {
+  opaque
+
   keys.is_phrase(phrase, @notes.size) and every position in phrase { not @is_covered[position] }
 }
 
@@ -190,6 +208,8 @@ pub spec fn Coverage.has_partner(self, position: Int, shift: Int) -> Bool {
 
 // This is what a pool relies on to keep a run. That runs are cut at just the right gaps is tested.
 pub spec fn Coverage.is_run(self, shift: Int, run: [u32]) -> Bool {
+  opaque
+
   keys.is_forward(shift)
     and @is_new_phrase(run)
     and keys.is_close(run, 255)
@@ -197,6 +217,8 @@ pub spec fn Coverage.is_run(self, shift: Int, run: [u32]) -> Bool {
 }
 
 pub spec fn Coverage.is_in_pattern(self, shift: Int, positions: [u32]) -> Bool {
+  opaque
+
   positions.size <= @notes.size
     and keys.ascends(positions)
     and every position in positions { @has_partner(position, shift) }

@@ -2,6 +2,8 @@
 
 must not panic
 
+part proofs/lanes
+
 pub const lane_words = 8
 
 pub type Lanes = [u64; lane_words]
@@ -47,13 +49,16 @@ pub inline fn busy_words(lanes: Lanes) -> u64 {
   busy
 }
 
-pub inline fn each_lane(lanes: Lanes, visit: fn(Lane)) {
+// Adds the numbers of the lanes to a list.
+pub inline fn list(lanes: Lanes, edit numbers: List<Lane>) {
+  claim numbers.size >= old numbers.size
+
   var busy = busy_words(lanes)
   while busy != 0 {
     k = busy.trailing_zeros()
     var word = lanes[k]
     while word != 0 {
-      visit(64 * k + word.trailing_zeros())
+      numbers.push(64 * k + word.trailing_zeros())
       word &= word - 1
     }
 
@@ -124,23 +129,54 @@ pub inline fn transpose(edit rows: [Lanes; 8]) {
     every i in 0..8 {
       ((byte_of(rows, lane) >> i) & 1 == 1) == has_lane((old rows)[i], lane)
     }
-  } by {
-    cases lane / 64
   }
 
-  for i in 0..4 { exchange(edit rows, i, 4, 0x0f0f_0f0f_0f0f_0f0f) }
-  for i in 0..4 {
-    exchange(edit rows, i / 2 * 4 + i % 2, 2, 0x3333_3333_3333_3333)
+  exchange(edit rows, 4, 0x0f0f_0f0f_0f0f_0f0f)
+  exchange(edit rows, 2, 0x3333_3333_3333_3333)
+  exchange(edit rows, 1, 0x5555_5555_5555_5555)
+  prove is_transpose(rows, old rows) by {
+    prove every row in 0..8 {
+      every i in 0..8 {
+        every k in 0..lane_words {
+          low_bits(rows[row][k] >> i) == low_bits((old rows)[i][k] >> row)
+        }
+      }
+    } by {
+      cases row
+      cases i
+    }
   }
 
-  for i in 0..4 { exchange(edit rows, 2 * i, 1, 0x5555_5555_5555_5555) }
+  proof transpose_has_bytes(rows, old rows)
 }
 
-// Swaps the bits of one row that are outside the mask with those of a later row that are inside it.
-inline fn exchange(edit rows: [Lanes; 8], first: Int, step: Int, mask: u64) {
-  (a, b) = (rows[first], rows[first + step])
-  rows[first] = lanes_by(k => (a[k] & mask) | ((b[k] <<% step) & ~mask))
-  rows[first + step] = lanes_by(k => ((a[k] >> step) & mask) | (b[k] & ~mask))
+// Swaps the bits of one row that are outside the mask with those of a later row that are inside it,
+// for each pair of rows that are this step apart.
+inline fn exchange(edit rows: [Lanes; 8], step: Int, mask: u64) {
+  proved require step is 1 | 2 | 4
+  claim every i in 0..8 {
+    every k in 0..lane_words { rows[i][k] == exchanged(old rows, step, mask, i, k) }
+  }
+
+  for pair in 0..4 {
+    invariant every i in 0..8 {
+      every k in 0..lane_words {
+        rows[i][k]
+          == if pair_of(i, step) < pair {
+            exchanged(old rows, step, mask, i, k)
+          } else {
+            (old rows)[i][k]
+          }
+      }
+    } by {
+      cases step
+    }
+
+    first = pair / step * 2 * step + pair % step
+    (a, b) = (rows[first], rows[first + step])
+    rows[first] = lanes_by(k => (a[k] & mask) | ((b[k] <<% step) & ~mask))
+    rows[first + step] = lanes_by(k => ((a[k] >> step) & mask) | (b[k] & ~mask))
+  }
 }
 
 // Bit i of the result is the lane's bit in what was row i.

@@ -27,7 +27,7 @@ test "a lane's byte has its bit from each row" (rows: [Lanes; 8]) {
 }
 
 test "lanes are visited in order" (lanes: Lanes) {
-  var visited = List<Int>()
-  each_lane(lanes, lane => visited.push(lane))
+  var visited = List<Lane>()
+  list(lanes, edit visited)
   expect visited == List.filled_by(512, i => i).filter(lane => has_lane(lanes, lane))
 }

@@ -12,6 +12,7 @@ import ./archive
 import ./charts
 import ./comparison
 import ./composer
+import ./keys
 import ./report
 import ./score
 
@@ -119,6 +120,10 @@ fn pack(input: cli.FileOrDash, output: Path) {
 
   text = read_unless_same(input, output)
   notes = score.parse(text) catch e { fail refusal(input, "{e}") }
+  if notes.size > keys.max_notes {
+    fail refusal(input, "it has more than {keys.max_notes.with_commas()} notes")
+  }
+
   print(describe(pack_and_read_back(notes, output), with_roll: false))
 }
 
@@ -141,7 +146,7 @@ fn read_unless_same(input: cli.FileOrDash, output: Path) -> List<u8> {
 fn pack_and_read_back(notes: score.Score, output: Path?) -> archive.Unpacked {
   file = archive.pack(notes, cores.count())
   if output is some(path) { io.save(path, file) }
-  archive.unpack(file) catch e { panic("what was just packed is refused: {e}") }
+  archive.unpack(file) catch _ { never }
 }
 
 fn describe(unpacked: archive.Unpacked, with_roll: Bool) -> Text {

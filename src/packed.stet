@@ -216,3 +216,37 @@ fn read_change(edit input: cursor.Cursor, from: Int) -> Int {
   change = input.signed_varint() catch _ { fail Malformed {} }
   from.checked_add(change) else fail Malformed {}
 }
+
+// ## Sizes
+
+// No number takes more than ten bytes, and none of a point's more than five.
+pub proof fn size_is_limited(found: Cover) {
+  claim (motifs_bytes(found.motifs) + notes_bytes(found.leftovers)).size
+    <= 20 + 20 * found.motifs.sum(cover.points_in) + 10 * found.leftovers.size
+
+  motifs_are_limited(found.motifs)
+  steps_are_limited(origin, found.leftovers.map(from_origin))
+}
+
+proof fn motifs_are_limited(motifs: [Motif]) {
+  claim motifs.flat_map(motif_bytes).size <= 20 * motifs.sum(cover.points_in)
+
+  if motifs.last() is some(last) {
+    motifs_are_limited(motifs[..motifs.size - 1])
+    steps_are_limited(origin, last.notes.map(from_origin))
+    steps_are_limited(origin, last.shifts)
+  }
+}
+
+proof fn steps_are_limited(from: Shift, points: [Shift]) {
+  claim steps_bytes(from, points).size <= 10 * points.size
+
+  if points.first() is some(first) {
+    prove step_bytes(from, first).size <= 10 by {
+      unfold leb128.signed_encoding(first.time - from.time) 6
+      unfold leb128.signed_encoding(first.pitch - from.pitch) 3
+    }
+
+    steps_are_limited(first, points[1..])
+  }
+}

@@ -16,67 +16,62 @@ const least_band_size_per_note = 32
 
 data Pair { shift: keys.Offset, from: u32 }
 
-// Calls `visit` with each wanted forward shift whose pattern has at least `min_size` notes, and
-// their indexes in ascending order. The longest shift comes first. `notes` has to be ascending.
-pub inline fn each_pattern(
-  notes: [Key],
-  min_size: Size,
-  is_wanted: fn(Int) -> Bool,
-  visit: fn(Int, [u32]),
-) {
-  band_size = max(usual_band_size, least_band_size_per_note * notes.size)
-  each_pattern_in_bands(notes, min_size, band_size, is_wanted, visit)
-}
-
-inline fn each_pattern_in_bands(
-  notes: [Key],
-  min_size: Size,
+// Goes through the patterns of the forward shifts, from the longest shift down.
+pub type Patterns {
+  pub readonly notes: List<Key>,
   band_size: Int,
-  is_wanted: fn(Int) -> Bool,
-  visit: fn(Int, [u32]),
-) {
-  require band_size >= notes.size  // So that the pairs of any one shift fit in a band.
-
-  if notes.size < 2 { return }
-
-  var band = Band.before_any(notes), pattern = List<u32>()
-  while band.lowest > 1 {
-    band.advance(band_size, is_wanted)
-    var start: Size = 0
-    while start < band.pairs.size {
-      band.read_pattern(start, edit pattern)
-      if pattern.size >= min_size { visit(band.pairs[start].shift, pattern) }
-      start += pattern.size
-    }
-  }
-}
-
-// The pairs of one band, from its longest shift down to `lowest`.
-type Band {
-  notes: [Key],
-  lowest: Int,
+  lowest: Int,  // The current band's lowest shift.
   pairs: List<Pair> = [],
+  pairs_read: Size = 0,
   ends: List<Size>,  // By this band and earlier ones, note i is paired with those from ends[i] on.
 }
-  claim are_keys(@notes) and 0 < @lowest <= 1 << 40
+  claim are_keys(@notes) and 0 < @lowest <= 1 << 40 and 0 <= @band_size <= 1 << 40
   claim @ends.size == @notes.size and every i, end in @ends { i < end <= @notes.size }
   claim every pair in @pairs { pair.is_in(@notes) }
   claim has_ascending_patterns(@pairs)
 
-fn Band.before_any(notes: [Key]) -> Band {
-  proved require are_keys(notes), notes.size > 0
+pub fn Patterns.of(notes: [Key]) -> Patterns {
+  proved require are_keys(notes)
   claim result.notes == notes
 
-  lowest = notes[notes.size - 1] - notes[0] + 1
-  Band { notes, lowest, ends: List.filled(notes.size, Size(notes.size)) }
+  Patterns.in_bands(notes, max(usual_band_size, least_band_size_per_note * notes.size))
 }
 
-fn Band.advance(edit self, band_size: Int, is_wanted: fn(Int) -> Bool) {
-  proved require @lowest > 1, 0 <= band_size <= 1 << 40
+fn Patterns.in_bands(notes: [Key], band_size: Int) -> Patterns {
+  require band_size >= notes.size  // So that the pairs of any one shift fit in a band.
+  proved require are_keys(notes), band_size <= 1 << 40
+  claim result.notes == notes
+
+  lowest = (notes.last() else 0) - (notes.first() else 0) + 1
+  Patterns { notes, band_size, lowest, ends: List.filled(notes.size, Size(notes.size)) }
+}
+
+// Returns the next wanted shift, and puts the ascending indexes of its notes in `pattern`.
+pub fn Patterns.next(
+  edit self,
+  edit pattern: List<u32>,
+  is_wanted: fn(Int) -> Bool,
+) -> keys.Offset? {
+  claim @notes == old @notes
+  claim if result is some(shift) { is_pattern(@notes, shift, pattern) }
+
+  while @pairs_read >= @pairs.size {
+    if @lowest == 1 { return none }
+    @next_band(is_wanted)
+  }
+
+  shift = copy @pairs[@pairs_read].shift
+  @read_pattern(@pairs_read, edit pattern)
+  @pairs_read += pattern.size
+  shift
+}
+
+fn Patterns.next_band(edit self, is_wanted: fn(Int) -> Bool) {
+  proved require @lowest > 1
   claim @lowest < old @lowest and @notes == old @notes
 
   above = copy @lowest
-  lowest = lowest_shift_of_band(@notes, above, band_size)
+  lowest = lowest_shift_of_band(@notes, above, @band_size)
   @pairs.clear()
   for i, note in @notes {
     invariant @ends.size == @notes.size and every j, end in @ends { j < end <= @notes.size }
@@ -101,10 +96,11 @@ fn Band.advance(edit self, band_size: Int, is_wanted: fn(Int) -> Bool) {
 
   @pairs.sort_by_int(pair => above - pair.shift)  // It's stable, so each pattern stays in order.
   @lowest = lowest
+  @pairs_read = 0
 }
 
 // Reads the pattern whose first pair is at `start`.
-inline fn Band.read_pattern(self, start: Size, edit pattern: List<u32>) {
+inline fn Patterns.read_pattern(self, start: Size, edit pattern: List<u32>) {
   proved require start < @pairs.size
   claim start + pattern.size <= @pairs.size and is_pattern(@notes, @pairs[start].shift, pattern)
 

@@ -4,14 +4,10 @@ import ./score { Note }
 type Found = List<(Int, List<u32>)>
 
 fn found_in_bands(notes: [Key], min_size: Size, band_size: Int) -> Found {
-  var found: Found = []
-  each_pattern_in_bands(
-    notes,
-    min_size,
-    band_size,
-    _ => true,
-    (shift, pattern) => { found.push((shift, copy pattern)) },
-  )
+  var found: Found = [], patterns = Patterns.in_bands(notes, band_size), pattern = List<u32>()
+  while patterns.next(edit pattern, _ => true) is some(shift) {
+    if pattern.size >= min_size { found.push((shift, copy pattern)) }
+  }
 
   found
 }

@@ -16,7 +16,7 @@ import ./worth { Grade }
 // A number of positions, where the largest also stands for any more than that.
 type Distance = u16
 
-fn distance_of(positions: Int) -> Distance { u16(min(positions, 0xffff)) }
+fn distance_of(positions: Size) -> Distance { u16(min(positions, 0xffff)) }
 
 // How far each position is from the next one that the latest motif covered.
 pub type Changes { distances: List<Distance> }
@@ -92,12 +92,12 @@ pub fn Pool.scout(edit self, scene: Scene, grouping: Grouping) {
   claim @is_ready(scene)
 
   sample = Share { ..@share, is_sample: true }
-  grouping.each_run(scene.coverage, sample, scouted_size, Int.max_value(), (shift, run) => {
-    invariant @is_ready(scene)
+  var found = grouping.runs(scene.coverage, sample, Int.max_value())
+  while found.next(grouping, scene.coverage, scouted_size) {
+    invariant @is_ready(scene) and found.are_from(grouping, scene.coverage)
 
-    _ = @judge.try_run(scene, run, shift)
-    scouted_size
-  })
+    _ = @judge.try_run(scene, found.run(), found.shift)
+  }
 }
 
 // Holds the first round, in which it asks for longer runs as the leader gets better. A few short
@@ -109,13 +109,13 @@ pub fn Pool.start(edit self, scene: Scene, grouping: Grouping, scouted: Leader, 
   @is_keeping = keeps_runs
   @judge.set_leader(scouted)
   @min_size = min_size_to_match(scouted.worth)
-  grouping.each_run(scene.coverage, copy @share, @min_size, Int.max_value(), (shift, run) => {
-    invariant @is_ready(scene)
+  var found = grouping.runs(scene.coverage, @share, Int.max_value())
+  while found.next(grouping, scene.coverage, @min_size) {
+    invariant @is_ready(scene) and found.are_from(grouping, scene.coverage)
 
-    @add(scene, run, shift)
+    @add(scene, found.run(), found.shift)
     @min_size = min_size_to_match(@judge.leader.worth)
-    @min_size
-  })
+  }
 }
 
 pub fn Pool.has_runs_from(self, min_size: Int) -> Bool { @is_keeping and @min_size <= min_size }
@@ -139,12 +139,12 @@ pub fn Pool.revise(edit self, scene: Scene, changes: Changes, min_size: Int, gro
   if is_complete { return }
 
   some(source) = grouping else never
-  source.each_run(scene.coverage, copy @share, min_size, too_long, (shift, run) => {
-    invariant @is_ready(scene)
+  var found = source.runs(scene.coverage, @share, too_long)
+  while found.next(source, scene.coverage, min_size) {
+    invariant @is_ready(scene) and found.are_from(source, scene.coverage)
 
-    @add(scene, run, shift)
-    min_size
-  })
+    @add(scene, found.run(), found.shift)
+  }
 }
 
 // Drops each piece of a broken run that has fewer than `min_size` notes. It works from the end, so
@@ -335,5 +335,7 @@ pub spec fn Pool.is_for(self, note_count: Int) -> Bool {
 }
 
 pub spec fn Pool.is_ready(self, scene: Scene) -> Bool {
+  opaque
+
   @judge.is_ready(scene) and @has_true_runs(scene.coverage.notes.size)
 }

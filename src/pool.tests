@@ -43,10 +43,10 @@ fn Pool.kept_runs(self, coverage: Coverage) -> Runs {
 fn all_runs(coverage: Coverage) -> Runs {
   var found: Runs = Set()
   whole = Share { index: 0, count: 1 }
-  Grouping.by_sorting.each_run(coverage, whole, min_motif_size, Int.max_value(), (shift, run) => {
-    found.add((shift, copy run))
-    min_motif_size
-  })
+  var walk = Grouping.by_sorting.runs(coverage, whole, Int.max_value())
+  while walk.next(:by_sorting, coverage, min_motif_size) {
+    found.add((walk.shift, copy walk.run()))
+  }
 
   found
 }

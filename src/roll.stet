@@ -19,7 +19,7 @@ part proofs/roll
 
 import ./coverage { Coverage }
 import ./judge { widest_gap }
-import ./keys { Key, is_note, max_notes }
+import ./keys { Key, Offset, is_note, max_notes }
 import ./lanes {
   Lane, Lanes, both, count_limit, counts_of, either, has_lane, lane_words, lanes_by, no_lanes,
   without,
@@ -220,72 +220,168 @@ type Cache {
 }
   claim @hits.size == cached_blocks
 
-// Working space for one band at a time.
-pub type Scratch {
-  endings: List<Ending> = [],
-  joins: List<Lanes> = [],  // For each block, the lanes whose stretch goes on from the one before.
+// Goes through the stretches of one band at a time.
+pub type Stretches {
+  time: Size = 0,      // The band's first.
+  joins: List<Lanes>,  // For each block, the lanes whose stretch goes on from the one before.
+  endings: List<Ending>,
+  ending_count: Size = 0,
+  endings_begun: Size = 0,
+  lanes: List<Lane> = [],  // Those that are left of the latest ending.
   cache: Cache = Cache {},
-  members: List<u32> = [],
+  mixed: Mixed = Mixed {},
 }
 
-pub fn Scratch.new() -> Scratch { Scratch {} }
+// A mixed stretch, and the shifts that it has yet to be tried for.
+data Mixed { members: List<u32> = [], shifts: List<Offset> = [] }
 
-// Calls `visit` with a forward shift of this band, some ascending positions, and whether they're
-// exactly a run of its pattern. Each run with at least `min_size` notes, and fewer than `too_long`,
-// is whole in just one call. There may be calls for other runs too.
-pub simd fn Roll.each_stretch(
-  self,
-  coverage: Coverage,
+// The first `size` positions of a list are in the shift's pattern, and may be exactly one run.
+pub data Found { shift: Offset, size: Size, is_run: Bool }
+
+pub fn Stretches.new(roll: Roll, _coverage: Coverage) -> Stretches {
+  proved require roll.is_of(_coverage)
+  claim result.are_of(roll, _coverage)
+
+  Stretches {
+    joins: List.filled(roll.spots.size + 1, no_lanes),
+    endings: List.filled(roll.spots.size + 1, Ending {
+      block: 0,
+      lanes: no_lanes,
+      mixed: no_lanes,
+    }),
+  }
+}
+
+// Each of the band's runs with at least `min_size` notes, and fewer than `too_long`, will be whole
+// in just one result of `next`. There may be results for other runs too.
+pub fn Stretches.start_band(
+  edit self,
+  roll: Roll,
+  _coverage: Coverage,
   band: Size,
   min_size: Int,
   too_long: Int,
-  edit scratch: Scratch,
-  visit: fn(Int, [u32], Bool),
 ) {
-  proved require @is_of(coverage), band < @band_count(), 0 < min_size < too_long
+  proved require roll.is_of(_coverage),
+    @are_of(roll, _coverage),
+    band < roll.band_count(),
+    0 < min_size < too_long
+  claim @are_of(roll, _coverage)
 
-  words = @words[band * lane_words..]
-  scratch.joins.grow_to(@spots.size + 1, no_lanes)
-  scratch.endings.grow_to(@spots.size + 1, Ending { block: 0, lanes: no_lanes, mixed: no_lanes })
-  count =
-    @find_endings(band * lane_words, min_size, too_long, edit scratch.joins, edit scratch.endings)
-  scratch.cache.blocks.fill(-1)
-  for i in 0..count {
-    invariant scratch.cache.is_for(words, @spots)
+  @time = band * lane_words
+  @ending_count = roll.find_endings(@time, min_size, too_long, edit @joins, edit @endings)
+  @endings_begun = 0
+  @lanes.clear()
+  @cache.blocks.fill(-1)
+}
 
-    ending = copy scratch.endings[i]
-    lanes.each_lane(ending.lanes, lane => {
-      invariant scratch.cache.is_for(words, @spots)
+// Returns none at the end of the band.
+pub simd fn Stretches.next(
+  edit self,
+  roll: Roll,
+  coverage: Coverage,
+  edit positions: List<u32>,
+) -> Found? {
+  proved require roll.is_of(coverage), @are_of(roll, coverage)
+  claim @are_of(roll, coverage)
+  claim if result is some(found) { found.is_in(coverage, positions) }
 
-      first = first_block(scratch.joins, ending.block, lane)
-      size =
-        @read_members(words, first, ending.block, lane, edit scratch.cache, edit scratch.members)
-      members = scratch.members[..size]
-      proof stretch_is_true(
-        self,
-        coverage,
-        band * lane_words,
-        scratch.joins,
-        ending,
-        lane,
-        first,
-        members,
-      )
-      time = band * lane_words + lane / 64
-      is_mixed = has_lane(ending.mixed, lane)
+  loop {
+    invariant @are_of(roll, coverage)
 
-      // A mixed stretch is tried for each interval that the lane could stand for.
-      var interval = if is_mixed { lane % 64 - 128 } else { (lane + 32) % 64 - 32 }
-      while interval <= @frame.pitch_range {
-        invariant -128 <= interval and (is_mixed or interval == (lane + 32) % 64 - 32)
-
-        shift = keys.of_shift(time, interval)
-        if interval >= -@frame.pitch_range and shift > 0 { visit(shift, members, not is_mixed) }
-        if not is_mixed { break }
-        interval += 64
-      }
-    })
+    if @mixed.next(coverage, edit positions) is some(found) { return found }
+    lane = try @next_lane(roll, coverage)
+    stretch = @read(roll, coverage, lane, edit positions)
+    if not stretch.is_run {
+      @mixed.start(positions[..stretch.size], @time, lane, roll.frame.pitch_range)
+    } else if stretch.shift > 0 {
+      return stretch
+    }
   }
+}
+
+inline fn Stretches.next_lane(edit self, _roll: Roll, _coverage: Coverage) -> Lane? {
+  proved require @are_of(_roll, _coverage)
+  claim @are_of(_roll, _coverage) and (result is none or @endings_begun > 0)
+
+  while @lanes.is_empty() {
+    invariant @endings_begun <= @ending_count and (@lanes.is_empty() or @endings_begun > 0)
+
+    if @endings_begun == @ending_count { return none }
+    lanes.list(@endings[@endings_begun].lanes, edit @lanes)
+    @endings_begun += 1
+  }
+
+  @lanes.pop()
+}
+
+// Reads one lane's stretch of the latest ending. Its shift is only right if it isn't mixed.
+inline fn Stretches.read(
+  edit self,
+  roll: Roll,
+  _coverage: Coverage,
+  lane: Lane,
+  edit positions: List<u32>,
+) -> Found {
+  proved require roll.is_of(_coverage), @are_of(roll, _coverage), @endings_begun > 0
+  claim @are_of(roll, _coverage) and result.size <= positions.size
+  claim result.size == 0 or _coverage.is_new_phrase(positions[..result.size])
+  claim if result.is_run and result.shift > 0 { result.is_in(_coverage, positions) }
+
+  ending = @endings[@endings_begun - 1]
+  words = roll.words[@time..]
+  prove roll.is_ending(words, @joins, ending)
+  first = first_block(@joins, ending.block, lane)
+  size = roll.read_members(words, first, ending.block, lane, edit @cache, edit positions)
+  proof stretch_is_true(roll, _coverage, @time, @joins, ending, lane, first, positions[..size])
+  shift = keys.of_shift(@time + lane / 64, (lane + 32) % 64 - 32)
+  Found { shift, size, is_run: not has_lane(ending.mixed, lane) }
+}
+
+// A mixed stretch is tried for each interval that its lane could stand for.
+inline fn Mixed.start(edit self, members: [u32], band_time: Size, lane: Lane, pitch_range: Pitch) {
+  proved require band_time < most_times_per_note * max_notes
+  claim @members == members and every shift in @shifts { shift > 0 }
+
+  @members.clear()
+  @members.extend(members)
+  @shifts.clear()
+  for turn in -2..2 {
+    interval = lane % 64 + 64 * turn
+    shift = keys.of_shift(band_time + lane / 64, interval)
+    if interval.abs() <= pitch_range and shift > 0 { @shifts.push(shift) }
+  }
+}
+
+inline fn Mixed.next(edit self, coverage: Coverage, edit positions: List<u32>) -> Found? {
+  proved require @is_of(coverage)
+  claim @is_of(coverage)
+  claim if result is some(found) { found.is_in(coverage, positions) }
+
+  shift = try @shifts.pop()
+  positions.grow_to(@members.size, 0)
+  positions[..@members.size].copy_from(@members)
+  size = keep_in_pattern(coverage, shift, edit positions[..@members.size])
+  Found { shift, size, is_run: false }
+}
+
+// Moves to the front the positions that are in the shift's pattern, and returns how many there are.
+simd fn keep_in_pattern(coverage: Coverage, shift: Offset, edit positions: [u32]) -> Size {
+  proved require positions.is_empty() or coverage.is_new_phrase(positions)
+  claim result <= positions.size and coverage.is_in_pattern(shift, positions[..result])
+
+  var size = 0
+  for i in 0..positions.size {
+    invariant 0 <= size <= i and coverage.is_in_pattern(shift, positions[..size])
+    invariant every j in i..positions.size { positions[j] == (old positions)[j] }
+    invariant size == 0 or positions[size - 1] <= (old positions)[i - 1]
+
+    position = positions[i]
+    positions[size] = position
+    size += coverage.one_if_in_pattern(position, shift)
+  }
+
+  size
 }
 
 // Follows the stretches of the band that starts at this time, and returns the number of endings.

@@ -6,8 +6,8 @@ must not panic
 import ./coverage { Coverage }
 import ./judge { widest_gap }
 import ./keys { Offset, ascends, is_close, is_forward, max_notes }
-import ./patterns
-import ./roll { Roll }
+import ./patterns { Patterns }
+import ./roll { Found, Roll, Stretches }
 
 // How the pairs of notes are grouped by their shift.
 pub type Grouping = in_lanes(Roll) | by_sorting
@@ -21,8 +21,6 @@ pub fn Grouping.of(coverage: Coverage) -> Grouping {
 // One of several parts into which the shifts are divided, so that each can have a thread.
 pub data Share { index: Size, count: Size, is_sample: Bool = false }
   where index < count <= max_notes
-
-pub type MinSize = Size where it > 0
 
 // The samples of all the shares have about this many bands between them.
 const sample_bands = 24
@@ -48,71 +46,127 @@ fn Share.bands(self, band_count: Size) -> List<Int> {
 // Divides the shifts when they're sorted. The prime spreads out the multiples of a bar.
 fn Share.has_shift(self, shift: Int) -> Bool { @count == 1 or shift % 1021 % @count == @index }
 
-// Calls `visit` with the shift and the positions of each run in the share that has at least
-// `min_size` notes, and fewer than `too_long`. `visit` returns the least size that it wants from
-// then on.
-pub fn Grouping.each_run(
-  self,
-  coverage: Coverage,
-  share: Share,
-  min_size: MinSize,
+// Goes through the runs of one share that have fewer than `too_long` notes.
+pub type Runs {
+  source: Source,
   too_long: Int,
-  visit: fn(Int, [u32]) -> MinSize,
-) {
-  proved require @is_of(coverage)
+  pub readonly shift: Offset = 0,
 
-  :in_lanes(sheet) = self else {
-    if share.is_sample { return }
-    return each_run_by_sorting(coverage, share, min_size, too_long, visit)
+  // Some of the shift's pattern is in positions[..size], and the run is positions[start..end].
+  positions: List<u32> = [],
+  start: Size = 0,
+  end: Size = 0,
+  size: Size = 0,
+}
+
+type Source = in_lanes(Bands) | by_sorting(Sorted)
+
+data Bands { waiting: List<Int>, stretches: Stretches }
+data Sorted { share: Share, uncovered: List<u32>, patterns: Patterns, indexes: List<u32> = [] }
+
+pub fn Grouping.runs(self, coverage: Coverage, share: Share, too_long: Int) -> Runs {
+  proved require @is_of(coverage)
+  claim result.are_from(self, coverage)
+
+  if self is :in_lanes(sheet) {
+    waiting = share.bands(sheet.band_count()).reversed()
+    return Runs {
+      source: :in_lanes(Bands { waiting, stretches: Stretches.new(sheet, coverage) }),
+      too_long,
+    }
   }
 
-  var wanted = min_size, scratch = roll.Scratch.new(), pattern = List<u32>()
-  for band in share.bands(sheet.band_count()) {
-    sheet.each_stretch(
-      coverage,
-      band,
-      copy wanted,
-      too_long,
-      edit scratch,
-      (shift, members, is_run) => {
-        if is_run {
-          if wanted <= members.size < too_long { wanted = visit(shift, members) }
-          return
-        }
+  uncovered = if share.is_sample { List<u32>() } else { coverage.uncovered_positions() }
+  sorted = Patterns.of(keys_at(coverage, uncovered))
+  Runs { source: :by_sorting(Sorted { share, uncovered, patterns: sorted }), too_long }
+}
 
-        pattern.clear()
-        pattern.extend(members)
-        size = keep_in_pattern(coverage, shift, edit pattern)
-        cut(pattern[..size], wanted, run => {
-          if run.size < too_long { wanted = visit(shift, run) }
-        })
-      },
-    )
+pub inline fn Runs.run(self) -> [u32] {
+  proved require @has_run()
+
+  @positions[@start..@end]
+}
+
+// Moves on to the next run that has at least `min_size` notes, or returns false if there's none.
+pub fn Runs.next(edit self, grouping: Grouping, coverage: Coverage, min_size: Int) -> Bool {
+  proved require @are_from(grouping, coverage), min_size > 0
+  claim @are_from(grouping, coverage)
+  claim if result { @has_run() and coverage.is_run(@shift, @run()) }
+
+  if min_size >= @too_long { return false }
+  loop {
+    invariant @are_from(grouping, coverage)
+
+    if @size - @end >= min_size {
+      @start = @end
+      @end = end_of_run(@positions[..@size], @start)
+    } else {
+      @size = 0
+      found =
+        @source.next(grouping, coverage, min_size, @too_long, edit @positions) else return false
+      (@shift, @size) = (found.shift, found.size)
+      (@start, @end) = (0, if found.is_run { found.size } else { 0 })
+    }
+
+    if min_size <= @end - @start < @too_long { return true }
   }
 }
 
-fn each_run_by_sorting(
+inline fn Source.next(
+  edit self,
+  grouping: Grouping,
   coverage: Coverage,
-  share: Share,
-  min_size: MinSize,
+  min_size: Int,
   too_long: Int,
-  visit: fn(Int, [u32]) -> MinSize,
-) {
-  uncovered = coverage.uncovered_positions()
-  var wanted = min_size, pattern = List<u32>()
-  notes = keys_at(coverage, uncovered)
-  patterns.each_pattern(
-    notes,
-    min_size,
-    shift => share.has_shift(shift),
-    (shift, indexes) => {
-      positions_at(coverage, uncovered, indexes, edit pattern)
-      prove every position in pattern { coverage.has_partner(position, shift) }
-      cut(pattern, wanted, run => {
-        if run.size < too_long { wanted = visit(shift, run) }
-      })
-    },
-  )
+  edit positions: List<u32>,
+) -> Found? {
+  proved require @is_from(grouping, coverage), 0 < min_size < too_long
+  claim @is_from(grouping, coverage)
+  claim if result is some(found) { found.is_in(coverage, positions) }
+
+  match edit self {
+    :by_sorting(sorted) => sorted.next(coverage, min_size, edit positions)
+    :in_lanes(bands) => {
+      :in_lanes(sheet) = grouping else never
+      bands.next(sheet, coverage, min_size, too_long, edit positions)
+    }
+  }
+}
+
+inline fn Bands.next(
+  edit self,
+  sheet: Roll,
+  coverage: Coverage,
+  min_size: Int,
+  too_long: Int,
+  edit positions: List<u32>,
+) -> Found? {
+  proved require @are_of(sheet, coverage), 0 < min_size < too_long
+  claim @are_of(sheet, coverage)
+  claim if result is some(found) { found.is_in(coverage, positions) }
+
+  loop {
+    invariant @are_of(sheet, coverage)
+
+    if @stretches.next(sheet, coverage, edit positions) is some(found) { return found }
+    @stretches.start_band(sheet, coverage, try @waiting.pop(), min_size, too_long)
+  }
+}
+
+fn Sorted.next(edit self, coverage: Coverage, min_size: Int, edit positions: List<u32>) -> Found? {
+  proved require @is_of(coverage)
+  claim @is_of(coverage)
+  claim if result is some(found) { found.is_in(coverage, positions) }
+
+  loop {
+    invariant @is_of(coverage)
+
+    shift = try @patterns.next(edit @indexes, each => @share.has_shift(each))
+    if @indexes.size < min_size { continue }
+    positions_at(coverage, @uncovered, @indexes, edit positions)
+    prove every position in positions { coverage.has_partner(position, shift) }
+    return Found { shift, size: positions.size, is_run: false }
+  }
 }
 
 fn keys_at(coverage: Coverage, positions: [u32]) -> List<keys.Key> {
@@ -137,37 +191,6 @@ inline fn positions_at(
   for index in indexes { pattern.push(uncovered[index]) }
 }
 
-// Moves to the front the positions that are in the shift's pattern, and returns how many there are.
-simd fn keep_in_pattern(coverage: Coverage, shift: Offset, edit positions: [u32]) -> Size {
-  proved require positions.is_empty() or coverage.is_new_phrase(positions)
-  claim result <= positions.size and coverage.is_in_pattern(shift, positions[..result])
-
-  var size = 0
-  for i in 0..positions.size {
-    invariant 0 <= size <= i and coverage.is_in_pattern(shift, positions[..size])
-    invariant every j in i..positions.size { positions[j] == (old positions)[j] }
-    invariant size == 0 or positions[size - 1] <= (old positions)[i - 1]
-
-    position = positions[i]
-    positions[size] = position
-    size += coverage.one_if_in_pattern(position, shift)
-  }
-
-  size
-}
-
-// Cuts ascending positions at each wide gap, and visits the runs of at least `min_size` notes.
-fn cut(positions: [u32], min_size: Int, visit: fn([u32])) {
-  proved require ascends(positions)
-
-  var start: Size = 0
-  while start < positions.size and positions.size - start >= min_size {
-    end = end_of_run(positions, start)
-    if end - start >= min_size { visit(positions[start..end]) }
-    start = end
-  }
-}
-
 // Returns the index after the next wide gap, or after the last position.
 pub inline fn end_of_run(positions: [u32], start: Size) -> Size {
   proved require ascends(positions), start < positions.size
@@ -178,6 +201,37 @@ pub inline fn end_of_run(positions: [u32], start: Size) -> Size {
   end
 }
 
+// ## Terms for the search's claims
+
 pub spec fn Grouping.is_of(self, coverage: Coverage) -> Bool {
   if self is :in_lanes(sheet) { sheet.is_of(coverage) } else { true }
+}
+
+pub spec fn Runs.has_run(self) -> Bool { @start < @end <= @positions.size }
+
+pub spec fn Runs.are_from(self, grouping: Grouping, coverage: Coverage) -> Bool {
+  opaque
+
+  @source.is_from(grouping, coverage)
+    and @size <= @positions.size
+    and (@size == 0 or (is_forward(@shift) and coverage.is_in_pattern(@shift, @positions[..@size])))
+}
+
+spec fn Source.is_from(self, grouping: Grouping, coverage: Coverage) -> Bool {
+  match self {
+    :in_lanes(bands) => grouping is :in_lanes(sheet) and bands.are_of(sheet, coverage)
+    :by_sorting(sorted) => sorted.is_of(coverage)
+  }
+}
+
+spec fn Bands.are_of(self, sheet: Roll, coverage: Coverage) -> Bool {
+  sheet.is_of(coverage)
+    and @stretches.are_of(sheet, coverage)
+    and every band in @waiting { 0 <= band < sheet.band_count() }
+}
+
+spec fn Sorted.is_of(self, coverage: Coverage) -> Bool {
+  (@uncovered.is_empty() or coverage.is_new_phrase(@uncovered))
+    and @patterns.notes.size == @uncovered.size
+    and every i, key in @patterns.notes { coverage.notes.get(@uncovered[i]) == key }
 }

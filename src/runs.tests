@@ -3,15 +3,13 @@ import ./keys
 import ./samples { Crowded, crowded_score, noise }
 import ./score { Score }
 
-type Runs = List<(Int, List<u32>)>
+type RunList = List<(Int, List<u32>)>
 
-fn runs_of(grouping: Grouping, coverage: Coverage, min_size: Int, too_long: Int) -> Runs {
-  var found: Runs = []
+fn runs_of(grouping: Grouping, coverage: Coverage, min_size: Int, too_long: Int) -> RunList {
+  var found: RunList = []
   for index in 0..3 {
-    grouping.each_run(coverage, Share { index, count: 3 }, min_size, too_long, (shift, run) => {
-      found.push((shift, copy run))
-      min_size
-    })
+    var walk = grouping.runs(coverage, Share { index, count: 3 }, too_long)
+    while walk.next(grouping, coverage, min_size) { found.push((walk.shift, copy walk.run())) }
   }
 
   found.sorted()
@@ -37,9 +35,8 @@ fn expect_runs_by_sorting(coverage: Coverage, min_size: Int) {
 }
 
 test "a run breaks at a gap of 33 positions, and not at 32" {
-  var found = List<List<u32>>()
-  cut([0, 32, 64, 97, 98, 131, 132, 133], 3, run => found.push(copy run))
-  expect found == [[0, 32, 64], [131, 132, 133]]
+  positions: List<u32> = [0, 32, 64, 97, 98, 131, 132, 133]
+  expect [0, 3, 5].map(start => end_of_run(positions, start)) == [3, 5, 8]
 }
 
 test "lanes give the runs that sorting gives" (crowd: List<Crowded>) {

@@ -9,11 +9,13 @@
 // A motif is worth less than its size, so the first step leaves out short runs until the best worth
 // has fallen far enough for them to matter. A pool keeps the runs from one round to the next.
 
+must not panic
+
 import ./cover { Cover, Motif }
 import ./coverage { Coverage }
 import ./entries { Tally }
-import ./judge { Leader, Scene, min_motif_size, min_size_to_match }
-import ./keys { Key }
+import ./judge { Leader, Scene, is_min_size, min_motif_size, min_size_to_match }
+import ./keys { Key, are_keys, max_notes, occurs }
 import ./pool { Changes, Pool }
 import ./recurrences { Finder, Places }
 import ./runs { Grouping, Share }
@@ -26,28 +28,42 @@ const least_notes_per_pool = 256
 data Limits {
   pool_count: Int = 1,
   pool_bytes: Int = 32 << 20,  // For the runs that are kept between rounds, in all.
-}
+} where 0 < pool_count <= max_notes and 0 <= pool_bytes < 1 << 32
 
 // The cover is the same for any number of cores.
 pub fn compress(notes: Score, core_count: Int = 1) -> Cover {
+  proved require notes.size <= max_notes
   claim cover.stands_for(result, notes)
+  claim result.motifs.sum(cover.points_in) <= 3 * notes.size and result.leftovers.size <= notes.size
 
   pool_count = max(min(core_count, notes.size / least_notes_per_pool), 1)
   motifs = find_motifs(notes, Limits { pool_count })
-  Cover.of(notes, motifs) else panic("the search proposed a motif that doesn't fit")
+  Cover.of(notes, motifs) else never
 }
 
 // Returns the motifs in the order they were chosen. Each has its first note at time 0, at the pitch
 // of its first entry.
 fn find_motifs(notes: Score, limits: Limits) -> List<Motif> {
+  proved require notes.size <= max_notes
+  claim every motif in result { cover.fits(motif, notes) }
+  claim result.sum(cover.points_in) <= 3 * notes.size
+
   keyed = keys.of_score(notes)
   compact = keys.compacted(keyed)  // The search only returns positions, so it needs no real times.
   var search = Search.new(compact, limits), motifs = List<Motif>()
   search.first_round()
   while not search.leader().phrase.is_empty() {
+    invariant search.is_ready() and search.scene.coverage.notes == compact
+    invariant every motif in motifs { cover.fits(motif, notes) }
+    invariant motifs.sum(cover.points_in)
+      <= 3 * (notes.size - search.scene.coverage.uncovered_count)
+    decreases search.scene.coverage.uncovered_count
+
     phrase = copy search.leader().phrase
     taken = search.cover_with(phrase)
-    motifs.push(motif_of(keyed, phrase, taken.starts))
+    motif = motif_of(keyed, phrase, taken.starts)
+    proof fits_the_score(motif, keyed, notes)
+    motifs.push(motif)
     search.next_round(Changes.of(keyed.size, taken.new_notes))
   }
 
@@ -59,8 +75,17 @@ type Search {
   pools: List<Pool>,
   min_size: Int = min_motif_size,  // Shorter phrases are left out, since they can't win yet.
 }
+  claim @pools.size > 0 and is_min_size(@min_size) and @scene.is_sound()
+  claim every pool in @pools { pool.is_for(@scene.coverage.notes.size) }
+
+spec fn Search.is_ready(self) -> Bool {
+  every pool in @pools { pool.is_ready(@scene) }
+}
 
 fn Search.new(notes: [Key], limits: Limits) -> Search {
+  proved require are_keys(notes)
+  claim result.is_ready() and result.scene.coverage.notes == notes
+
   scene = Scene { coverage: Coverage.new(notes), finder: Finder.new(notes) }
   count = limits.pool_count
   pools = List.filled_by(count, index => {
@@ -71,6 +96,9 @@ fn Search.new(notes: [Key], limits: Limits) -> Search {
 }
 
 fn Search.first_round(edit self) {
+  proved require @is_ready()
+  claim @is_ready()
+
   grouping = Grouping.of(@scene.coverage)
   @pools.parallel_each((_, edit pool) => pool.scout(@scene, grouping))
   scouted = copy @leader()
@@ -84,8 +112,14 @@ fn Search.first_round(edit self) {
 }
 
 fn Search.next_round(edit self, changes: Changes) {
+  proved require changes.note_count() == @scene.coverage.notes.size
+  claim @is_ready()
+
   @revise_pools(changes)
   while @leader().phrase.is_empty() and @min_size > min_motif_size {
+    invariant @is_ready()
+    decreases @min_size
+
     @admit_shorter_phrases()
     @revise_pools(Changes.of(@scene.coverage.notes.size, []))
   }
@@ -97,12 +131,23 @@ fn Search.admit_shorter_phrases(edit self) {
 }
 
 fn Search.revise_pools(edit self, changes: Changes) {
+  proved require changes.note_count() == @scene.coverage.notes.size
+  claim @is_ready()
+
   is_complete = @pools.all(pool => pool.has_runs_from(@min_size))
   grouping: Grouping? = if is_complete { none } else { Grouping.of(@scene.coverage) }
-  @pools.parallel_each((_, edit pool) => pool.revise(@scene, changes, @min_size, grouping))
+  @pools.parallel_each((at, edit pool) => {
+    invariant every i in at..@pools.size { identical(@pools[i], (old @pools)[i]) }
+    invariant every i in 0..at { @pools[i].is_ready(@scene) }
+
+    pool.revise(@scene, changes, @min_size, grouping)
+  })
 }
 
 fn Search.leader(self) -> read Leader {
+  proved require @is_ready()
+  claim result.is_sound(@scene.coverage)
+
   var best = 0
   for index, pool in @pools {
     rival = pool.leader()
@@ -117,20 +162,54 @@ fn Search.leader(self) -> read Leader {
 
 // Covers the notes of the phrase's entries, and returns their tally.
 fn Search.cover_with(edit self, phrase: [u32]) -> Tally {
+  proved require @scene.coverage.is_new_phrase(phrase)
+  claim result.phrase == phrase
+    and result.starts.size > 0
+    and result.has_true_entries(old @scene.coverage)
+  claim @scene.coverage.notes == old @scene.coverage.notes
+  claim @scene.coverage.uncovered_count
+    == old @scene.coverage.uncovered_count - result.new_notes.size
+
   var places = Places.new(), tally = Tally.new(@scene.coverage.notes.size)
   @scene.finder.find_places(phrase, edit places)
   _ = tally.survey(@scene.coverage, phrase, edit places)
   _ = tally.choose_entries(@scene.coverage)
-  for position in tally.new_notes { @scene.coverage.cover(position) }
+  @scene.coverage.cover_all(tally.new_notes)
   tally
 }
 
 fn motif_of(notes: [Key], phrase: [u32], start_positions: [u32]) -> Motif {
+  proved require are_keys(notes), keys.is_phrase(phrase, notes.size), start_positions.size > 0
+  proved require every start in start_positions { occurs(notes, phrase, start) }
+  claim lands_on_keys(result, notes)
+    and cover.points_in(result) == phrase.size + start_positions.size
+
   starts = start_positions.map(position => keys.to_note(notes[position]))
   head = Note { time: 0, pitch: starts[0].pitch }
   to_head = keys.of_note(head) - notes[phrase[0]]
+  prove occurs(notes, phrase, start_positions[0])
+  prove every position in phrase {
+    0 <= notes[position] + to_head < 1 << 40 and (notes[position] + to_head) % 256 < 128
+  }
+
   Motif {
     notes: phrase.map(position => keys.to_note(notes[position] + to_head)),
     shifts: starts.map(start => keys.shift_between(head, start)),
   }
+}
+
+spec fn lands_on_keys(motif: Motif, notes: [Key]) -> Bool {
+  every shift in motif.shifts {
+    every note in motif.notes {
+      keys.is_note(notes, 256 * (note.time + shift.time) + note.pitch + shift.pitch)
+    }
+  }
+}
+
+proof fn fits_the_score(motif: Motif, keyed: [Key], notes: Score) {
+  require are_keys(keyed),
+    lands_on_keys(motif, keyed),
+    every key in keyed { notes.has(keys.to_note(key)) }
+
+  claim cover.fits(motif, notes)
 }

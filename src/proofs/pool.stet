@@ -5,6 +5,8 @@ part of pool
 // From any gap, adding them up stays in the score, and comes to a 0. Each run starts after a
 // different 0, so no two overlap.
 spec fn Pool.has_true_runs(self, note_count: Int) -> Bool {
+  opaque
+
   are_gaps(@gaps, @positions, note_count)
     and (every run in @runs {
       run.first < run.partner < note_count

@@ -11,6 +11,8 @@ spec fn Frame.holds(self, notes: [Key]) -> Bool {
 }
 
 spec fn Frame.has_true_bits(self, notes: [Key], words: [u64]) -> Bool {
+  opaque
+
   words.size == 2 * @length + lane_words
     and is_silent_from(words, @length)
     and every time, word in words {
@@ -70,6 +72,8 @@ spec fn Roll.dots_in(self, block: Int) -> [[Dot; 4]] {
 }
 
 spec fn Roll.has_true_blocks(self) -> Bool {
+  opaque
+
   @block_starts.size == @spots.size + 1
     and @block_starts[@spots.size] == @dots.size
     and @dots.size <= 8 * @spots.size
@@ -177,6 +181,8 @@ spec fn Roll.has_true_mixing(self, words: [u64], joins: [Lanes], mixed: Lanes) -
 }
 
 spec fn Roll.is_ending(self, words: [u64], joins: [Lanes], ending: Ending) -> Bool {
+  opaque
+
   ending.block < @spots.size < joins.size
     and @has_true_joins(words, joins[..ending.block + 1])
     and @has_true_mixing(words, joins[..ending.block + 1], ending.mixed)
@@ -247,6 +253,8 @@ spec fn is_transposed(
 }
 
 spec fn Cache.is_for(self, words: [u64], spots: [[Spot; block_size]]) -> Bool {
+  opaque
+
   every slot, block in @blocks {
     if 0 <= block < spots.size {
       every part, rows in @hits[slot] { is_transposed(words, spots[block], part, rows) }
@@ -287,6 +295,8 @@ spec fn Roll.are_hits(
   from: Int,
   to: Int,
 ) -> Bool {
+  opaque
+
   keys.ascends(positions)
     and keys.is_close(positions, 2 * block_size)
     and every position in positions { from <= position < to and @is_hit_at(words, lane, position) }
@@ -389,4 +399,32 @@ proof fn stretch_is_true(
 
   keys.ascending_positions_are_few(members)
   prove members.is_empty() or members.size - 1 <= members[members.size - 1]
+}
+
+// ## Going through the stretches
+
+pub spec fn Found.is_in(self, coverage: Coverage, positions: [u32]) -> Bool {
+  keys.is_forward(@shift)
+    and @size <= positions.size
+    and coverage.is_in_pattern(@shift, positions[..@size])
+    and (not @is_run or keys.is_close(positions[..@size], 255))
+}
+
+spec fn Mixed.is_of(self, coverage: Coverage) -> Bool {
+  (@members.is_empty() or coverage.is_new_phrase(@members)) and every shift in @shifts { shift > 0 }
+}
+
+pub spec fn Stretches.are_of(self, roll: Roll, coverage: Coverage) -> Bool {
+  opaque
+
+  @time < roll.frame.length <= roll.words.size
+    and @joins.size > roll.spots.size
+    and @endings.size > roll.spots.size
+    and @endings_begun <= @ending_count <= @endings.size
+    and (@lanes.is_empty() or @endings_begun > 0)
+    and (every ending in @endings[..@ending_count] {
+      roll.is_ending(roll.words[@time..], @joins, ending)
+    })
+    and @cache.is_for(roll.words[@time..], roll.spots)
+    and @mixed.is_of(coverage)
 }
