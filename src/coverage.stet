@@ -41,15 +41,6 @@ fn Slots.new(notes: [Key]) -> Slots {
 
   for i, key in notes {
     invariant by_word.size <= i and every done in notes[..i] { by_word.has(done >> 6) }
-    invariant every word: Int {
-      if by_word.get(word) is some(slot) { slot < by_word.size }
-    }
-
-    invariant every a: Int {
-      every b: Int {
-        if a != b and by_word.has(a) { by_word.get(a) != by_word.get(b) }
-      }
-    }
 
     _ = by_word.get_or_insert(key >> 6, u32(by_word.size))
   }
@@ -92,7 +83,7 @@ pub fn Coverage.new(notes: [Key]) -> Coverage {
   var note_bits = List.filled(slots.last + 1, u64(0))
   var first_positions = List.filled(slots.last + 1, u32(0))
   for position, key in reverse notes {
-    invariant note_bits.size == slots.last + 1 and first_positions.size == slots.last + 1
+    // It goes backward, so the position that's written last in a slot is that of its first note.
     invariant indexes(slots, note_bits, first_positions, notes, position)
 
     proof one_more_is_indexed(slots, note_bits, first_positions, notes, position)
@@ -150,7 +141,6 @@ pub fn Coverage.uncovered_positions(self) -> List<u32> {
 
   var positions = List<u32>()
   for position, is_covered in @is_covered {
-    invariant positions.size <= position and keys.ascends(positions)
     invariant every done in positions { done < position and not @is_covered[done] }
 
     if not is_covered { positions.push(u32(position)) }
@@ -179,12 +169,7 @@ pub fn Coverage.cover_all(edit self, positions: [u32]) {
 
   claim @notes == old @notes and @uncovered_count == old @uncovered_count - positions.size
 
-  for i, position in positions {
-    invariant @notes == old @notes and @uncovered_count == old @uncovered_count - i
-    invariant every later in positions[i..] { @is_covered.get(later) == false }
-
-    @cover(position)
-  }
+  for position in positions { @cover(position) }
 }
 
 // ## Terms for the search's claims

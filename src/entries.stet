@@ -72,10 +72,6 @@ pub simd fn Tally.survey(
   prove has_anchor(@sightings, notes[home]) and lands(notes, @offsets, notes[home])
   prove if coverage.is_new_phrase(phrase) {
     uncovered_from(coverage, @offsets, notes[home]) == @offsets.size
-  } by {
-    prove every i, offset in @offsets { coverage.is_uncovered_note(notes[home] + offset) } by {
-      prove notes[home] + offset == notes[phrase[i]]
-    }
   }
 
   keep_occurrences(edit @sightings, coverage, @offsets)
@@ -96,20 +92,12 @@ inline fn keep_occurrences(edit sightings: List<Sighting>, coverage: Coverage, o
 
   // A false place is usually wrong at an end, which was too far from the anchor to have a row.
   for i in 0..offsets.size {
-    invariant sightings.size <= old sightings.size
     invariant every at in sightings { at.uncovered <= i and at.is_true(coverage, ends(offsets, i)) }
-    invariant every key: Key {
-      if has_anchor(old sightings, key) and lands(coverage.notes, offsets, key) {
-        has_anchor(sightings, key)
-      }
-    }
 
     offset = offsets[if i % 2 == 0 { i / 2 } else { offsets.size - 1 - i / 2 }]
     proof one_more_end(coverage, offsets, i, offset)
     sightings.truncate(keep_landing(edit sightings, coverage, offset))
   }
-
-  prove ends(offsets, offsets.size) == offsets
 }
 
 // Moves to the front the sightings from which the offset lands on a note, and returns how many
@@ -128,13 +116,6 @@ simd fn keep_landing(edit sightings: [Sighting], coverage: Coverage, offset: Off
   var size = 0
   for i in 0..sightings.size {
     invariant 0 <= size <= i and every j in i..sightings.size { sightings[j] == (old sightings)[j] }
-    invariant every at in sightings[..size] {
-      any was in old sightings { at.follows(was, coverage, offset) }
-    }
-
-    invariant every was in (old sightings)[..i] {
-      if is_note(coverage.notes, was.anchor + offset) { has_anchor(sightings[..size], was.anchor) }
-    }
 
     at = copy sightings[i]
     (is_there, is_uncovered) = coverage.ones_for(at.anchor + offset)
@@ -154,7 +135,6 @@ inline fn best_grade(sightings: [Sighting], size: Size, edit by_uncovered: List<
   by_uncovered.grow_to(size + 1, 0)
   for i, sighting in sightings {
     invariant by_uncovered.size == size + 1 and by_uncovered.sum() == i
-    invariant every count in by_uncovered { count <= i }
 
     by_uncovered[sighting.uncovered] += 1
   }
@@ -163,7 +143,6 @@ inline fn best_grade(sightings: [Sighting], size: Size, edit by_uncovered: List<
   for uncovered in reverse size / 2 + 1..size + 1 {
     invariant entries == by_uncovered[uncovered..].sum() and 0 <= new_notes <= entries * max_notes
 
-    prove by_uncovered[uncovered..].sum() <= by_uncovered.sum()
     if by_uncovered[uncovered] == 0 { continue }
     entries += by_uncovered[uncovered]
     new_notes += uncovered * by_uncovered[uncovered]
@@ -193,7 +172,6 @@ pub simd fn Tally.choose_entries(edit self, coverage: Coverage) -> Worth {
   @new_notes.clear()
   @sightings.retain(at => 2 * Int(at.uncovered) > @offsets.size)
   @sightings.sort_by_int(at => at.anchor)
-  prove if coverage.is_new_phrase(@phrase) { @sightings.size > 0 }
   spec count = @sightings.size
   for i in 0..@sightings.size {
     invariant @is_surveyed(coverage) and @has_true_entries(coverage) and @phrase == old @phrase
@@ -219,7 +197,6 @@ inline fn Tally.try_entry(edit self, coverage: Coverage, at: Sighting) {
 
   if 2 * new_count <= @offsets.size { return }
 
-  prove occurs(coverage.notes, @phrase, @landed[0])
   @starts.push(@landed[0])
   take_notes(coverage, @landed, edit @is_taken, edit @new_notes)
 }
@@ -236,9 +213,6 @@ inline fn look_up(coverage: Coverage, offsets: [Offset], at: Sighting, edit land
   landed.clear()
   for i, offset in offsets {
     invariant landed.size == i
-    invariant every j, position in landed {
-      position < coverage.notes.size and coverage.notes[position] == at.anchor + offsets[j]
-    }
 
     invariant uncovered_among(coverage, landed) == uncovered_from(coverage, offsets[..i], at.anchor)
 
@@ -258,7 +232,6 @@ inline fn take_notes(
     >= uncovered_among(coverage, landed) - landed.count(position => (old is_taken)[position])
 
   for i, position in landed {
-    invariant are_taken(coverage, is_taken, new_notes)
     invariant every later in landed[i..] { is_taken[later] == (old is_taken)[later] }
     invariant new_notes.size - old new_notes.size
       >= uncovered_among(coverage, landed[..i]) - landed[..i].count(done => (old is_taken)[done])

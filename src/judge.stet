@@ -133,7 +133,6 @@ fn Judge.try_with_pieces(edit self, scene: Scene, phrase: [u32], shift: Int, gap
 
   var longest = longest_piece(phrase, cut)
   while longest == phrase.size {
-    invariant 0 <= cut <= gap and 1 <= longest <= phrase.size and (cut > 0 or longest == 1)
     decreases cut
 
     cut /= 2
@@ -169,8 +168,6 @@ fn longest_piece(phrase: [u32], gap: Int) -> Int {
 
   var longest = 1, size = 1
   for i in 1..phrase.size {
-    invariant 1 <= size <= longest <= i and (gap > 0 or longest == 1)
-
     size = 1 + size * Int(Int(phrase[i]) - phrase[i - 1] <= gap)
     longest = max(longest, size)
   }

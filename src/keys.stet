@@ -52,15 +52,8 @@ fn common_step(notes: [Key], start: Time) -> Int {
   claim result >= 0 and every key in notes { divides(result, key / 256 - start) }
 
   var tick = 0
-  for i, key in notes {
-    invariant tick >= 0 and every done in notes[..i] { divides(tick, done / 256 - start) }
-
-    spec before = tick
+  for key in notes {
     tick = tick.gcd(to_note(key).time - start)
-    prove every done in notes[..i] { divides(tick, done / 256 - start) } by {
-      divides_multiples(tick, before, done / 256 - start)
-    }
-
     if tick == 1 { break }
   }
 

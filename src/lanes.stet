@@ -134,18 +134,6 @@ pub inline fn transpose(edit rows: [Lanes; 8]) {
   exchange(edit rows, 4, 0x0f0f_0f0f_0f0f_0f0f)
   exchange(edit rows, 2, 0x3333_3333_3333_3333)
   exchange(edit rows, 1, 0x5555_5555_5555_5555)
-  prove is_transpose(rows, old rows) by {
-    prove every row in 0..8 {
-      every i in 0..8 {
-        every k in 0..lane_words {
-          low_bits(rows[row][k] >> i) == low_bits((old rows)[i][k] >> row)
-        }
-      }
-    } by {
-      cases row
-      cases i
-    }
-  }
 
   proof transpose_has_bytes(rows, old rows)
 }

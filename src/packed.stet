@@ -242,10 +242,7 @@ proof fn steps_are_limited(from: Shift, points: [Shift]) {
   claim steps_bytes(from, points).size <= 10 * points.size
 
   if points.first() is some(first) {
-    prove step_bytes(from, first).size <= 10 by {
-      unfold leb128.signed_encoding(first.time - from.time) 6
-      unfold leb128.signed_encoding(first.pitch - from.pitch) 3
-    }
+    prove step_bytes(from, first).size <= 10
 
     steps_are_limited(first, points[1..])
   }

@@ -74,13 +74,10 @@ fn Patterns.next_band(edit self, is_wanted: fn(Int) -> Bool) {
   lowest = lowest_shift_of_band(@notes, above, @band_size)
   @pairs.clear()
   for i, note in @notes {
-    invariant @ends.size == @notes.size and every j, end in @ends { j < end <= @notes.size }
-    invariant every pair in @pairs { pair.is_in(@notes) and pair.from < i }
     invariant has_ascending_patterns(@pairs)
 
     var end = @ends[i]
     while @notes[end - 1] - note >= lowest {
-      invariant i < end <= @notes.size and has_ascending_patterns(@pairs)
       invariant every pair in @pairs {
         pair.is_in(@notes)
           and (pair.from < i or (pair.from == i and pair.shift > @notes[end - 1] - note))

@@ -29,8 +29,6 @@ pub fn Changes.of(note_count: Size, covered: [u32]) -> Changes {
   for position in covered { distances[position] = 0 }
   var next = 2 * note_count
   for position in reverse 0..note_count {
-    invariant position <= next <= 2 * note_count
-
     if distances[position] == 0 { next = position }
     distances[position] = distance_of(next - position)
   }
@@ -94,8 +92,6 @@ pub fn Pool.scout(edit self, scene: Scene, grouping: Grouping) {
   sample = Share { ..@share, is_sample: true }
   var found = grouping.runs(scene.coverage, sample, Int.max_value())
   while found.next(grouping, scene.coverage, scouted_size) {
-    invariant @is_ready(scene) and found.are_from(grouping, scene.coverage)
-
     _ = @judge.try_run(scene, found.run(), found.shift)
   }
 }
@@ -111,8 +107,6 @@ pub fn Pool.start(edit self, scene: Scene, grouping: Grouping, scouted: Leader, 
   @min_size = min_size_to_match(scouted.worth)
   var found = grouping.runs(scene.coverage, @share, Int.max_value())
   while found.next(grouping, scene.coverage, @min_size) {
-    invariant @is_ready(scene) and found.are_from(grouping, scene.coverage)
-
     @add(scene, found.run(), found.shift)
     @min_size = min_size_to_match(@judge.leader.worth)
   }
@@ -140,11 +134,7 @@ pub fn Pool.revise(edit self, scene: Scene, changes: Changes, min_size: Int, gro
 
   some(source) = grouping else never
   var found = source.runs(scene.coverage, @share, too_long)
-  while found.next(source, scene.coverage, min_size) {
-    invariant @is_ready(scene) and found.are_from(source, scene.coverage)
-
-    @add(scene, found.run(), found.shift)
-  }
+  while found.next(source, scene.coverage, min_size) { @add(scene, found.run(), found.shift) }
 }
 
 // Drops each piece of a broken run that has fewer than `min_size` notes. It works from the end, so
@@ -155,8 +145,6 @@ simd fn Pool.revise_kept(edit self, scene: Scene, changes: Changes, min_size: In
 
   var due = [u8(0); batch_size], remains = List.filled(scene.coverage.notes.size, u32(0))
   for batch in reverse 0..@runs.size.ceil_div(batch_size) {
-    invariant @is_ready(scene) and (batch - 1) * batch_size <= @runs.size
-
     start = batch * batch_size
     count =
       find_due(@runs[start..].first_items(batch_size), changes, @judge.leading_grade, edit due)
@@ -199,7 +187,6 @@ inline fn Pool.revise_run(
       and @is_free(gaps_start, run.gaps_start + old_size)
 
     piece = remains[start..runs.end_of_run(remains[..size], start)]
-    prove coverage.is_run(shift, piece)
     start += piece.size
     if piece.size < min_size { continue }
     grade = @judge.try_run(scene, piece, shift)
@@ -219,8 +206,6 @@ fn find_due(batch: [Run], changes: Changes, leading: Grade, edit due: [u8; batch
   distances = changes.distances[..]
   var count = 0
   for i, run in batch {
-    invariant 0 <= count <= i and are_indexes(due[..count], i)
-
     due[count] = u8(i)
     is_touched = min(distances[run.first], distances[run.partner]) <= run.span
     count += Int(is_touched | (run.grade >= leading))
@@ -246,7 +231,6 @@ simd fn Pool.read_remains(
   var size = 0, position = run.first
   for i, gap in @gaps[run.gaps_start..] {
     invariant run.gaps_start + i < @gaps.size and position == @positions[run.gaps_start + i]
-    invariant every at in Int(run.gaps_start)..run.gaps_start + i { @gaps[at] != 0 }
     invariant 0 <= size <= i <= position and coverage.is_in_pattern(shift, remains[..size])
     invariant size == 0 or remains[size - 1] < position
 

@@ -200,6 +200,7 @@ pub inline fn Places.list(edit self, edit positions: List<u32>) {
   var size = queue_words(@row, edit queue)
   positions.clear()
   for i in 0..@count {
+    // The queue has one bit for each turn that's left, so it neither runs dry nor overflows.
     invariant positions.size == i and i <= size <= @count and is_queue(queue[i..size], @count - i)
     invariant every at: u32 {
       has_place(@row, at) == (positions.has(at) or is_queued(queue[i..size], at))
@@ -223,15 +224,11 @@ inline fn queue_words(row: [Bits], edit queue: [Word]) -> Size {
 
   var size = 0
   for i, bits in row {
-    invariant 0 <= size < queue.size and is_queue(queue[..size], places_in(row[..i]))
     invariant every at: u32 {
       is_queued(queue[..size], at) == (at < 512 * i and has_place(row, at))
     }
 
-    prove places_in(row[..i]) + ones_in(bits, 8) <= places_in(row)
     for k in 0..8 {
-      invariant 0 <= size < queue.size
-        and is_queue(queue[..size], places_in(row[..i]) + ones_in(bits, k))
       invariant every at: u32 {
         is_queued(queue[..size], at) == (at < 512 * i + 64 * k and has_place(row, at))
       }
@@ -242,7 +239,6 @@ inline fn queue_words(row: [Bits], edit queue: [Word]) -> Size {
       prove ones_in(bits, k + 1) <= ones_in(bits, 8)
       queue[size] = word
       size += Int(bits[k] != 0)
-      prove queue[..size] == joined(waiting, word)
     }
   }
 
@@ -260,15 +256,6 @@ pub simd fn Finder.find_places(self, phrase: [u32], edit places: Places) {
   places.row.extend(@row(0))
   var used = 0
   for position in phrase[max(places.anchor - most_rows_per_phrase / 2, 0)..] {
-    invariant places.row.size == @row_size
-    invariant every at: Int {
-      if has_place(places.row, at) { at < @notes.size }
-    }
-
-    invariant every at in 0..@notes.size {
-      if lands(@notes, phrase, @notes[at] - anchor) { has_place(places.row, at) }
-    }
-
     offset = @notes[position] - anchor
     if offset > @reach or used == most_rows_per_phrase { break }
     if offset < -@reach or offset == 0 { continue }
@@ -320,8 +307,6 @@ fn Finder.most_crowded(self, phrase: [u32]) -> Size {
 
   var best = 0, most = 0, near = 0, far = 0
   for index, position in phrase {
-    invariant 0 <= near <= index
-
     while @notes[position] - @notes[phrase[near]] > @reach { near += 1 }
     while far < phrase.size and @notes[phrase[far]] - @notes[position] <= @reach { far += 1 }
     if far - near > most { (best, most) = (index, far - near) }

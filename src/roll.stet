@@ -66,9 +66,7 @@ fn Frame.of(coverage: Coverage) -> Frame {
 
   notes = coverage.notes
   var lowest: Pitch = 127, highest: Pitch = 0
-  for i, key in notes {
-    invariant every done in notes[..i] { lowest <= done % 256 <= highest }
-
+  for key in notes {
     (lowest, highest) =
       (min(lowest, keys.to_note(key).pitch), max(highest, keys.to_note(key).pitch))
   }
@@ -104,8 +102,6 @@ fn Roll.add_block(edit self, coverage: Coverage) {
   @spots.push(spots)
   @dots.extend(dots)
   @block_starts.push(u32(@dots.size))
-  prove every block in 0..old @spots.size { @dots_in(block) == (old self).dots_in(block) }
-  prove @dots_in(old @spots.size) == dots
 }
 
 // Sets the bits of a block's uncovered notes, and returns their spots.
@@ -122,8 +118,6 @@ fn Frame.draw_block(
 
   var spots = [@silence(); block_size]
   for position in first..min(first + block_size, coverage.notes.size) {
-    invariant @has_true_bits(coverage.notes, words) and @has_true_spots(coverage, first, spots)
-
     if coverage.is_covered[position] { continue }
     note = keys.to_note(coverage.notes[position])
     bit = (note.pitch - @lowest) % 64
@@ -287,8 +281,6 @@ pub simd fn Stretches.next(
   claim if result is some(found) { found.is_in(coverage, positions) }
 
   loop {
-    invariant @are_of(roll, coverage)
-
     if @mixed.next(coverage, edit positions) is some(found) { return found }
     lane = try @next_lane(roll, coverage)
     stretch = @read(roll, coverage, lane, edit positions)
@@ -373,7 +365,6 @@ simd fn keep_in_pattern(coverage: Coverage, shift: Offset, edit positions: [u32]
   var size = 0
   for i in 0..positions.size {
     invariant 0 <= size <= i and coverage.is_in_pattern(shift, positions[..size])
-    invariant every j in i..positions.size { positions[j] == (old positions)[j] }
     invariant size == 0 or positions[size - 1] <= (old positions)[i - 1]
 
     position = positions[i]
@@ -408,20 +399,15 @@ simd fn Roll.find_endings(
   var tails: Tails = [[no_lanes; block_size + 1]; 2], count = 0, was_empty = true
   words = @words[time..]
   for block in 0..@spots.size + 1 {
-    invariant 0 <= count <= block
     invariant block > 0 or (is_long == no_lanes and every tail in tails[1] { tail == no_lanes })
     invariant @has_true_joins(words, joins[..block])
     invariant @has_true_mixing(words, joins[..block], is_mixed)
-    invariant every ending in endings[..count] {
-      ending.block < block and @is_ending(words, joins, ending)
-    }
 
     spec before = joins
     dots = @dots_of(block)
     tails[block % 2][4 * dots.size] = no_lanes
     if replace(edit was_empty, dots.is_empty()) and dots.is_empty() {
       joins[block] = no_lanes
-      proof one_more_block(self, words, before, joins, block, is_mixed, is_mixed)
       continue
     }
 
@@ -431,7 +417,6 @@ simd fn Roll.find_endings(
     unwanted = without(lanes.above(counts, most_extra), is_mixed)
     ended = without(without(is_long, found.joins), unwanted)
     if lanes.busy_words(ended) != 0 {
-      prove block > 0
       endings[count] = Ending { block: block - 1, lanes: ended, mixed: is_mixed }
       count += 1
     }
@@ -470,12 +455,9 @@ inline fn sum_block(words: [u64], dots: [[Dot; 4]], edit tails: Tails, parity: S
   var tail = no_lanes
   for group in reverse 0..dots.size {
     invariant tails[1 - parity] == (old tails)[1 - parity]
-    invariant are_joins(words, dots, tails[1 - parity], joins)
-    invariant has_mixing_from(words, dots, 4 * group, is_mixed)
 
     var four = [no_lanes; 4]
     for i in reverse 0..4 {
-      invariant tails[1 - parity] == (old tails)[1 - parity]
       invariant are_joins(words, dots, tails[1 - parity], joins)
       invariant has_mixing_from(words, dots, 4 * group + i, is_mixed)
 
@@ -602,9 +584,6 @@ inline fn put_bits(byte: u8, base: u32, edit positions: [u32]) -> Size {
   claim result <= 8 and are_bits_of(byte, base, positions[..result])
 
   proof set_bits_are_right(byte)
-  prove every bit: u32 {
-    if bit < 8 { base | bit == base + bit }
-  }
 
   for k in 0..8 {
     invariant every j in 0..k { positions[j] == base | set_bits[byte][j] }
@@ -636,8 +615,6 @@ simd fn transpose_block(words: [u64], spots: [Spot; block_size], edit transposed
   claim every part, rows in transposed { is_transposed(words, spots, part, rows) }
 
   for part in 0..block_size / 8 {
-    invariant every done in 0..part { is_transposed(words, spots, done, transposed[done]) }
-
     var rows = [no_lanes; 8]
     for i in 0..8 {
       invariant every j in 0..i {

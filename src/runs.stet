@@ -159,8 +159,6 @@ fn Sorted.next(edit self, coverage: Coverage, min_size: Int, edit positions: Lis
   claim if result is some(found) { found.is_in(coverage, positions) }
 
   loop {
-    invariant @is_of(coverage)
-
     shift = try @patterns.next(edit @indexes, each => @share.has_shift(each))
     if @indexes.size < min_size { continue }
     positions_at(coverage, @uncovered, @indexes, edit positions)

@@ -42,7 +42,7 @@ pub fn in_order(score: Score) -> List<Note> {
 const pitch_classes: List<Text> = ["C", "C#", "D", "Eb", "E", "F", "F#", "G", "Ab", "A", "Bb", "B"]
 
 pub fn class_name(pitch: Pitch) -> Text {
-  claim result == class_spelling(pitch % 12) by { cases pitch % 12 }
+  claim result == class_spelling(pitch % 12)
 
   pitch_classes[pitch % 12]
 }

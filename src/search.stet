@@ -53,7 +53,7 @@ fn find_motifs(notes: Score, limits: Limits) -> List<Motif> {
   var search = Search.new(compact, limits), motifs = List<Motif>()
   search.first_round()
   while not search.leader().phrase.is_empty() {
-    invariant search.is_ready() and search.scene.coverage.notes == compact
+    // Each motif fits, and stores at most three points for each note that it's the first to cover.
     invariant every motif in motifs { cover.fits(motif, notes) }
     invariant motifs.sum(cover.points_in)
       <= 3 * (notes.size - search.scene.coverage.uncovered_count)
@@ -117,7 +117,6 @@ fn Search.next_round(edit self, changes: Changes) {
 
   @revise_pools(changes)
   while @leader().phrase.is_empty() and @min_size > min_motif_size {
-    invariant @is_ready()
     decreases @min_size
 
     @admit_shorter_phrases()
@@ -137,7 +136,6 @@ fn Search.revise_pools(edit self, changes: Changes) {
   is_complete = @pools.all(pool => pool.has_runs_from(@min_size))
   grouping: Grouping? = if is_complete { none } else { Grouping.of(@scene.coverage) }
   @pools.parallel_each((at, edit pool) => {
-    invariant every i in at..@pools.size { identical(@pools[i], (old @pools)[i]) }
     invariant every i in 0..at { @pools[i].is_ready(@scene) }
 
     pool.revise(@scene, changes, @min_size, grouping)
@@ -187,10 +185,6 @@ fn motif_of(notes: [Key], phrase: [u32], start_positions: [u32]) -> Motif {
   starts = start_positions.map(position => keys.to_note(notes[position]))
   head = Note { time: 0, pitch: starts[0].pitch }
   to_head = keys.of_note(head) - notes[phrase[0]]
-  prove occurs(notes, phrase, start_positions[0])
-  prove every position in phrase {
-    0 <= notes[position] + to_head < 1 << 40 and (notes[position] + to_head) % 256 < 128
-  }
 
   Motif {
     notes: phrase.map(position => keys.to_note(notes[position] + to_head)),

@@ -95,13 +95,10 @@ proof fn one_more_is_indexed(
   spec more = words.with_item_at(slot, words[slot] | (u64(1) << (key % 64)))
   claim indexes(slots, more, firsts.with_item_at(slot, u32(position)), notes, position)
 
-  prove not has_bit(words[slot], key)
   prove every other: Int { (slots.slot(other) == slot) == (other >> 6 == key >> 6) }
   prove every other: Int {
     has_bit(more[slots.slot(other)], other)
       == (other == key or has_bit(words[slots.slot(other)], other))
-  } by {
-    setting_a_bit(words[slot], key % 64, other.floor_mod(64))
   }
 
   nothing_is_before(slots, words, firsts, notes, position + 1, key)

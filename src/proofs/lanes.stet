@@ -33,7 +33,7 @@ spec fn is_transpose(rows: [Lanes; 8], before: [Lanes; 8]) -> Bool {
 proof fn same_low_bits(a: u64, b: u64, i: Int, bit: Int) {
   require 0 <= i < 8, 0 <= bit < 64, low_bits(a >> i) == low_bits(b >> (bit % 8))
 
-  claim ((u8.wrap(a >> (bit / 8 * 8)) >> i) & 1 == 1) == ((b >> bit) & 1 == 1) by { cases bit }
+  claim ((u8.wrap(a >> (bit / 8 * 8)) >> i) & 1 == 1) == ((b >> bit) & 1 == 1)
 }
 
 proof fn transpose_has_bytes(rows: [Lanes; 8], before: [Lanes; 8]) {

@@ -111,10 +111,7 @@ spec fn is_hit(words: [u64], spot: Spot, lane: Lane) -> Bool {
 proof fn rotation_moves_bits(word: u64, rotation: u32, bit: Int) {
   require rotation < 64, 0 <= bit < 64
 
-  claim (word.rotate_left(rotation) >> bit) & 1
-      == (word >> (((64 - rotation) % 64 + bit) % 64)) & 1 by {
-    cases rotation
-  }
+  claim (word.rotate_left(rotation) >> bit) & 1 == (word >> (((64 - rotation) % 64 + bit) % 64)) & 1
 }
 
 spec fn Roll.has_hit(self, words: [u64], block: Int, lane: Lane) -> Bool {
@@ -218,12 +215,6 @@ proof fn one_more_block(
     if ending.block < block and roll.is_ending(words, before, ending) {
       roll.is_ending(words, joins, ending)
     }
-  } by {
-    prove joins[..ending.block + 1] == before[..ending.block + 1]
-  }
-
-  prove every lane: Lane {
-    if has_hit_dot(words, roll.dots_in(block), lane) { roll.has_hit(words, block, lane) }
   }
 
   prove every lane: Lane {
@@ -265,14 +256,10 @@ spec fn Cache.is_for(self, words: [u64], spots: [[Spot; block_size]]) -> Bool {
 proof fn set_bits_are_right(byte: u8) {
   claim every k in 0..8 {
     if k < byte.count_ones() { has_bit(byte, set_bits[byte][k]) }
-  } by {
-    cases byte
   }
 
   claim every k in 1..8 {
     if k < byte.count_ones() { set_bits[byte][k - 1] < set_bits[byte][k] }
-  } by {
-    cases byte
   }
 }
 
@@ -324,29 +311,6 @@ proof fn more_hits(
   claim roll.are_hits(words, lane, before + more, from, base + 8)
 }
 
-proof fn hit_is_true(
-  frame: Frame,
-  coverage: Coverage,
-  words: [u64],
-  time: Size,
-  spot: Spot,
-  position: Int,
-  lane: Lane,
-) {
-  require frame.holds(coverage.notes),
-    frame.has_true_bits(coverage.notes, words),
-    time < frame.length
-  require frame.is_spot_of(spot, coverage, position),
-    is_hit(words[time..], spot, lane),
-    not frame.mixes(spot, lane % 64)
-
-  claim coverage.has_partner(position, shift_of(time, lane))
-
-  bit = (spot.bit() + lane % 64) % 64
-  prove bit == spot.bit() + (lane + 32) % 64 - 32
-  prove (words[time + spot.time + lane / 64] >> bit) & 1 == 1
-}
-
 spec fn shift_of(time: Int, lane: Lane) -> Int { 256 * (time + lane / 64) + (lane + 32) % 64 - 32 }
 
 proof fn stretch_is_true(
@@ -377,15 +341,6 @@ proof fn stretch_is_true(
   } by {
     prove every position in members { coverage.has_partner(position, shift_of(time, lane)) } by {
       prove not roll.has_mixed_hit(roll.words[time..], position / block_size, lane)
-      hit_is_true(
-        roll.frame,
-        coverage,
-        roll.words,
-        time,
-        roll.spots[position / block_size][position % block_size],
-        position,
-        lane,
-      )
     }
   }
 

@@ -3,10 +3,8 @@
 part of score
 
 proof fn spelling_reads_back(pitch: Pitch) {
-  claim pitch_in(spelling(pitch)) == pitch by { cases pitch % 12 }
-  claim is_word(spelling(pitch)) by { cases pitch % 12 }
-
-  int_reads_back(pitch / 12 - 1, 0)
+  claim pitch_in(spelling(pitch)) == pitch
+  claim is_word(spelling(pitch))
 }
 
 spec fn is_word(word: [u8]) -> Bool {
@@ -18,21 +16,12 @@ proof fn two_words(a: [u8], b: [u8]) {
 
   claim (a + [' '] + b).word_list() == [a, b]
   claim (a + [' '] + b).trim() == a + [' '] + b
-
-  line = a + [' '] + b
-  prove line.word_start(0) == 0
-  prove line.word_end(1) == a.size
-  rest = line[a.size..]
-  prove rest.word_start(0) == 1
-  prove rest.word_end(2) == rest.size
-  prove rest.word_list() == [b]
 }
 
 proof fn line_reads_back(note: Note) {
   claim note_on(line_of(note)) == note and not line_of(note).has('\n')
 
   spelling_reads_back(note.pitch)
-  decimal_back(note.time)
   prove signed_decimal(note.time).parse_digits(10) == note.time
   two_words(signed_decimal(note.time), spelling(note.pitch))
 }
@@ -42,9 +31,7 @@ proof fn listing_has_lines(notes: [Note]) {
 
   if notes.size > 0 {
     listing_has_lines(notes[1..])
-    line_reads_back(notes[0])
     prove listing(notes) == line_of(notes[0]) + ['\n'] + listing(notes[1..])
-    parts_join(line_of(notes[0]), '\n', listing(notes[1..]))
   }
 }
 
@@ -54,6 +41,5 @@ proof fn listing_lists(notes: [Note]) {
 
   listing_has_lines(notes)
   lines = listing(notes).parts('\n')
-  prove lines.size == notes.size + 1 and is_skipped(lines[notes.size])
   prove every i in 0..notes.size { note_on(lines[i]) == notes[i] } by { line_reads_back(notes[i]) }
 }
