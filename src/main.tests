@@ -79,6 +79,18 @@ test "pack doesn't overwrite its score" with scenarios {
   })
 }
 
+// This is `head -1 tune | fugue pack - --out tune`.
+test "nor a score that reaches it through a pipe" with scenarios {
+  with_tool(() => {
+    outcome = run_command("pack - --out tune", input: "0 C4\n")
+    expect read_file_bytes("tune") == copy tune.bytes
+    expect outcome == CommandResult {
+      exit_code: 2,
+      stderr: "fugue: tune: it isn't a packed score, so it wasn't replaced\n",
+    }
+  })
+}
+
 test "whatever fails, the packed file is the old one or the new one" with scenarios {
   with_tool(() => {
     write_file("a.fug", archive.pack(score.parse("0 C4")))
