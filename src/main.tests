@@ -91,6 +91,27 @@ test "nor a score that reaches it through a pipe" with scenarios {
   })
 }
 
+test "no command replaces a file that isn't a packed score" (contents: List<u8>) with scenarios {
+  if "FUG1".bytes.starts_with(contents.first_items(4)) { return }
+  with_tool(() => {
+    write_file("mine", contents)
+    command = each("pack tune", "pack -", "demo --entries 5")
+    expect run_command("{command} --out mine", input: tune).exit_code == 2
+    expect read_file_bytes("mine") == contents
+  })
+}
+
+test "a packed file is replaced, even if it's cut short or empty" with scenarios {
+  earlier = archive.pack(score.parse("0 C4"))
+  with_tool(() => {
+    for size in 0..=earlier.size {
+      write_file("a.fug", earlier[..size])
+      expect run_command("pack tune --out a.fug").exit_code == 0
+      expect run_command("unpack a.fug") == CommandResult { stdout: tune }
+    }
+  })
+}
+
 test "whatever fails, the packed file is the old one or the new one" with scenarios {
   with_tool(() => {
     write_file("a.fug", archive.pack(score.parse("0 C4")))
