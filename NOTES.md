@@ -28,6 +28,7 @@
   lettered in the order they were chosen.
 - Of two motifs that are worth the same, the one found by the longer shift is chosen, then the one
   that was found earlier in the score, and then the longer one.
-- `pack` and `demo --out` replace an existing packed file without asking.
+- `pack` and `demo --out` replace a file without asking if it's empty or begins as a packed file
+  does. They leave any other file alone, with exit code 2.
 - A file with bytes after its end is refused.
 - A generated fugue is in C major, F major or G minor, and has from 5 to 10,000 entries of its subject.

@@ -10,7 +10,7 @@ must not panic
 import crc
 
 const magic: [u8; 4] = ['F', 'U', 'G', '1']
-const header_size = 12
+pub const header_size = 12
 pub const max_body_size = 0xffff_ffff
 
 pub table Refusal | message: Str {
@@ -35,9 +35,12 @@ pub fn seal(body: [u8]) -> List<u8> {
   file
 }
 
+// Goes by the header alone, so the file may still be damaged, or cut short even to nothing.
+pub fn looks_packed(file: [u8]) -> Bool { magic.starts_with(file.first_items(magic.size)) }
+
 // Returns the body.
 pub fn open(file: [u8]) -> [u8] fails Refusal {
-  if not magic.starts_with(file.first_items(magic.size)) { fail :not_packed }
+  if not looks_packed(file) { fail :not_packed }
   if file.size < header_size { fail :truncated }
 
   body = file[header_size..]

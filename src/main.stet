@@ -12,6 +12,7 @@ import ./archive
 import ./charts
 import ./comparison
 import ./composer
+import ./envelope
 import ./keys
 import ./report
 import ./score
@@ -61,9 +62,11 @@ Show is cli.Cli
 
 data Refused { input: Text, reason: Text }
 data WouldOverwriteScore {}
+data WouldOverwriteOther { output: Text }
 
-// A file is only ever written whole.
+// A file is only ever written whole, and only after a look at what it would replace.
 claim never uses files except [files.read, io.save]
+claim before io.save(path, _, _) { last may_replace(path) returned true }
 
 fn main() -> u8 {
   options = cli.read<Options>("fugue") catch e { return cli.report(e) }
@@ -71,6 +74,9 @@ fn main() -> u8 {
     return match e {
       Refused(refused) => complain(1, "{refused.input}: {refused.reason}")
       WouldOverwriteScore(_) => complain(2, "the packed file would overwrite the score")
+      WouldOverwriteOther(other) => {
+        complain(2, "{other.output}: it isn't a packed score, so it wasn't replaced")
+      }
       io.Error(error) => complain(2, error.unquoted())
     }
   }
@@ -145,8 +151,23 @@ fn read_unless_same(input: cli.FileOrDash, output: Path) -> List<u8> {
 // The analysis is made from the packed bytes, so it shows what the file really holds.
 fn pack_and_read_back(notes: score.Score, output: Path?) -> archive.Unpacked {
   file = archive.pack(notes, cores.count())
-  if output is some(path) { io.save(path, file) }
+  if output is some(path) { save(path, file) }
   archive.unpack(file) catch _ { never }
+}
+
+fn save(output: Path, file: [u8]) {
+  if not may_replace(output) { fail WouldOverwriteOther { output: output.display() } }
+  io.save(output, file)
+}
+
+// Anything but a packed file may be someone's score, even the one that's being piped in.
+fn may_replace(output: Path) -> Bool {
+  stat = io.stat(output) else return true
+  if stat.kind is not :file or stat.size == 0 { return true }
+
+  var header = [u8(0); envelope.header_size]
+  size = io.open(output).read_at(0, edit header)
+  envelope.looks_packed(header[..size])
 }
 
 fn describe(unpacked: archive.Unpacked, with_roll: Bool) -> Text {
