@@ -22,3 +22,6 @@ code=0
 "$PROGRAM" pack - -o score.txt < score.txt 2> err || code=$?
 test "$code" = 2
 "$PROGRAM" generate | cmp - score.txt
+
+# A packed file can go down a pipe.
+"$PROGRAM" pack score.txt -o /dev/stdout | "$PROGRAM" unpack - | cmp - score.txt
