@@ -25,3 +25,15 @@ test "$code" = 2
 
 # A packed file can go down a pipe.
 "$PROGRAM" pack score.txt -o /dev/stdout | "$PROGRAM" unpack - | cmp - score.txt
+
+# However standard output is named, it gets the packed file and nothing else.
+for command in "pack score.txt" demo; do
+  for name in /dev/stdout /dev/fd/1; do
+    "$PROGRAM" $command -o "$name" | cmp - score.fug
+  done
+
+  for name in /dev/stdout /dev/fd/1 same.fug; do
+    "$PROGRAM" $command -o "$name" > same.fug
+    cmp same.fug score.fug
+  done
+done
