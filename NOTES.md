@@ -30,5 +30,6 @@
   that was found earlier in the score, and then the longer one.
 - `pack` and `demo --out` replace a file without asking if it's empty or begins as a packed file
   does. They leave any other file alone, with exit code 2.
+- With `--out /dev/stdout`, the packed file is printed, and the analysis isn't.
 - A file with bytes after its end is refused.
 - A generated fugue is in C major, F major or G minor, and has from 5 to 10,000 entries of its subject.

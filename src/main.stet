@@ -108,6 +108,8 @@ fn run(command: Command) {
 fn demo(options: Demo) {
   fugue = composer.compose(options.seed, options.entries)
   unpacked = pack_and_read_back(fugue.notes(), options.out?.path())
+  if options.out is some(out) and is_standard_output(out.path()) { return }
+
   plan = comparison.describe(fugue, Analysis.of(unpacked.cover))
   print("{fugue.title()}, from seed {options.seed}\n{describe(unpacked, options.roll)}\n{plan}")
 }
@@ -130,8 +132,12 @@ fn pack(input: cli.FileOrDash, output: Path) {
     fail refusal(input, "it has more than {keys.max_notes.with_commas()} notes")
   }
 
-  print(describe(pack_and_read_back(notes, output), with_roll: false))
+  unpacked = pack_and_read_back(notes, output)
+  if not is_standard_output(output) { print(describe(unpacked, with_roll: false)) }
 }
+
+// If it is, an analysis would be printed into the packed file.
+fn is_standard_output(output: Path) -> Bool { io.is_same_file(output, "/dev/stdout") }
 
 // Standard input can be the output too, as in `pack - --out tune < tune`.
 fn read_unless_same(input: cli.FileOrDash, output: Path) -> List<u8> {
