@@ -68,6 +68,13 @@ test "a mistyped score gets a message, and nothing is written" with scenarios {
   })
 }
 
+test "a score whose lines end in CR alone isn't taken for one long comment" with scenarios {
+  with_tool(() => {
+    expect run_command("pack - --out out", input: "# My tune\r0 C4\r1 D4\r")
+      == refused("standard input: line 1: a line has to end with LF or CR LF, and not CR alone")
+  })
+}
+
 test "pack doesn't overwrite its score" with scenarios {
   with_tool(() => {
     expect run_command("pack tune --out ./tune") == CommandResult {
