@@ -160,8 +160,13 @@ pub spec fn is_in_order(notes: [Note]) -> Bool {
 }
 
 pub spec fn is_score(text: [u8]) -> Bool {
-  every line in text.parts('\n') { is_skipped(line) or note_on(line) is not none }
+  every line in text.parts('\n') {
+    is_one_line(line) and (is_skipped(line) or note_on(line) is not none)
+  }
 }
+
+// An editor may show what follows a CR as a line of its own.
+spec fn is_one_line(line: [u8]) -> Bool { not line.trim().has('\r') }
 
 pub spec fn lists(text: [u8], note: Note) -> Bool {
   any line in text.parts('\n') { note_on(line) == note }

@@ -20,6 +20,7 @@ proof fn two_words(a: [u8], b: [u8]) {
 
 proof fn line_reads_back(note: Note) {
   claim note_on(line_of(note)) == note and not line_of(note).has('\n')
+  claim is_one_line(line_of(note))
 
   spelling_reads_back(note.pitch)
   prove signed_decimal(note.time).parse_digits(10) == note.time
