@@ -18,6 +18,7 @@
 ## Other rules
 - A time is from 0 to 4,294,967,295 sixteenths, and a pitch from 0 to 127, as in MIDI. Bars are in 4/4.
 - `pack` refuses a score of more than 50,000,000 notes, with exit code 1.
+- A line of a score ends with LF or CR LF. One that goes on after a CR is refused, even a comment.
 - A note that's listed twice is one note. `unpack` prints notes in order of time and then pitch, and
   doesn't keep comments or spelling: the black keys are always C#, Eb, F#, Ab and Bb.
 - A motif has at least three notes, and where it's first found, each is at most 32 notes of the score

@@ -82,6 +82,7 @@ pub table Mistake | message: Str {
   not_two_words   | "expected a time and a pitch, as in `16 F#4`"
   bad_time        | "a time is a whole number from 0 to 4294967295"
   bad_pitch       | "a pitch is a name from C-1 to G9, or a number from 0 to 127"
+  bare_return     | "a line has to end with LF or CR LF, and not CR alone"
 }
 
 pub data BadLine { number: Int, mistake: Mistake }
@@ -110,6 +111,7 @@ pub fn parse(text: [u8]) -> Score {
   spec lines = text.parts('\n')
   for untrimmed in text.split('\n') {
     invariant 0 <= number <= lines.size and _rest.remaining() == lines[number..]
+    invariant every i in 0..number { is_one_line(lines[i]) }
     invariant every i in 0..number { is_skipped(lines[i]) or note_on(lines[i]) is not none }
     invariant every note: Note {
       score.has(note) == any i in 0..number { note_on(lines[i]) == note }
@@ -117,6 +119,7 @@ pub fn parse(text: [u8]) -> Score {
 
     number += 1
     line = untrimmed.trim()
+    if line.has('\r') { fail BadLine { number, mistake: :bare_return } }
     if line.is_empty() or line.starts_with("#") { continue }
     note = parse_note(line) catch mistake { fail BadLine { number, mistake } }
     score.add(note)
