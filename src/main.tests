@@ -60,6 +60,20 @@ test "a refused file gets a message, and no notes are printed" with scenarios {
   })
 }
 
+// Its notes all coincide, so that the test won't use up memory if it fails.
+test "a small file whose entries have too many notes is refused" with scenarios {
+  motif = cover.Motif {
+    notes: List.filled(10_001, Note { time: 0, pitch: 60 }),
+    shifts: List.filled(10_000, score.Shift { time: 0, pitch: 0 }),
+  }
+
+  with_tool(() => {
+    write_file("forged", envelope.seal(packed.encode(Cover { motifs: [motif], leftovers: [] })))
+    expect run_command("unpack forged")
+      == refused("forged: its entries have more notes than any packed score's")
+  })
+}
+
 test "a mistyped score gets a message, and nothing is written" with scenarios {
   with_tool(() => {
     expect run_command("pack - --out out", input: "0 C4\n1\n")
