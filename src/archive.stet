@@ -9,12 +9,16 @@ import ./packed
 import ./score { Score }
 import ./search
 
+// More than half of each entry that's packed is new, so no score's entries have more notes in all.
+const max_entry_notes = 2 * max_notes
+
 pub type Unpacked {
   pub readonly cover: Cover,
   pub readonly notes: Score,
   pub readonly file_size: Size,
 }
   claim cover.stands_for(@cover, @notes)
+  claim @cover.motifs.sum(cover.notes_in_entries) <= max_entry_notes
 
 pub fn pack(notes: Score, core_count: Int = 1) -> List<u8> {
   require notes.size <= max_notes
@@ -27,6 +31,9 @@ pub fn pack(notes: Score, core_count: Int = 1) -> List<u8> {
 // A file that's returned from here is whole, and all its shifts stay in range.
 pub fn unpack(file: [u8]) -> Unpacked {
   claim never panics
+  claim before Cover.expand(expanded) {
+    expanded.motifs.sum(cover.notes_in_entries) <= max_entry_notes
+  }
 
   found = packed.decode(envelope.open(file))
   Unpacked { notes: found.expand(), cover: found, file_size: file.size }

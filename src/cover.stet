@@ -95,6 +95,9 @@ pub spec fn stands_for(cover: Cover, score: Score) -> Bool {
 
 pub spec fn points_in(motif: Motif) -> Int { motif.notes.size + motif.shifts.size }
 
+// A note that several entries share counts once for each.
+pub spec fn notes_in_entries(motif: Motif) -> Int { motif.notes.size * motif.shifts.size }
+
 pub spec fn fits(motif: Motif, score: Score) -> Bool {
   stays_in_range(motif)
     and (every note: Note {
