@@ -2,7 +2,7 @@
 
 must not panic
 
-import ./cover { Cover }
+import ./cover { Cover, Motif }
 import ./envelope
 import ./keys { max_notes }
 import ./packed
@@ -11,6 +11,12 @@ import ./search
 
 // More than half of each entry that's packed is new, so no score's entries have more notes in all.
 const max_entry_notes = 2 * max_notes
+
+pub data TooManyNotes {}
+
+TooManyNotes is Shown {
+  fn text(self) -> Text { "its entries have more notes than any packed score's" }
+}
 
 pub type Unpacked {
   pub readonly cover: Cover,
@@ -36,7 +42,23 @@ pub fn unpack(file: [u8]) -> Unpacked {
   }
 
   found = packed.decode(envelope.open(file))
+  if not are_within_limit(found.motifs) { fail TooManyNotes {} }
   Unpacked { notes: found.expand(), cover: found, file_size: file.size }
+}
+
+fn are_within_limit(motifs: [Motif]) -> Bool {
+  claim result == (motifs.sum(cover.notes_in_entries) <= max_entry_notes)
+
+  var room = max_entry_notes
+  for i, motif in motifs {
+    invariant 0 <= room and room == max_entry_notes - motifs[..i].sum(cover.notes_in_entries)
+
+    count = motif.notes.size.checked_mul(motif.shifts.size) else return false
+    if count > room { return false }
+    room -= count
+  }
+
+  true
 }
 
 // Whatever is packed unpacks to the same notes, and each shift that was stored lands on them.

@@ -18,3 +18,11 @@ test "a fugue comes back exactly, from a file that's refused if it's cut anywher
 test "a forged file with a right checksum can't cause a panic" (forged: Cover, body: List<u8>) {
   _ = unpack(envelope.seal(each(body, packed.encode(forged)))) catch _ { return }
 }
+
+test "the limit on the notes of entries is for all the motifs together" {
+  note = score.Note { time: 0, pitch: 60 }
+  shift = score.Shift { time: 0, pitch: 0 }
+  half = Motif { notes: List.filled(10_000, note), shifts: List.filled(5_000, shift) }
+  expect are_within_limit([half, half])
+  expect not are_within_limit([half, half, Motif { notes: [note], shifts: [shift] }])
+}

@@ -251,5 +251,6 @@ pub spec fn Tally.has_true_entries(self, coverage: Coverage) -> Bool {
   are_taken(coverage, @is_taken, @new_notes)
     and (every start in @starts { occurs(coverage.notes, @phrase, start) })
     and @starts.size <= @new_notes.size
+    and @phrase.size * @starts.size <= 2 * @new_notes.size
     and if @starts.is_empty() { @new_notes.is_empty() } else { @phrase.size < 2 * @new_notes.size }
 }

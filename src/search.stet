@@ -35,6 +35,7 @@ pub fn compress(notes: Score, core_count: Int = 1) -> Cover {
   proved require notes.size <= max_notes
   claim cover.stands_for(result, notes)
   claim result.motifs.sum(cover.points_in) <= 3 * notes.size and result.leftovers.size <= notes.size
+  claim result.motifs.sum(cover.notes_in_entries) <= 2 * notes.size
 
   pool_count = max(min(core_count, notes.size / least_notes_per_pool), 1)
   motifs = find_motifs(notes, Limits { pool_count })
@@ -47,6 +48,7 @@ fn find_motifs(notes: Score, limits: Limits) -> List<Motif> {
   proved require notes.size <= max_notes
   claim every motif in result { cover.fits(motif, notes) }
   claim result.sum(cover.points_in) <= 3 * notes.size
+  claim result.sum(cover.notes_in_entries) <= 2 * notes.size
 
   keyed = keys.of_score(notes)
   compact = keys.compacted(keyed)  // The search only returns positions, so it needs no real times.
@@ -57,6 +59,8 @@ fn find_motifs(notes: Score, limits: Limits) -> List<Motif> {
     invariant every motif in motifs { cover.fits(motif, notes) }
     invariant motifs.sum(cover.points_in)
       <= 3 * (notes.size - search.scene.coverage.uncovered_count)
+    invariant motifs.sum(cover.notes_in_entries)
+      <= 2 * (notes.size - search.scene.coverage.uncovered_count)
     decreases search.scene.coverage.uncovered_count
 
     phrase = copy search.leader().phrase
@@ -181,6 +185,7 @@ fn motif_of(notes: [Key], phrase: [u32], start_positions: [u32]) -> Motif {
   proved require every start in start_positions { occurs(notes, phrase, start) }
   claim lands_on_keys(result, notes)
     and cover.points_in(result) == phrase.size + start_positions.size
+  claim cover.notes_in_entries(result) == phrase.size * start_positions.size
 
   starts = start_positions.map(position => keys.to_note(notes[position]))
   head = Note { time: 0, pitch: starts[0].pitch }
