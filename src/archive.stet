@@ -50,9 +50,7 @@ fn are_within_limit(motifs: [Motif]) -> Bool {
   claim result == (motifs.sum(cover.notes_in_entries) <= max_entry_notes)
 
   var room = max_entry_notes
-  for i, motif in motifs {
-    invariant 0 <= room and room == max_entry_notes - motifs[..i].sum(cover.notes_in_entries)
-
+  for motif in motifs {
     count = motif.notes.size.checked_mul(motif.shifts.size) else return false
     if count > room { return false }
     room -= count

@@ -242,6 +242,7 @@ proof fn steps_are_limited(from: Shift, points: [Shift]) {
   claim steps_bytes(from, points).size <= 10 * points.size
 
   if points.first() is some(first) {
+    // Each of a step's two changes takes at most five bytes.
     prove step_bytes(from, first).size <= 10
 
     steps_are_limited(first, points[1..])

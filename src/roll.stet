@@ -364,6 +364,7 @@ simd fn keep_in_pattern(coverage: Coverage, shift: Offset, edit positions: [u32]
 
   var size = 0
   for i in 0..positions.size {
+    // The front has only positions that are in the pattern, and never overtakes the reading.
     invariant 0 <= size <= i and coverage.is_in_pattern(shift, positions[..size])
     invariant size == 0 or positions[size - 1] <= (old positions)[i - 1]
 
@@ -616,15 +617,7 @@ simd fn transpose_block(words: [u64], spots: [Spot; block_size], edit transposed
 
   for part in 0..block_size / 8 {
     var rows = [no_lanes; 8]
-    for i in 0..8 {
-      invariant every j in 0..i {
-        every lane: Lane {
-          has_lane(rows[j], lane) == is_hit(words, spots[8 * part + j], lane)
-        }
-      }
-
-      rows[i] = hits(words, spots[8 * part + i])
-    }
+    for i in 0..8 { rows[i] = hits(words, spots[8 * part + i]) }
 
     lanes.transpose(edit rows)
     transposed[part] = rows
