@@ -6,6 +6,7 @@
 - Is a shift in pitch counted in semitones or in steps of the scale? Here it's semitones, so a tonal
   answer, or a subject moved from major to minor, isn't the same motif. The generator writes real
   answers, and stays in one mode.
+- REVIEWS.md has more questions for the owner, on limits, speed, file size and odd input.
 
 ## Rules that must always hold
 1. I get back exactly the notes that I packed, even where motifs overlap.
