@@ -89,6 +89,20 @@ test "a score whose lines end in CR alone isn't taken for one long comment" with
   })
 }
 
+// This is `unpack s.fug | sed 's/C4/D4' | pack - --out s.fug`, where sed fails.
+test "a pipe that brings nothing doesn't wipe out a packed score" with scenarios {
+  with_tool(() => {
+    expect run_command("pack - --out s.fug", input: "0 C4\n") == CommandResult {
+      stdout: "1 note in 16 bytes (16 without motifs): 0 motifs, and 1 left over\n\n"
+        + "bar        1\nleft over  .\n",
+    }
+
+    outcome = run_command("pack - --out s.fug", input: "")
+    expect run_command("unpack s.fug") == CommandResult { stdout: "0 C4\n" }
+    expect outcome == refused("standard input: it has no notes")
+  })
+}
+
 test "pack doesn't overwrite its score" with scenarios {
   with_tool(() => {
     expect run_command("pack tune --out ./tune") == CommandResult {
