@@ -68,6 +68,11 @@ data WouldOverwriteOther { output: Text }
 claim never uses files except [files.read, io.save]
 claim before io.save(path, _, _) { last may_replace(path) returned true }
 
+// No command saves anything but a packed score that has some notes.
+claim before io.save(_, saved, _) {
+  any archive.pack(notes, _) returned file { file == saved and notes.size > 0 }
+}
+
 fn main() -> u8 {
   options = cli.read<Options>("fugue") catch e { return cli.report(e) }
   run(options.command) catch e {
@@ -125,6 +130,9 @@ fn pack(input: cli.FileOrDash, output: Path) {
   }
 
   claim if succeeds { io.save returned _ }
+
+  // A score that's refused leaves the output as it was, and nothing is printed.
+  claim if fails Refused(_) { io.save never called and io.printed() == "" }
 
   text = read_unless_same(input, output)
   notes = score.parse(text) catch e { fail refusal(input, "{e}") }

@@ -103,6 +103,39 @@ test "a pipe that brings nothing doesn't wipe out a packed score" with scenarios
   })
 }
 
+table Filler | line: Str {
+  empty      | ""
+  blank      | " \t"
+  comment    | "# My tune"
+  muted_note | " #0 C4"
+}
+
+test "no text without notes makes or changes a file" (lines: List<Filler>) with scenarios {
+  text = lines.map(filler => filler.line).join(each("\n", "\r\n"))
+  earlier = archive.pack(score.parse(tune))
+  with_tool(() => {
+    write_file("silence", text)
+    write_file("old.fug", earlier)
+    for out in ["old.fug", "new.fug"] {
+      expect run_command("pack silence --out {out}") == refused("silence: it has no notes")
+      expect run_command("pack - --out {out}", input: text)
+        == refused("standard input: it has no notes")
+    }
+
+    expect read_file_bytes("old.fug") == earlier and read_file_bytes("new.fug") is none
+  })
+}
+
+test "a file with no notes that was packed earlier still unpacks and shows" with scenarios {
+  with_tool(() => {
+    write_file("empty.fug", concat(["FUG1", [0, 0, 0, 2, 0x41, 0xd9, 0x12, 0xff, 0, 0]]))
+    expect run_command("unpack empty.fug") == CommandResult {}
+    expect run_command(each("show empty.fug", "show empty.fug --roll")) == CommandResult {
+      stdout: "0 notes in 14 bytes (14 without motifs): 0 motifs, and 0 left over\n",
+    }
+  })
+}
+
 test "pack doesn't overwrite its score" with scenarios {
   with_tool(() => {
     expect run_command("pack tune --out ./tune") == CommandResult {
