@@ -15,9 +15,11 @@
 4. A damaged file or a mistyped score gets a message, and not a crash or wrong notes.
 5. Several hundred notes take seconds at most, and little memory, whatever the notes are.
 6. Packing or unpacking never destroys the file that it reads, or leaves half a file behind.
+7. When `pack` refuses my score, the file at `--out` is just as it was, or is still not there.
 
 ## Other rules
 - A time is from 0 to 4,294,967,295 sixteenths, and a pitch from 0 to 127, as in MIDI. Bars are in 4/4.
+- A packed file with no notes, which `pack` no longer writes, still unpacks and shows.
 - `pack` refuses a score of more than 50,000,000 notes, with exit code 1.
 - `unpack` and `show` refuse a file whose entries have more than 100,000,000 notes in all, which is
   more than `pack` ever writes.

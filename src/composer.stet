@@ -64,6 +64,8 @@ type Composer {
 
 // The same seed always gives the same fugue.
 pub fn compose(seed: Int, entries: EntryCount) -> Fugue {
+  claim result.notes().size > 0
+
   var composer = Composer.new(seed)
   composer.exposition()
 

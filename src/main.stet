@@ -136,6 +136,7 @@ fn pack(input: cli.FileOrDash, output: Path) {
 
   text = read_unless_same(input, output)
   notes = score.parse(text) catch e { fail refusal(input, "{e}") }
+  if notes.is_empty() { fail refusal(input, "it has no notes") }
   if notes.size > keys.max_notes {
     fail refusal(input, "it has more than {keys.max_notes.with_commas()} notes")
   }

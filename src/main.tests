@@ -41,8 +41,6 @@ test "unpack prints the score that was packed, from a file or from standard inpu
     expect run_command("unpack a.fug") == CommandResult { stdout: tune }
     expect run_command("pack - --out b.fug", input: tune).exit_code == 0
     expect read_file_bytes("b.fug") == read_file_bytes("a.fug")
-    expect run_command("pack - --out empty.fug", input: "").exit_code == 0
-    expect run_command("unpack empty.fug") == CommandResult {}
   })
 }
 
