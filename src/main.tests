@@ -72,6 +72,19 @@ test "a small file whose entries have too many notes is refused" with scenarios 
   })
 }
 
+test "and so is one of 40 KB that lays a motif of 8,000 notes end to end" with scenarios {
+  motif = cover.Motif {
+    notes: List.filled_by(8000, i => Note { time: i, pitch: 60 }),
+    shifts: List.filled_by(8000, i => score.Shift { time: 8000 * i, pitch: 0 }),
+  }
+
+  with_tool(() => {
+    write_file("forged", envelope.seal(packed.encode(Cover { motifs: [motif], leftovers: [] })))
+    expect run_command(each("unpack forged", "show forged"))
+      == refused("forged: its entries have more notes than any packed score's")
+  })
+}
+
 test "a mistyped score gets a message, and nothing is written" with scenarios {
   with_tool(() => {
     expect run_command("pack - --out out", input: "0 C4\n1\n")
