@@ -24,7 +24,7 @@ pub type Unpacked {
   pub readonly file_size: Size,
 }
   claim cover.stands_for(@cover, @notes)
-  claim @cover.motifs.sum(cover.notes_in_entries) <= max_entry_notes
+  claim is_small_enough(@cover.motifs)
 
 pub fn pack(notes: Score, core_count: Int = 1) -> List<u8> {
   require notes.size <= max_notes
@@ -37,8 +37,9 @@ pub fn pack(notes: Score, core_count: Int = 1) -> List<u8> {
 // A file that's returned from here is whole, and all its shifts stay in range.
 pub fn unpack(file: [u8]) -> Unpacked {
   claim never panics
-  claim before Cover.expand(expanded) {
-    expanded.motifs.sum(cover.notes_in_entries) <= max_entry_notes
+  claim before Cover.expand(expanded) { is_small_enough(expanded.motifs) }
+  claim every packed.decode(_) returned decoded {
+    (fails TooManyNotes(_)) == not is_small_enough(decoded.motifs)
   }
 
   found = packed.decode(envelope.open(file))
@@ -46,8 +47,12 @@ pub fn unpack(file: [u8]) -> Unpacked {
   Unpacked { notes: found.expand(), cover: found, file_size: file.size }
 }
 
+// This bounds the memory that a small file can take. The number is written out, so that a change to
+// the code's limits can't loosen the claims too.
+spec fn is_small_enough(motifs: [Motif]) -> Bool { motifs.sum(cover.notes_in_entries) <= 4_000_000 }
+
 fn are_within_limit(motifs: [Motif]) -> Bool {
-  claim result == (motifs.sum(cover.notes_in_entries) <= max_entry_notes)
+  claim result == is_small_enough(motifs)
 
   var room = max_entry_notes
   for motif in motifs {

@@ -131,6 +131,11 @@ fn pack(input: cli.FileOrDash, output: Path) {
 
   claim if succeeds { io.save returned _ }
 
+  // A score with no mistakes is refused only for its size.
+  claim every score.parse(_) returned notes {
+    (fails Refused(_)) == not (1 <= notes.size <= 2_000_000)
+  }
+
   // A score that's refused leaves the output as it was, and nothing is printed.
   claim if fails Refused(_) { io.save never called and io.printed() == "" }
 
