@@ -20,9 +20,9 @@
 ## Other rules
 - A time is from 0 to 4,294,967,295 sixteenths, and a pitch from 0 to 127, as in MIDI. Bars are in 4/4.
 - A packed file with no notes, which `pack` no longer writes, still unpacks and shows.
-- `pack` refuses a score of more than 50,000,000 notes, with exit code 1.
-- `unpack` and `show` refuse a file whose entries have more than 100,000,000 notes in all, which is
-  more than `pack` ever writes.
+- `pack` refuses a score of more than 2,000,000 notes, with exit code 1.
+- `unpack` and `show` refuse a file whose entries have more than 4,000,000 notes in all, whenever it
+  was written, with exit code 1. A note counts once for each entry that has it, and leftovers don't count.
 - A line of a score ends with LF or CR LF. One that goes on after a CR is refused, even a comment.
 - A note that's listed twice is one note. `unpack` prints notes in order of time and then pitch, and
   doesn't keep comments or spelling: the black keys are always C#, Eb, F#, Ab and Bb.

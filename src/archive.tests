@@ -22,7 +22,7 @@ test "a forged file with a right checksum can't cause a panic" (forged: Cover, b
 test "the limit on the notes of entries is for all the motifs together" {
   note = score.Note { time: 0, pitch: 60 }
   shift = score.Shift { time: 0, pitch: 0 }
-  half = Motif { notes: List.filled(10_000, note), shifts: List.filled(5_000, shift) }
+  half = Motif { notes: List.filled(2_000, note), shifts: List.filled(1_000, shift) }
   expect are_within_limit([half, half])
   expect not are_within_limit([half, half, Motif { notes: [note], shifts: [shift] }])
 }

@@ -12,8 +12,8 @@ import ./score { Note, Score, Shift, Time, in_order }
 
 const stride = 256
 
-// The search counts up to 64 times for each note in 32 bits, and a file's size in 32 bits too.
-pub const max_notes = 50_000_000
+// Whatever is packed has to unpack, so this also sets how much memory a forged file can take.
+pub const max_notes = 2_000_000
 
 pub type Key = Int where 0 <= it < 1 << 40
 

@@ -58,16 +58,20 @@ test "a refused file gets a message, and no notes are printed" with scenarios {
   })
 }
 
-// Its notes all coincide, so that the test won't use up memory if it fails.
+fn forge(motif: cover.Motif) -> List<u8> {
+  envelope.seal(packed.encode(Cover { motifs: [motif], leftovers: [] }))
+}
+
+// Its 4,000,001 notes all coincide, so that the test won't use up memory if it fails.
 test "a small file whose entries have too many notes is refused" with scenarios {
   motif = cover.Motif {
-    notes: List.filled(10_001, Note { time: 0, pitch: 60 }),
-    shifts: List.filled(10_000, score.Shift { time: 0, pitch: 0 }),
+    notes: List.filled(41, Note { time: 0, pitch: 60 }),
+    shifts: List.filled(97_561, score.Shift { time: 0, pitch: 0 }),
   }
 
   with_tool(() => {
-    write_file("forged", envelope.seal(packed.encode(Cover { motifs: [motif], leftovers: [] })))
-    expect run_command("unpack forged")
+    write_file("forged", forge(motif))
+    expect run_command(each("unpack forged", "show forged"))
       == refused("forged: its entries have more notes than any packed score's")
   })
 }
@@ -79,7 +83,7 @@ test "and so is one of 40 KB that lays a motif of 8,000 notes end to end" with s
   }
 
   with_tool(() => {
-    write_file("forged", envelope.seal(packed.encode(Cover { motifs: [motif], leftovers: [] })))
+    write_file("forged", forge(motif))
     expect run_command(each("unpack forged", "show forged"))
       == refused("forged: its entries have more notes than any packed score's")
   })

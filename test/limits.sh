@@ -1,0 +1,46 @@
+#!/bin/sh
+# Tries the limits on the notes of a score, and on those of a file's entries.
+set -eu
+
+# A score with one note too many is refused, and the output is neither made nor changed.
+seq -f '%.0f C4' 0 2000000 > long.txt
+echo "0 C4" | "$PROGRAM" pack - --out old.fug > /dev/null
+cp old.fug kept.fug
+for out in old.fug new.fug; do
+  code=0
+  timeout 60 "$PROGRAM" pack - --out "$out" < long.txt > printed 2> err || code=$?
+  test "$code" = 1
+  test ! -s printed
+  test "$(cat err)" = "fugue: standard input: it has more than 2,000,000 notes"
+done
+cmp old.fug kept.fug
+test ! -e new.fug
+
+within_kilobytes() {
+  most=$1
+  shift
+  env time -f %M -o peak.txt "$@"
+  echo "$(cat peak.txt) KB: $*" >&2
+  test "$(cat peak.txt)" -le "$most"
+}
+
+if ! env time -f %M -o peak.txt true; then
+  echo "memory wasn't checked, since that needs GNU time" > "$SKIP_FILE"
+  within_kilobytes() { shift; "$@"; }
+fi
+
+# A file with exactly 4,000,000 notes is accepted. printf repeats its format for each number.
+{
+  printf 'FUG1\000\000\047\025\246\025\304\314'  # the body's size and checksum
+  printf '\001'                                  # one motif
+  printf '\320\017\000\074'                      # 2,000 notes, from C4 at time 0
+  printf '\001\000%.0s' $(seq 1999)              # each a sixteenth after the one before
+  printf '\320\017\000\000'                      # 2,000 shifts, from (0, 0)
+  printf '\320\017\000%.0s' $(seq 1999)          # each 2,000 sixteenths more
+  printf '\000'                                  # no leftovers
+} > full.fug
+
+within_kilobytes 300000 "$PROGRAM" unpack full.fug > full.txt
+seq -f '%.0f C4' 0 3999999 | cmp - full.txt
+within_kilobytes 400000 "$PROGRAM" show full.fug > analysis.txt
+grep -q '^4,000,000 notes in 10,017 bytes' analysis.txt
