@@ -151,6 +151,44 @@ test "a file with no notes that was packed earlier still unpacks and shows" with
   })
 }
 
+test "a score that a Windows editor began with a byte-order mark is packed" with scenarios {
+  with_tool(() => {
+    write_file("tune.txt", "\u{feff}0 C4\r\n4 D4\r\n")
+    expect run_command("pack tune.txt --out tune.fug") == CommandResult {
+      stdout: "2 notes in 18 bytes (18 without motifs): 0 motifs, and 2 left over\n\n"
+        + "bar        1\nleft over  . .\n",
+    }
+
+    expect run_command("unpack tune.fug") == CommandResult { stdout: "0 C4\n4 D4\n" }
+  })
+}
+
+const sequence_analysis = """
+  8 notes in 28 bytes (30 without motifs): 1 motif, and 0 left over
+
+  Motif A: 4 notes, 2 entries
+    notes   C4 E4 D4 G4
+    enters  1:1 on C4, 2:1 on D4 (+2)
+
+  bar        1       2
+  motif A    [===    [===
+  left over
+
+  """
+
+test "the mark is skipped before a comment too, but not on a later line" with scenarios {
+  sequence = "\u{feff}# A sequence\n0 C4\n2 E4\n3 D4\n6 G4\n16 D4\n18 F#4\n19 E4\n22 A4\n"
+  with_tool(() => {
+    expect run_command("pack - --out seq.fug", input: sequence)
+      == CommandResult { stdout: sequence_analysis }
+
+    write_file("tune.txt", "\u{feff}# My tune\r\n\r\n# 0 C4\r\n")
+    expect run_command("pack tune.txt --out tune.fug") == refused("tune.txt: it has no notes")
+    expect run_command("pack - --out bad.fug", input: "\u{feff}0 C4\n\u{feff}4 D4\n")
+      == refused("standard input: line 2: a time is a whole number from 0 to 4294967295")
+  })
+}
+
 test "pack doesn't overwrite its score" with scenarios {
   with_tool(() => {
     expect run_command("pack tune --out ./tune") == CommandResult {
