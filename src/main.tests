@@ -189,6 +189,21 @@ test "the mark is skipped before a comment too, but not on a later line" with sc
   })
 }
 
+test "a mark in front changes no file, printout or message" (
+  opening: List<Filler>,
+  crowd: List<Crowded>,
+) with scenarios {
+  text = opening.map(filler => "{filler.line}\r\n").join("")
+    + score.to_text(crowded_score(crowd))
+    + each("", "a mistake")
+
+  with_tool(() => {
+    expect run_command("pack - --out marked.fug", input: "\u{feff}{text}")
+      == run_command("pack - --out plain.fug", input: text)
+    expect read_file_bytes("marked.fug") == read_file_bytes("plain.fug")
+  })
+}
+
 test "pack doesn't overwrite its score" with scenarios {
   with_tool(() => {
     expect run_command("pack tune --out ./tune") == CommandResult {

@@ -162,8 +162,13 @@ pub spec fn is_in_order(notes: [Note]) -> Bool {
   }
 }
 
+// One byte-order mark at the very start isn't part of the first line.
+spec fn lines_of(text: [u8]) -> List<[u8]> {
+  if text.starts_with([0xef, 0xbb, 0xbf]) { text[3..].parts('\n') } else { text.parts('\n') }
+}
+
 pub spec fn is_score(text: [u8]) -> Bool {
-  every line in text.parts('\n') {
+  every line in lines_of(text) {
     is_one_line(line) and (is_skipped(line) or note_on(line) is not none)
   }
 }
@@ -172,7 +177,7 @@ pub spec fn is_score(text: [u8]) -> Bool {
 spec fn is_one_line(line: [u8]) -> Bool { not line.trim().has('\r') }
 
 pub spec fn lists(text: [u8], note: Note) -> Bool {
-  any line in text.parts('\n') { note_on(line) == note }
+  any line in lines_of(text) { note_on(line) == note }
 }
 
 spec fn is_skipped(line: [u8]) -> Bool { line.trim().size == 0 or line.trim()[0] == '#' }

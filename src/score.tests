@@ -25,6 +25,17 @@ test "a mistake is reported with its line" {
   expect parse("0 {pitch}") fails BadLine { number: 1, mistake: :bad_pitch }
 }
 
+test "any byte-order mark but one at the very start is a mistake, unless it's in a comment" {
+  mark = "\u{feff}"
+  start = each("", mark)
+  expect parse("{mark}{mark}0 C4") fails BadLine { number: 1, mistake: :bad_time }
+  expect parse("{mark}{mark}#") fails BadLine { number: 1, mistake: :not_two_words }
+  expect parse("{start} {mark}0 C4") fails BadLine { number: 1, mistake: :bad_time }
+  expect parse("{start}0 C4{mark}") fails BadLine { number: 1, mistake: :bad_pitch }
+  expect parse("{start}\n{mark}") fails BadLine { number: 2, mistake: :not_two_words }
+  expect to_text(parse("{start}#{mark}\n0 C4")) == "0 C4\n"
+}
+
 test "no text makes the reader panic" (text: List<u8>) {
   _ = parse(text) catch _ { return }
   _ = parse(concat(["0 ", text])) catch _ { return }
