@@ -16,6 +16,7 @@
 5. Several hundred notes take seconds at most, and little memory, whatever the notes are.
 6. Packing or unpacking never destroys the file that it reads, or leaves half a file behind.
 7. When `pack` refuses my score, the file at `--out` is just as it was, or is still not there.
+8. A score with one byte-order mark in front gives the same file and printout as it does without it.
 
 ## Other rules
 - A time is from 0 to 4,294,967,295 sixteenths, and a pitch from 0 to 127, as in MIDI. Bars are in 4/4.
@@ -24,6 +25,8 @@
 - `unpack` and `show` refuse a file whose entries have more than 4,000,000 notes in all, whenever it
   was written, with exit code 1. A note counts once for each entry that has it, and leftovers don't count.
 - A line of a score ends with LF or CR LF. One that goes on after a CR is refused, even a comment.
+- A second byte-order mark, or one that isn't at the very start, is a mistake unless it's inside a
+  comment. `unpack` never prints one.
 - A note that's listed twice is one note. `unpack` prints notes in order of time and then pitch, and
   doesn't keep comments or spelling: the black keys are always C#, Eb, F#, Ab and Bb.
 - A motif has at least three notes, and where it's first found, each is at most 32 notes of the score

@@ -2,7 +2,7 @@
 //
 // A score is a set of notes. As text, it has a line for each: the time at which the note starts, in
 // sixteenths, and then its pitch, as a MIDI number or a name such as F#4. Blank lines are skipped,
-// and so are lines that begin with #.
+// and so are lines that begin with #, and one byte-order mark at the very start.
 
 must not panic
 
@@ -101,15 +101,18 @@ fn parse_note(line: [u8]) -> Note {
   Note { time, pitch }
 }
 
+const byte_order_mark = "\u{feff}"
+
 pub fn parse(text: [u8]) -> Score {
   claim succeeds == is_score(text)
   claim if succeeds {
     every note: Note { result.has(note) == lists(text, note) }
   }
 
+  unmarked = text.strip_prefix(byte_order_mark) else text
   var score = Set<Note>(), number = 0
-  spec lines = text.parts('\n')
-  for untrimmed in text.split('\n') {
+  spec lines = lines_of(text)
+  for untrimmed in unmarked.split('\n') {
     invariant 0 <= number <= lines.size and _rest.remaining() == lines[number..]
     invariant every i in 0..number { is_one_line(lines[i]) }
     invariant every i in 0..number { is_skipped(lines[i]) or note_on(lines[i]) is not none }
