@@ -1,15 +1,7 @@
 # Notes
 
-## Open questions about the spec
-- Does a note have a length? The spec makes it "a point in time and pitch", so here it has no length
-  and no voice, and two voices that strike the same pitch together are one note.
-- Is a shift in pitch counted in semitones or in steps of the scale? Here it's semitones, so a tonal
-  answer, or a subject moved from major to minor, isn't the same motif. The generator writes real
-  answers, and stays in one mode.
-- REVIEWS.md has more questions for the owner, on limits, speed, file size and odd input.
-
 ## Rules that must always hold
-1. I get back exactly the notes that I packed, even where motifs overlap.
+1. Every file that `pack` or `demo` writes unpacks to exactly its notes, even where motifs overlap.
 2. Wherever I'm told that a motif enters, every one of its notes is really there in my score.
 3. A file that was cut short is refused, and never read as a shorter piece.
 4. A damaged file or a mistyped score gets a message, and not a crash or wrong notes.
@@ -19,6 +11,9 @@
 8. A score with one byte-order mark in front gives the same file and printout as it does without it.
 
 ## Other rules
+- A note has no length and no voice, so two voices that strike the same pitch together are one note.
+- A shift in pitch is counted in semitones, so a tonal answer, or a subject moved from major to minor,
+  isn't the same motif. The generator writes real answers, and stays in one mode.
 - A time is from 0 to 4,294,967,295 sixteenths, and a pitch from 0 to 127, as in MIDI. Bars are in 4/4.
 - A packed file with no notes, which `pack` no longer writes, still unpacks and shows.
 - `pack` refuses a score of more than 2,000,000 notes, with exit code 1.
@@ -35,8 +30,11 @@
   that lies mostly inside earlier entries isn't listed.
 - A motif is kept only if it covers more new notes than its notes and shifts, plus one. Motifs are
   lettered in the order they were chosen.
+- A motif is chosen by its notes and shifts, and not by its bytes, even if the file comes out larger.
 - Of two motifs that are worth the same, the one found by the longer shift is chosen, then the one
   that was found earlier in the score, and then the longer one.
+- A nearly regular score of thousands of notes may be slow, as README.md says.
+- The owner needs no proof that the search ends, or of which motifs it chooses. Tests are enough.
 - `pack` and `demo --out` replace a file without asking if it's empty or begins as a packed file
   does. They leave any other file alone, with exit code 2.
 - With `--out /dev/stdout`, the packed file is printed, and the analysis isn't.
