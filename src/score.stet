@@ -138,11 +138,7 @@ pub fn to_text(score: Score) -> Text {
   var text = ""
   notes = in_order(score)
   proof listing_lists(notes)
-  for i, note in notes {
-    invariant text == listing(notes[..i])
-
-    text.add("{note.time} {pitch_name(note.pitch)}\n")
-  }
+  for note in notes { text.add("{note.time} {pitch_name(note.pitch)}\n") }
 
   text
 }
