@@ -1,5 +1,11 @@
 # Notes
 
+## Open questions
+- Does rule 2 cover `find --motif`? It's read as being about the analysis that `pack`, `show` and `demo`
+  print. `find` lists varied entries of a motif too, each with its differences, under rule 9.
+- Among placings that tie, do "earliest" and "lowest" go by the placing's note 1, even where that's
+  changed or missing? They do for now, though entries are listed by the first note that they use.
+
 ## Rules that must always hold
 1. Every file that `pack` or `demo` writes unpacks to exactly its notes, even where motifs overlap.
 2. Wherever I'm told that a motif enters, every one of its notes is really there in my score.
@@ -9,6 +15,10 @@
 6. Packing or unpacking never destroys the file that it reads, or leaves half a file behind.
 7. When `pack` refuses my score, the file at `--out` is just as it was, or is still not there.
 8. A score with one byte-order mark in front gives the same file and printout as it does without it.
+9. Wherever `find` tells me of an entry, the theme in that form, with just the listed differences, is
+   really there in my score.
+10. `find` leaves out no placing that fits, unless at least half of the notes that it uses are in
+    listed entries.
 
 ## Other rules
 - A note has no length and no voice, so two voices that strike the same pitch together are one note.
@@ -40,3 +50,22 @@
 - With `--out /dev/stdout`, the packed file is printed, and the analysis isn't.
 - A file with bytes after its end is refused.
 - A generated fugue is in C major, F major or G minor, and has from 5 to 10,000 entries of its subject.
+
+## Other rules of `find`
+- It writes no file, and finds the subject in a generated fugue of 1,000 entries in seconds at most.
+- A theme has 3 to 100 notes, no two at the same time. Otherwise it's refused with exit code 1, for its
+  size before its chords. An empty or overlong one gets `pack`'s reason, and "3 to 100 notes" too.
+- With `--motif`, the theme is the first entry's notes as `show` lists them, so a forged motif that has
+  a note twice has a chord. The name has to be spelled as `show` spells it.
+- The forms are, in order, `plain`, `inverted`, `augmented`, `inv. aug.`, `diminished` and `inv. dim.`,
+  measured from note 1. The last two are skipped if any time from note 1 is odd.
+- A placing is a form at any time and pitch, even outside their ranges. Each of its notes is kept, or
+  else changed to the score's nearest within two semitones, the lower in a tie, or else missing.
+- A placing fits if at most N notes are changed or missing. N is by default a third of the theme's
+  notes, rounded down. One that's negative, or isn't less than half of them, gets exit code 2.
+- Placings are taken by fewest differences, then form, then earliest, then lowest. One becomes an entry
+  if more than half of the score's notes that it uses are in no entry yet.
+- Entries are listed by the time and then the pitch of the first note that they use, and then as they
+  were taken. Their count has commas, as in "1,000 entries". With none, the exit code is still 0.
+- Of several mistakes, the first of these is reported: the command line, the packed file, the theme,
+  and an N that's too large for it.
