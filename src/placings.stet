@@ -50,6 +50,20 @@ fn Theme.place(self, placing: Placing, note: Note) -> (Int, Int) {
   (time, pitch)
 }
 
+// Returns the placing that puts one of the theme's notes on `target`.
+pub fn Theme.pinned(self, form: Form, note: Note, target: Note) -> Placing {
+  (time, pitch) = @place(Placing { form, time: 0, pitch: 0 }, note)
+  Placing { form, time: target.time - time, pitch: target.pitch - pitch }
+}
+
+// Counts the notes in this part of the theme that the placing keeps.
+pub fn Theme.count_kept(self, score: Score, placing: Placing, part: [Note]) -> Int {
+  part.count(note => {
+    (time, pitch) = @place(placing, note)
+    note_at(score, time, pitch) is not none
+  })
+}
+
 // What the score has for one note of a placing. A change is from the placing's pitch to the
 // score's.
 pub type Match = kept(Note) | changed(Note, semitones: Int) | missing
