@@ -60,6 +60,18 @@ fn nearest(chord: [Note], pitch: Int) -> Note? {
   near.min_by(note => ((note.pitch - pitch).abs(), note.pitch))
 }
 
+pub fn Fit.used(self) -> List<Note> { @found.filter_map(note => note) }
+
+pub fn all_entries(notes: Score, theme: [Note], allowed: Int) -> List<Fit> {
+  var entries = List<Fit>()
+  for fit in all_fits(notes, theme, allowed) {
+    fresh = fit.used().count(note => not entries.any(entry => entry.found.has(note)))
+    if fresh > fit.used().size - fresh { entries.push(fit) }
+  }
+
+  entries.sorted_by(entry => (entry.used()[0].time, entry.used()[0].pitch))
+}
+
 // ## Puzzles to try
 
 pub data Puzzle { notes: Score, theme: List<Note>, allowed: Int }

@@ -1,7 +1,35 @@
 // Finds where a theme enters in a score, in any form and with a few differences.
 
-import ./placings { Form, Placing, Theme }
+import ./placings { Form, Match, Placing, Theme }
 import ./score { Note, Score }
+
+// It has a match for each of the theme's notes.
+pub data Entry { placing: Placing, matches: List<Match> }
+
+// Returns the score's notes that it uses, kept or changed, in order.
+pub fn Entry.notes(self) -> List<Note> { @matches.filter_map(found => found.note()) }
+
+// Returns the entries with at most `allowed` differences, in order of their first notes.
+pub fn entries(score: Score, theme: Theme, allowed: Size) -> List<Entry> {
+  require 2 * allowed < theme.notes.size
+
+  var found = List<Entry>(), taken = Set<Note>()
+  for fit in fitting(score, theme, allowed) {
+    entry = Entry { placing: fit.placing, matches: theme.compare(score, fit.placing) }
+    used = entry.notes()
+    if 2 * used.count(note => not taken.has(note)) > used.size {
+      taken.extend(used)
+      found.push(entry)
+    }
+  }
+
+  found.sort_by(entry => {
+    first = entry.notes()[0]
+    (first.time, first.pitch)
+  })
+
+  found
+}
 
 // A placing, and how many notes it keeps of some part of the theme.
 data Candidate { placing: Placing, kept: Int }

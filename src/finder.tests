@@ -1,4 +1,6 @@
-import ./find_model { Puzzle, all_fits, puzzle }
+import ./find_model { Puzzle, all_entries, all_fits, puzzle }
+import ./composer
+import ./score { parse }
 
 test "the placings that fit are those of the plain version, once each and in order" (seed: Int) {
   Puzzle { notes, theme: line, allowed } = puzzle(seed)
@@ -17,4 +19,38 @@ test "a placing is found whichever of its notes are lost" {
     fits = fitting(notes, Theme.of(line), 3).map(fit => fit.placing)
     expect fits.has(Placing { form: :plain, time: 0, pitch: 60 }) == (notes.size >= 4)
   }
+}
+
+test "the entries are those of the plain version" (seed: Int) {
+  Puzzle { notes, theme: line, allowed } = puzzle(seed)
+  found = entries(notes, Theme.of(line), allowed).map(entry => {
+    (Int(entry.placing.form), entry.placing.time, entry.placing.pitch, entry.notes())
+  })
+
+  expect found
+    == all_entries(notes, line, allowed).map(fit => (fit.form, fit.time, fit.pitch, fit.used()))
+}
+
+fn starts_in(notes: Str, line: Str, allowed: Size) -> List<(Form, Int, Int)> {
+  found = entries(parse(notes), Theme.of(parse(line).keys()), allowed)
+  found.map(entry => (entry.placing.form, entry.placing.time, entry.placing.pitch))
+}
+
+test "a placing with just half of its notes new isn't an entry" {
+  line = "0 60\n1 61\n2 62\n3 63"
+  expect starts_in("{line}\n4 64\n5 65", line, 0) == [(:plain, 0, 60)]
+  expect starts_in("{line}\n4 64\n5 65\n6 66", line, 0) == [(:plain, 0, 60), (:plain, 3, 63)]
+}
+
+test "entries that begin on one note are listed as they were taken" {
+  notes = "0 60\n1 55\n3 50\n8 40\n1 65\n3 70\n8 81"
+  expect starts_in(notes, "0 60\n1 65\n3 70\n8 80", 1) == [(:inverted, 0, 60), (:plain, 0, 60)]
+}
+
+test "every entry of a generated fugue's subject is found" {
+  fugue = composer.compose(each(1, 2, 3), 9)
+  subjects = fugue.plan.filter(statement => statement.material == :subject)
+  theme = Theme.of(subjects[0].notes)
+  found = entries(fugue.notes(), theme, theme.notes.size / 3).map(entry => entry.notes())
+  expect subjects.size == 9 and subjects.all(subject => found.has(subject.notes))
 }
