@@ -1,10 +1,13 @@
-// A slow, plain version of `find`, written from its ticket. It shares no code with the real one.
+// A slow, plain version of `find`, written from its ticket. Of the real one's code, it shares only
+// the names of pitches and the drawing of a timeline, which are `show`'s.
 
 import random
-import ./score { Note, Score }
+import ./charts
+import ./score { Note, Score, pitch_name }
 
-pub const form_names: List<Text> =
-  ["plain", "inverted", "augmented", "inv. aug.", "diminished", "inv. dim."]
+const form_names: List<Text> = [
+  "plain", "inverted", "augmented", "inv. aug.", "diminished", "inv. dim.",
+]
 
 // A placing that fits. For each note of the theme, `found` has what the score plays, if anything.
 pub data Fit {
@@ -71,6 +74,33 @@ pub fn all_entries(notes: Score, theme: [Note], allowed: Int) -> List<Fit> {
 
   entries.sorted_by(entry => (entry.used()[0].time, entry.used()[0].pitch))
 }
+
+pub fn printout(notes: Score, theme: [Note], allowed: Int) -> Text {
+  entries = all_entries(notes, theme, allowed)
+  noun = if entries.size == 1 { "entry" } else { "entries" }
+  var text = "Theme: {theme.size} notes, {entries.size.with_commas()} {noun}\n"
+  for entry in entries {
+    first = entry.used()[0]
+    text.add("  {first.time / 16 + 1}:{first.time / 4 % 4 + 1}")
+    if first.time % 4 > 0 { text.add("+{first.time % 4}") }
+    text.add(" on {pitch_name(first.pitch)}")
+    if entry.pitch != theme[0].pitch { text.add(" ({signed(entry.pitch - theme[0].pitch)})") }
+    text.add(", {form_names[entry.form]}\n")
+    for i, wanted in entry.wanted_pitches {
+      if entry.found[i] is none { text.add("    note {i + 1} is missing\n") }
+      if entry.found[i] is some(note) and note.pitch != wanted {
+        text.add("    note {i + 1} is {pitch_name(note.pitch)} ({signed(note.pitch - wanted)})\n")
+      }
+    }
+  }
+
+  if entries.is_empty() { return text }
+  var rows = form_names.map(label => charts.Lane { label, spans: [] })
+  for entry in entries { rows[entry.form].spans.push(entry.used()) }
+  "{text}\n{charts.timeline(rows.filter(row => row.spans.size > 0))}"
+}
+
+fn signed(number: Int) -> Text { "{if number < 0 { "-" } else { "+" }}{number.abs()}" }
 
 // ## Puzzles to try
 

@@ -28,23 +28,24 @@ pub fn motifs(found: Analysis) -> Text {
 
 fn describe(theme: Theme) -> Text {
   first = theme.entries[0]
-  entries = theme.entries.map(entry => {
-    interval = entry.shift.pitch - first.shift.pitch
-    transposition = if interval == 0 {
-      ""
-    } else if interval > 0 {
-      " (+{interval})"
-    } else {
-      " ({interval})"
-    }
-
-    "{place_name(entry.notes[0].time)} on {pitch_name(entry.notes[0].pitch)}{transposition}"
-  })
+  entries =
+    theme.entries.map(entry => entrance(entry.notes[0], entry.shift.pitch - first.shift.pitch))
 
   "Motif {theme.name}: {first.notes.size.with_noun("note", "notes")}, "
     + "{entries.size.with_noun("entry", "entries")}\n"
     + wrapped("  notes  ", melody(first.notes), "")
     + wrapped("  enters ", entries, ",")
+}
+
+// Says where an entry begins, and how far it's transposed, as in `3:2 on G4 (+7)`.
+pub fn entrance(first: score.Note, semitones: Int) -> Text {
+  "{place_name(first.time)} on {shifted_pitch(first.pitch, semitones)}"
+}
+
+pub fn shifted_pitch(pitch: score.Pitch, semitones: Int) -> Text {
+  name = pitch_name(pitch)
+  if semitones == 0 { return name }
+  if semitones > 0 { "{name} (+{semitones})" } else { "{name} ({semitones})" }
 }
 
 // Names the pitches, with those that start together joined by a slash.
