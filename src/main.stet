@@ -13,7 +13,10 @@ import ./charts
 import ./comparison
 import ./composer
 import ./envelope
+import ./finder
+import ./findings
 import ./keys
+import ./placings { Flaw, Theme }
 import ./report
 import ./score
 
@@ -29,6 +32,7 @@ type Command =
   | pack(score: cli.FileOrDash, Pack)  // compress a score into a file, and show its motifs
   | unpack(file: cli.FileOrDash)  // print the score that a file holds
   | show(file: cli.FileOrDash, Show)  // show a file's motifs, and where they enter
+  | find(file: cli.FileOrDash, Find)  // show where a theme enters in a file, even if it's varied
 
 data Demo {
   seed: Int = default_seed,                        // the same seed gives the same fugue
@@ -50,6 +54,14 @@ data Show {
   roll: Bool,  // also draw every note, marked with its motif
 }
 
+data Find {
+  theme: cli.FileOrDash?,     // a score with the theme's notes
+  motif: Text?,               // or the motif whose first entry is the theme
+  differences: Differences?,  // how many notes may be changed or missing (default: a third)
+} where (theme is none) != (motif is none), "give either --theme or --motif"
+
+type Differences = Int where it >= 0, "can't be negative"
+
 Options is cli.Cli { command as "COMMAND" }
 
 Demo is cli.Cli {
@@ -60,7 +72,12 @@ Generate is cli.Cli { seed as "--seed N", entries as "--entries N" }
 Pack is cli.Cli { out as "-o --out FILE" }
 Show is cli.Cli
 
+Find is cli.Cli {
+  theme as "--theme SCORE", motif as "--motif NAME", differences as "--differences N"
+}
+
 data Refused { input: Text, reason: Text }
+data Misused { reason: Text }
 data WouldOverwriteScore {}
 data WouldOverwriteOther { output: Text }
 
@@ -78,6 +95,7 @@ fn main() -> u8 {
   run(options.command) catch e {
     return match e {
       Refused(refused) => complain(1, "{refused.input}: {refused.reason}")
+      Misused(misused) => complain(2, misused.reason)
       WouldOverwriteScore(_) => complain(2, "the packed file would overwrite the score")
       WouldOverwriteOther(other) => {
         complain(2, "{other.output}: it isn't a packed score, so it wasn't replaced")
@@ -107,6 +125,7 @@ fn run(command: Command) {
     :pack(input, options) => pack(input, options.out.path())
     :unpack(input) => print_score(read_packed(input).notes)
     :show(input, options) => print(describe(read_packed(input), options.roll))
+    :find(input, options) => find(input, options)
   }
 }
 
@@ -141,13 +160,60 @@ fn pack(input: cli.FileOrDash, output: Path) {
 
   text = read_unless_same(input, output)
   notes = score.parse(text) catch e { fail refusal(input, "{e}") }
-  if notes.is_empty() { fail refusal(input, "it has no notes") }
-  if notes.size > keys.max_notes {
-    fail refusal(input, "it has more than {keys.max_notes.with_commas()} notes")
-  }
+  if size_problem(notes.size) is some(reason) { fail refusal(input, reason) }
 
   unpacked = pack_and_read_back(notes, output)
   if not is_standard_output(output) { print(describe(unpacked, with_roll: false)) }
+}
+
+// Says why no score may have this many notes.
+fn size_problem(note_count: Size) -> Text? {
+  if note_count == 0 { return "it has no notes" }
+  if note_count <= keys.max_notes { return none }
+  "it has more than {keys.max_notes.with_commas()} notes"
+}
+
+fn find(input: cli.FileOrDash, options: Find) {
+  claim never uses files except [files.read]
+
+  if input.path() is none and options.theme is some(source) and source.path() is none {
+    fail Misused { reason: "the packed file and the theme can't both be standard input" }
+  }
+
+  unpacked = read_packed(input)
+  theme = match (options.theme, options.motif) {
+    (some(source), _) => read_theme(source)
+    (_, some(name)) => motif_theme(input, unpacked, name)
+    else => never
+  }
+
+  size = theme.notes.size
+  allowed = options.differences else size / 3
+  if allowed >= size.ceil_div(2) {
+    fail Misused { reason: "--differences has to be less than half of the theme's {size} notes" }
+  }
+
+  print(findings.describe(theme, finder.entries(unpacked.notes, theme, allowed)))
+}
+
+fn read_theme(input: cli.FileOrDash) -> Theme {
+  text = read(input)
+  notes = score.parse(text) catch e { fail refusal(input, "{e}") }
+  if size_problem(notes.size) is some(reason) {
+    fail refusal(input, "{reason}, and {Flaw.wrong_size.message}")
+  }
+
+  Theme.of(notes.keys()) catch flaw { fail refusal(input, flaw.message) }
+}
+
+fn motif_theme(input: cli.FileOrDash, unpacked: archive.Unpacked, name: Str) -> Theme {
+  found = Analysis.of(unpacked.cover)
+  motif = found.themes.first_where(each => each.name == name)
+    else fail Misused { reason: "{input_name(input)}: it has no motif {name}" }
+
+  Theme.of(motif.entries[0].notes) catch flaw {
+    fail refusal(input, "motif {name}: {flaw.message}")
+  }
 }
 
 // If it is, an analysis would be printed into the packed file.
@@ -206,7 +272,11 @@ fn read_packed(input: cli.FileOrDash) -> archive.Unpacked {
 fn read(input: cli.FileOrDash) -> List<u8> { io.reader_or_stdin(input.path()).read_all() }
 
 fn refusal(input: cli.FileOrDash, reason: Str) -> Refused {
-  Refused { input: if input.path() is none { "standard input" } else { input.text() }, reason }
+  Refused { input: input_name(input), reason }
+}
+
+fn input_name(input: cli.FileOrDash) -> Str {
+  if input.path() is none { "standard input" } else { input.text() }
 }
 
 fn print_score(notes: score.Score) { print(score.to_text(notes)) }
