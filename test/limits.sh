@@ -44,3 +44,15 @@ within_kilobytes 300000 "$PROGRAM" unpack full.fug > full.txt
 seq -f '%.0f C4' 0 3999999 | cmp - full.txt
 within_kilobytes 400000 "$PROGRAM" show full.fug > analysis.txt
 grep -q '^4,000,000 notes in 10,017 bytes' analysis.txt
+
+# Every note of it starts a placing that fits, in each of the six forms.
+printf '0 C4\n2 C4\n4 C4\n' > theme.txt
+within_kilobytes 2000000 "$PROGRAM" find full.fug --theme theme.txt > found.txt
+test "$(head -n 1 found.txt)" = "Theme: 3 notes, 1,999,999 entries"
+
+# A theme with too many notes for any score is refused as `pack` refuses it.
+code=0
+"$PROGRAM" find old.fug --theme long.txt > printed 2> err || code=$?
+test "$code" = 1
+test ! -s printed
+grep -q "it has more than 2,000,000 notes, and a theme needs 3 to 100 notes" err

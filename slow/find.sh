@@ -1,0 +1,10 @@
+#!/bin/sh
+# Runs test/find.sh on a fugue of 1,000 entries, which the gate's quick build takes minutes to pack.
+# After `stet build -o fugue`, run `PROGRAM=$PWD/fugue sh slow/find.sh`.
+set -eu
+
+script=$(cd "$(dirname "$0")/../test" && pwd)/find.sh
+folder=$(mktemp -d)
+trap 'rm -r "$folder"' EXIT
+cd "$folder"
+ENTRIES=1000 sh "$script"
