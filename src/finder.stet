@@ -1,33 +1,61 @@
 // Finds where a theme enters in a score, in any form and with a few differences.
 
-import ./placings { Form, Match, Placing, Theme }
+part proofs/finder
+
+import ./placings { Form, Match, Placing, Theme, can_take, is_right, kept_of, pitch_in, time_in }
 import ./score { Note, Score }
 
 // It has a match for each of the theme's notes.
 pub data Entry { placing: Placing, matches: List<Match> }
 
 // Returns the score's notes that it uses, kept or changed, in order.
-pub fn Entry.notes(self) -> List<Note> { @matches.filter_map(found => found.note()) }
+pub fn Entry.notes(self) -> List<Note> {
+  claim result == notes_in(@matches)
+
+  @matches.filter_map(found => found.note())
+}
 
 // Returns the entries with at most `allowed` differences, in order of their first notes.
 pub fn entries(score: Score, theme: Theme, allowed: Size) -> List<Entry> {
   require 2 * allowed < theme.notes.size
+  claim every entry in result { is_really_there(entry, score, theme, allowed) }
 
-  var found = List<Entry>(), taken = Set<Note>()
-  for fit in fitting(score, theme, allowed) {
-    entry = Entry { placing: fit.placing, matches: theme.compare(score, fit.placing) }
-    used = entry.notes()
-    if 2 * used.count(note => not taken.has(note)) > used.size {
-      taken.extend(used)
-      found.push(entry)
+  // Of any placing that fits, at least half of the notes that it uses are in these entries.
+  claim every placing: Placing {
+    if fits(placing, score, theme, allowed) {
+      is_half_listed(notes_in(theme.compare(score, placing)), result)
     }
   }
 
+  var found = List<Entry>(), taken = Set<Note>()
+  candidates = fitting(score, theme, allowed)
+  for i, fit in candidates {
+    invariant every entry in found { is_really_there(entry, score, theme, allowed) }
+    invariant every note: Note { taken.has(note) == is_listed(note, found) }
+    invariant every j in 0..i {
+      is_half_listed(notes_in(theme.compare(score, candidates[j].placing)), found)
+    }
+
+    entry = Entry { placing: fit.placing, matches: theme.compare(score, fit.placing) }
+    used = entry.notes()
+    prove used.count(note => not taken.has(note)) + used.count(note => is_listed(note, found))
+      == used.size
+    if 2 * used.count(note => not taken.has(note)) > used.size {
+      spec earlier = found
+      taken.extend(used)
+      found.push(entry)
+      proof listing_more(earlier, found)
+      prove used.count(note => is_listed(note, found)) == used.size
+    }
+  }
+
+  spec as_taken = found
   found.sort_by(entry => {
     first = entry.notes()[0]
     (first.time, first.pitch)
   })
 
+  proof listing_more(as_taken, found)
   found
 }
 
@@ -37,11 +65,26 @@ data Candidate { placing: Placing, kept: Int }
 // Returns the placings with at most `allowed` differences, in the order that they're taken.
 fn fitting(score: Score, theme: Theme, allowed: Size) -> List<Candidate> {
   require 2 * allowed < theme.notes.size
+  claim every placing: Placing {
+    is_among(placing, result) == fits(placing, score, theme, allowed)
+  }
 
-  var fits = theme.forms().flat_map(form => mostly_kept(score, theme, form, theme.notes))
-  fits.retain(fit => theme.notes.size - fit.kept <= allowed)
-  fits.sort_by(fit => (-fit.kept, Int(fit.placing.form), fit.placing.time, fit.placing.pitch))
-  fits
+  var found = List<Candidate>()
+  forms = theme.forms()
+  for i, form in forms {
+    invariant every candidate in found { fits(candidate.placing, score, theme, allowed) }
+    invariant every placing: Placing {
+      if forms[..i].has(placing.form) and fits(placing, score, theme, allowed) {
+        is_among(placing, found)
+      }
+    }
+
+    candidates = mostly_kept(score, theme, form, theme.notes)
+    found.append(candidates.filter(fit => theme.notes.size - fit.kept <= allowed))
+  }
+
+  found.sort_by(fit => (-fit.kept, Int(fit.placing.form), fit.placing.time, fit.placing.pitch))
+  found
 }
 
 // Returns each placing that keeps more than half of this part of the theme, once. Such a placing
@@ -49,6 +92,16 @@ fn fitting(score: Score, theme: Theme, allowed: Size) -> List<Candidate> {
 // the score, so few are ever tried.
 fn mostly_kept(score: Score, theme: Theme, form: Form, part: [Note]) -> List<Candidate> {
   require not part.is_empty()
+  claim every candidate in result {
+    candidate.placing.form == form
+      and candidate.kept == kept_of(score, theme, candidate.placing, part)
+  }
+
+  claim every placing: Placing {
+    if placing.form == form and 2 * kept_of(score, theme, placing, part) > part.size {
+      is_among(placing, result)
+    }
+  }
 
   if part.size == 1 {
     return score.map(target => Candidate { placing: theme.pinned(form, part[0], target), kept: 1 })
@@ -56,12 +109,39 @@ fn mostly_kept(score: Score, theme: Theme, form: Form, part: [Note]) -> List<Can
 
   (front, back) = (part[..part.size / 2], part[part.size / 2..])
   var found = List<Candidate>()
-  for candidate in mostly_kept(score, theme, form, front) {
+  prove every placing: Placing {
+    kept_of(score, theme, placing, part)
+      == kept_of(score, theme, placing, front) + kept_of(score, theme, placing, back)
+  }
+
+  from_front = mostly_kept(score, theme, form, front)
+  for i, candidate in from_front {
+    invariant every j in 0..i {
+      if 2 * kept_of(score, theme, from_front[j].placing, part) > part.size {
+        is_among(from_front[j].placing, found)
+      }
+    }
+
     kept = candidate.kept + theme.count_kept(score, candidate.placing, back)
     if 2 * kept > part.size { found.push(Candidate { ..candidate, kept }) }
   }
 
-  for candidate in mostly_kept(score, theme, form, back) {
+  from_back = mostly_kept(score, theme, form, back)
+  for i, candidate in from_back {
+    invariant every placing: Placing {
+      if placing.form == form
+          and 2 * kept_of(score, theme, placing, part) > part.size
+          and 2 * kept_of(score, theme, placing, front) > front.size {
+        is_among(placing, found)
+      }
+    }
+
+    invariant every j in 0..i {
+      if 2 * kept_of(score, theme, from_back[j].placing, part) > part.size {
+        is_among(from_back[j].placing, found)
+      }
+    }
+
     in_front = theme.count_kept(score, candidate.placing, front)
     if 2 * in_front > front.size { continue }  // The first loop has tried it.
     kept = candidate.kept + in_front
@@ -69,4 +149,48 @@ fn mostly_kept(score: Score, theme: Theme, form: Form, part: [Note]) -> List<Can
   }
 
   found
+}
+
+// ## What the entries mean
+
+spec fn fits(placing: Placing, score: Score, theme: Theme, allowed: Int) -> Bool {
+  can_take(theme, placing.form)
+    and theme.notes.size - kept_of(score, theme, placing, theme.notes) <= allowed
+}
+
+// The score has the theme in the entry's form, with just the entry's differences, and few enough.
+spec fn is_really_there(entry: Entry, score: Score, theme: Theme, allowed: Int) -> Bool {
+  can_take(theme, entry.placing.form)
+    and entry.matches.size == theme.notes.size
+    and entry.matches.size - entry.matches.count(found => found is :kept(_)) <= allowed
+    and every i, note in theme.notes {
+      is_right(
+        entry.matches[i],
+        score,
+        time_in(theme, entry.placing, note),
+        pitch_in(theme, entry.placing, note),
+      )
+    }
+}
+
+spec fn notes_in(matches: [Match]) -> [Note] { matches.filter_map(note_in) }
+
+spec fn note_in(found: Match) -> Note? {
+  match found {
+    :kept(note) => note
+    :changed(note, _) => note
+    :missing => none
+  }
+}
+
+spec fn is_listed(note: Note, listed: [Entry]) -> Bool {
+  any entry in listed { notes_in(entry.matches).has(note) }
+}
+
+spec fn is_half_listed(notes: [Note], listed: [Entry]) -> Bool {
+  2 * notes.count(note => is_listed(note, listed)) >= notes.size
+}
+
+spec fn is_among(placing: Placing, candidates: [Candidate]) -> Bool {
+  any candidate in candidates { candidate.placing == placing }
 }

@@ -176,6 +176,19 @@ fn size_problem(note_count: Size) -> Text? {
 fn find(input: cli.FileOrDash, options: Find) {
   claim never uses files except [files.read]
 
+  // What's printed is the entries that were found in all of the file's notes.
+  claim if succeeds {
+    any archive.unpack(_) returned unpacked {
+      any finder.entries(notes, theme, allowed) returned found {
+        notes == unpacked.notes
+          and allowed == (options.differences else theme.notes.size / 3)
+          and io.printed() == findings.describe(theme, found)
+      }
+    }
+  }
+
+  claim if fails Refused(_) or fails Misused(_) { io.printed() == "" }
+
   if input.path() is none and options.theme is some(source) and source.path() is none {
     fail Misused { reason: "the packed file and the theme can't both be standard input" }
   }

@@ -5,8 +5,11 @@ import ./score { Note, Pitch, Score, Time }
 const min_notes = 3
 const max_notes = 100
 
-// Its notes are in order of time, and no two start together.
 pub type Theme { pub readonly notes: List<Note> }
+  claim 3 <= @notes.size <= 100
+  claim every j in 0..@notes.size {
+    every i in 0..j { @notes[i].time < @notes[j].time }
+  }
 
 pub table Flaw | message: Text {
   wrong_size   | "a theme needs {min_notes} to {max_notes} notes"
@@ -14,6 +17,10 @@ pub table Flaw | message: Text {
 }
 
 pub fn Theme.of(notes: [Note]) -> Theme {
+  claim (fails :wrong_size) == not (3 <= notes.size <= 100)
+  claim succeeds == (3 <= notes.size <= 100 and not has_chord(notes))
+  claim if succeeds { is_permutation(result.notes, notes) }
+
   if not (min_notes <= notes.size <= max_notes) { fail Flaw.wrong_size }
   by_time = notes.sorted_by(note => note.time)
   for i in 1..by_time.size {
@@ -35,6 +42,8 @@ pub table Form        | title: Str   | direction: Int | halves: Int {
 
 // Returns the forms that keep all of the theme's times whole.
 pub fn Theme.forms(self) -> List<Form> {
+  claim every form: Form { result.has(form) == can_take(self, form) }
+
   start = @notes[0].time
   Form.all.filter(form => @notes.all(note => (note.time - start) * form.halves % 2 == 0))
 }
@@ -44,6 +53,8 @@ pub data Placing { form: Form, time: Int, pitch: Int }
 
 // Returns the time and the pitch that a placing gives one of the theme's notes.
 fn Theme.place(self, placing: Placing, note: Note) -> (Int, Int) {
+  claim result.0 == time_in(self, placing, note) and result.1 == pitch_in(self, placing, note)
+
   first = @notes[0]
   time = placing.time + (note.time - first.time) * placing.form.halves / 2
   pitch = placing.pitch + (note.pitch - first.pitch) * placing.form.direction
@@ -52,12 +63,17 @@ fn Theme.place(self, placing: Placing, note: Note) -> (Int, Int) {
 
 // Returns the placing that puts one of the theme's notes on `target`.
 pub fn Theme.pinned(self, form: Form, note: Note, target: Note) -> Placing {
+  claim result.form == form
+  claim time_in(self, result, note) == target.time and pitch_in(self, result, note) == target.pitch
+
   (time, pitch) = @place(Placing { form, time: 0, pitch: 0 }, note)
   Placing { form, time: target.time - time, pitch: target.pitch - pitch }
 }
 
 // Counts the notes in this part of the theme that the placing keeps.
 pub fn Theme.count_kept(self, score: Score, placing: Placing, part: [Note]) -> Int {
+  claim result == kept_of(score, self, placing, part)
+
   part.count(note => {
     (time, pitch) = @place(placing, note)
     note_at(score, time, pitch) is not none
@@ -77,6 +93,12 @@ pub fn Match.note(self) -> Note? {
 
 // Returns a match for each of the theme's notes, in order.
 pub fn Theme.compare(self, score: Score, placing: Placing) -> List<Match> {
+  claim result.size == @notes.size
+  claim result.count(found => found is :kept(_)) == kept_of(score, self, placing, @notes)
+  claim every i, note in @notes {
+    is_right(result[i], score, time_in(self, placing, note), pitch_in(self, placing, note))
+  }
+
   @notes.map(note => {
     (time, pitch) = @place(placing, note)
     match_at(score, time, pitch)
@@ -84,6 +106,9 @@ pub fn Theme.compare(self, score: Score, placing: Placing) -> List<Match> {
 }
 
 fn match_at(score: Score, time: Int, pitch: Int) -> Match {
+  claim is_right(result, score, time, pitch)
+  claim (result is :kept(_)) == sounds(score, time, pitch)
+
   if note_at(score, time, pitch) is some(note) { return :kept(note) }
   for semitones in [-1, 1, -2, 2] {
     if note_at(score, time, pitch + semitones) is some(note) { return :changed(note, semitones) }
@@ -95,4 +120,64 @@ fn match_at(score: Score, time: Int, pitch: Int) -> Match {
 fn note_at(score: Score, time: Int, pitch: Int) -> Note? {
   note = Note { time: try Time.of(time), pitch: try Pitch.of(pitch) }
   if score.has(note) { note } else { none }
+}
+
+// ## What a placing means
+// These are for the claims, and share nothing with the code above.
+
+spec fn has_chord(notes: [Note]) -> Bool {
+  any j in 0..notes.size {
+    any i in 0..j { notes[i].time == notes[j].time }
+  }
+}
+
+pub spec fn can_take(theme: Theme, form: Form) -> Bool {
+  form is not :diminished | :inverted_diminished
+    or every note in theme.notes { (note.time - theme.notes[0].time) % 2 == 0 }
+}
+
+pub spec fn time_in(theme: Theme, placing: Placing, note: Note) -> Int {
+  delay = note.time - theme.notes[0].time
+  match placing.form {
+    :plain | :inverted => placing.time + delay
+    :augmented | :inverted_augmented => placing.time + 2 * delay
+    :diminished | :inverted_diminished => placing.time + delay / 2
+  }
+}
+
+pub spec fn pitch_in(theme: Theme, placing: Placing, note: Note) -> Int {
+  interval = note.pitch - theme.notes[0].pitch
+  match placing.form {
+    :plain | :augmented | :diminished => placing.pitch + interval
+    :inverted | :inverted_augmented | :inverted_diminished => placing.pitch - interval
+  }
+}
+
+pub spec fn sounds(score: Score, time: Int, pitch: Int) -> Bool {
+  0 <= time <= 0xffff_ffff and 0 <= pitch <= 127 and score.has(Note { time, pitch })
+}
+
+pub spec fn keeps(score: Score, theme: Theme, placing: Placing, note: Note) -> Bool {
+  sounds(score, time_in(theme, placing, note), pitch_in(theme, placing, note))
+}
+
+pub spec fn kept_of(score: Score, theme: Theme, placing: Placing, part: [Note]) -> Int {
+  part.count(note => keeps(score, theme, placing, note))
+}
+
+// The match tells the truth about what the score has at this time, and at or near this pitch.
+pub spec fn is_right(found: Match, score: Score, time: Int, pitch: Int) -> Bool {
+  match found {
+    :kept(note) => score.has(note) and note.time == time and note.pitch == pitch
+    :changed(note, semitones) => score.has(note)
+      and note.time == time
+      and note.pitch == pitch + semitones
+      and 1 <= semitones.abs() <= 2
+      and every other in -2..=2 {
+        if sounds(score, time, pitch + other) {
+          (semitones.abs(), semitones) <= (other.abs(), other)
+        }
+      }
+    :missing => every other in -2..=2 { not sounds(score, time, pitch + other) }
+  }
 }
