@@ -1,10 +1,10 @@
 # Notes
 
 ## Open questions
-- Does rule 2 cover `find --motif`? It's read as being about the analysis that `pack`, `show` and `demo`
-  print. `find` lists varied entries of a motif too, each with its differences, under rule 9.
-- Among placings that tie, do "earliest" and "lowest" go by the placing's note 1, even where that's
-  changed or missing? They do for now, though entries are listed by the first note that they use.
+- Is it right that `pack --theme` skips a varied `plain` entry, such as a tonal answer? The ticket has
+  motif A enter at each `plain` entry that `find` lists by default, but those may have changed or missing
+  notes. Storing one would put notes into the file that aren't in the score, against rules 1 and 2. So
+  motif A takes only those with no differences, and a theme that has none of those "never enters".
 
 ## Rules that must always hold
 1. Every file that `pack` or `demo` writes unpacks to exactly its notes, even where motifs overlap.
@@ -19,6 +19,8 @@
    really there in my score.
 10. `find` leaves out no placing that fits, unless at least half of the notes that it uses are in
     listed entries.
+11. Without `--theme`, `pack` writes and prints just what it did before it had that option.
+12. When my theme is refused, the file at `--out` is just as it was, or is still not there.
 
 ## Other rules
 - A note has no length and no voice, so two voices that strike the same pitch together are one note.
@@ -34,12 +36,12 @@
   comment. `unpack` never prints one.
 - A note that's listed twice is one note. `unpack` prints notes in order of time and then pitch, and
   doesn't keep comments or spelling: the black keys are always C#, Eb, F#, Ab and Bb.
-- A motif has at least three notes, and where it's first found, each is at most 32 notes of the score
-  after the one before.
+- A motif that the search finds has at least three notes, and where it's first found, each is at most
+  32 notes of the score after the one before.
 - An occurrence is stored as an entry only if more than half of its notes weren't covered yet, so one
   that lies mostly inside earlier entries isn't listed.
-- A motif is kept only if it covers more new notes than its notes and shifts, plus one. Motifs are
-  lettered in the order they were chosen.
+- The search keeps a motif only if it covers more new notes than its notes and shifts, plus one. Motifs
+  are lettered in the order they were chosen.
 - A motif is chosen by its notes and shifts, and not by its bytes, even if the file comes out larger.
 - Of two motifs that are worth the same, the one found by the longer shift is chosen, then the one
   that was found earlier in the score, and then the longer one.
@@ -51,10 +53,24 @@
 - A file with bytes after its end is refused.
 - A generated fugue is in C major, F major or G minor, and has from 5 to 10,000 entries of its subject.
 
+## Other rules of `pack --theme`
+- The theme is read and refused as `find --theme` reads and refuses it.
+- Motif A is the theme, whatever it's worth, and even with one entry. It enters at each `plain` entry
+  with no differences that `find --theme` lists by default, and nowhere else.
+- It's stored and listed from its first entry, so the theme's own time and pitch make no difference.
+- The search goes on as if it had chosen motif A, and letters its own motifs from B.
+- If motif A would have no entry, the exit code is 1 ("never enters"). With `-` for both the score and
+  the theme, it's 2 ("standard input").
+- Of several mistakes, the first of these is reported: the command line, the score, the theme, a theme
+  that never enters, and a file at `--out` that may not be replaced, as the theme's own file may not.
+- A generated fugue of 100 entries packs in seconds at most.
+
 ## Other rules of `find`
 - It writes no file, and finds the subject in a generated fugue of 1,000 entries in seconds at most.
 - A theme has 3 to 100 notes, no two at the same time. Otherwise it's refused with exit code 1, for its
   size before its chords. An empty or overlong one gets `pack`'s reason, and "3 to 100 notes" too.
+- Rule 2 is about the analysis that `pack`, `show` and `demo` print. `find --motif` lists a motif's
+  varied entries too, each with its differences, under rule 9.
 - With `--motif`, the theme is the first entry's notes as `show` lists them, so a forged motif that has
   a note twice has a chord. The name has to be spelled as `show` spells it.
 - The forms are, in order, `plain`, `inverted`, `augmented`, `inv. aug.`, `diminished` and `inv. dim.`,
@@ -63,8 +79,9 @@
   else changed to the score's nearest within two semitones, the lower in a tie, or else missing.
 - A placing fits if at most N notes are changed or missing. N is by default a third of the theme's
   notes, rounded down. One that's negative, or isn't less than half of them, gets exit code 2.
-- Placings are taken by fewest differences, then form, then earliest, then lowest. One becomes an entry
-  if more than half of the score's notes that it uses are in no entry yet.
+- Placings are taken by fewest differences, then form, then earliest, then lowest. Those last two go by
+  the placing's note 1, even where that's changed or missing. A placing becomes an entry if more than
+  half of the score's notes that it uses are in no entry yet.
 - Entries are listed by the time and then the pitch of the first note that they use, and then as they
   were taken. Their count has commas, as in "1,000 entries". With none, the exit code is still 0.
 - Of several mistakes, the first of these is reported: the command line, the packed file, the theme,
