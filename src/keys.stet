@@ -29,6 +29,19 @@ pub fn of_score(notes: Score) -> List<Key> {
   in_order(notes).map(of_note)
 }
 
+// Returns the positions of those notes that are in `wanted`.
+pub fn positions_of(wanted: Score, notes: [Key]) -> List<u32> {
+  proved require are_keys(notes)
+  claim result.is_empty() or is_phrase(result, notes.size)
+
+  var positions = List<u32>()
+  for position, key in notes {
+    if wanted.has(to_note(key)) { positions.push(u32(position)) }
+  }
+
+  positions
+}
+
 // Returns the same notes from time 0, at the fastest tempo that keeps their times whole. They have
 // the same positions and the same patterns, and their shifts are in the same order.
 pub fn compacted(notes: [Key]) -> List<Key> {

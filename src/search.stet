@@ -8,6 +8,9 @@
 //
 // A motif is worth less than its size, so the first step leaves out short runs until the best worth
 // has fallen far enough for them to matter. A pool keeps the runs from one round to the next.
+//
+// The caller may choose the first motif. Its entries are taken as any other's are, before the first
+// round.
 
 must not panic
 
@@ -30,21 +33,22 @@ data Limits {
   pool_bytes: Int = 32 << 20,  // For the runs that are kept between rounds, in all.
 } where 0 < pool_count <= max_notes and 0 <= pool_bytes < 1 << 32
 
-// The cover is the same for any number of cores.
-pub fn compress(notes: Score, core_count: Int = 1) -> Cover {
+// Any of the notes that are in `chosen` make the first motif, whatever it's worth. The cover is the
+// same for any number of cores.
+pub fn compress(notes: Score, core_count: Int = 1, chosen: Score = Set()) -> Cover {
   proved require notes.size <= max_notes
   claim cover.stands_for(result, notes)
   claim result.motifs.sum(cover.points_in) <= 3 * notes.size and result.leftovers.size <= notes.size
   claim result.motifs.sum(cover.notes_in_entries) <= 2 * notes.size
 
   pool_count = max(min(core_count, notes.size / least_notes_per_pool), 1)
-  motifs = find_motifs(notes, Limits { pool_count })
+  motifs = find_motifs(notes, chosen, Limits { pool_count })
   Cover.of(notes, motifs) else never
 }
 
 // Returns the motifs in the order they were chosen. Each has its first note at time 0, at the pitch
 // of its first entry.
-fn find_motifs(notes: Score, limits: Limits) -> List<Motif> {
+fn find_motifs(notes: Score, chosen: Score, limits: Limits) -> List<Motif> {
   proved require notes.size <= max_notes
   claim every motif in result { cover.fits(motif, notes) }
   claim result.sum(cover.points_in) <= 3 * notes.size
@@ -52,7 +56,16 @@ fn find_motifs(notes: Score, limits: Limits) -> List<Motif> {
 
   keyed = keys.of_score(notes)
   compact = keys.compacted(keyed)  // The search only returns positions, so it needs no real times.
-  var search = Search.new(compact, limits), motifs = List<Motif>()
+  var scene = Scene { coverage: Coverage.new(compact), finder: Finder.new(compact) }
+  var motifs = List<Motif>()
+  first = keys.positions_of(chosen, keyed)
+  if not first.is_empty() {
+    motif = motif_of(keyed, first, cover_with(edit scene, first).starts)
+    proof fits_the_score(motif, keyed, notes)
+    motifs.push(motif)
+  }
+
+  var search = Search.new(scene, limits)
   search.first_round()
   while not search.leader().phrase.is_empty() {
     // Each motif fits, and stores at most three points for each note that it's the first to cover.
@@ -64,7 +77,7 @@ fn find_motifs(notes: Score, limits: Limits) -> List<Motif> {
     decreases search.scene.coverage.uncovered_count
 
     phrase = copy search.leader().phrase
-    taken = search.cover_with(phrase)
+    taken = cover_with(edit search.scene, phrase)
     motif = motif_of(keyed, phrase, taken.starts)
     proof fits_the_score(motif, keyed, notes)
     motifs.push(motif)
@@ -86,14 +99,13 @@ spec fn Search.is_ready(self) -> Bool {
   every pool in @pools { pool.is_ready(@scene) }
 }
 
-fn Search.new(notes: [Key], limits: Limits) -> Search {
-  proved require are_keys(notes)
-  claim result.is_ready() and result.scene.coverage.notes == notes
+fn Search.new(take scene: Scene, limits: Limits) -> Search {
+  proved require scene.is_sound()
+  claim result.is_ready() and identical(result.scene, old scene)
 
-  scene = Scene { coverage: Coverage.new(notes), finder: Finder.new(notes) }
   count = limits.pool_count
   pools = List.filled_by(count, index => {
-    Pool.new(notes.size, Share { index, count }, limits.pool_bytes / count)
+    Pool.new(scene.coverage.notes.size, Share { index, count }, limits.pool_bytes / count)
   })
 
   Search { scene, pools }
@@ -163,20 +175,19 @@ fn Search.leader(self) -> read Leader {
 }
 
 // Covers the notes of the phrase's entries, and returns their tally.
-fn Search.cover_with(edit self, phrase: [u32]) -> Tally {
-  proved require @scene.coverage.is_new_phrase(phrase)
+fn cover_with(edit scene: Scene, phrase: [u32]) -> Tally {
+  proved require scene.is_sound(), scene.coverage.is_new_phrase(phrase)
   claim result.phrase == phrase
     and result.starts.size > 0
-    and result.has_true_entries(old @scene.coverage)
-  claim @scene.coverage.notes == old @scene.coverage.notes
-  claim @scene.coverage.uncovered_count
-    == old @scene.coverage.uncovered_count - result.new_notes.size
+    and result.has_true_entries(old scene.coverage)
+  claim scene.coverage.notes == old scene.coverage.notes
+  claim scene.coverage.uncovered_count == old scene.coverage.uncovered_count - result.new_notes.size
 
-  var places = Places.new(), tally = Tally.new(@scene.coverage.notes.size)
-  @scene.finder.find_places(phrase, edit places)
-  _ = tally.survey(@scene.coverage, phrase, edit places)
-  _ = tally.choose_entries(@scene.coverage)
-  @scene.coverage.cover_all(tally.new_notes)
+  var places = Places.new(), tally = Tally.new(scene.coverage.notes.size)
+  scene.finder.find_places(phrase, edit places)
+  _ = tally.survey(scene.coverage, phrase, edit places)
+  _ = tally.choose_entries(scene.coverage)
+  scene.coverage.cover_all(tally.new_notes)
   tally
 }
 

@@ -1,3 +1,4 @@
+import random
 import ./composer
 import ./samples { Crowded, crowded_score, noise, planted_score }
 import ./score { Shift, in_order, parse }
@@ -73,6 +74,18 @@ test "the cover of a dense score is sound" {
   expect_sound_cover(noise(each(1, 2), 60, 16, each(4, 8)))
 }
 
+test "a chosen motif comes first and starts at its first entry, whichever one was named" {
+  notes = parse("2 C4\n3 D4\n5 F4\n10 G4\n11 A4\n13 C5")
+  found = compress(notes, chosen: parse(each("2 C4\n3 D4\n5 F4", "10 G4\n11 A4\n13 C5")))
+  expect found.leftovers.is_empty() and compress(notes).motifs.is_empty()
+  expect found.motifs == [
+    Motif {
+      notes: in_order(parse("0 C4\n1 D4\n3 F4")),
+      shifts: [Shift { time: 2, pitch: 0 }, Shift { time: 10, pitch: 7 }],
+    },
+  ]
+}
+
 test "in these four fugues, the first motif is the subject, with every entry" {
   fugue = composer.compose(each(1..4), 7)
   found = compress(fugue.notes())
@@ -144,9 +157,15 @@ fn plain_entries(notes: Score, phrase: [Note], covered: Score) -> (List<List<Not
 }
 
 // Returns the notes of each entry of each motif.
-fn plain_search(unordered: Score) -> List<List<List<Note>>> {
+fn plain_search(unordered: Score, chosen: Score) -> List<List<List<Note>>> {
   notes = Set.of(in_order(unordered))
   var covered = Set<Note>(), motifs = List<List<List<Note>>>()
+  if not chosen.is_empty() {
+    (entries, _) = plain_entries(notes, in_order(chosen), covered)
+    for entry in entries { covered.extend(entry) }
+    motifs.push(entries)
+  }
+
   loop {
     var best = List<List<Note>>(), best_worth = 1.0  // That's what a leftover note is worth.
     for phrase in plain_phrases(notes, covered) {
@@ -162,15 +181,15 @@ fn plain_search(unordered: Score) -> List<List<List<Note>>> {
 }
 
 // The small pools are too full to keep their runs, in the early rounds or in all of them.
-fn expect_plain_motifs(notes: Score) {
-  expected = plain_search(notes)
+fn expect_plain_motifs(notes: Score, chosen: Score = Set()) {
+  expected = plain_search(notes, chosen)
   for limits in [
     Limits {},
     Limits { pool_count: 4 },
     Limits { pool_count: 3, pool_bytes: 2000 },
     Limits { pool_bytes: 0 },
   ] {
-    found = find_motifs(notes, limits)
+    found = find_motifs(notes, chosen, limits)
     expect found.map(motif => motif.shifts.map(shift => motif.entry(shift))) == expected
   }
 }
@@ -197,4 +216,21 @@ test "and in generated scores, with their notes close together or far apart" (se
   // A note that's off the beat keeps a slow score from being compacted.
   if seed % 4 == 0 { notes.add(Note { time: 1, pitch: 0 }) }
   expect_plain_motifs(notes)
+}
+
+test "and after a chosen motif, which may be all of the score" (
+  chosen: List<Crowded>,
+  others: List<Crowded>,
+) {
+  expect_plain_motifs(crowded_score(chosen + others), crowded_score(chosen))
+}
+
+test "and after one whose notes are next to each other or far apart" (seed: Int) {
+  set_time_limit(120s)
+  var rng = random.new(seed)
+  notes = planted_score(seed, [1, 1000][rng.below(2)])
+  ordered = in_order(notes)
+  spacing = [1, 2, (ordered.size - 1) / 2][rng.below(3)]
+  start = rng.below(ordered.size - 2 * spacing)
+  expect_plain_motifs(notes, Set.of(List.filled_by(3, i => ordered[start + i * spacing])))
 }
