@@ -26,10 +26,11 @@ pub type Unpacked {
   claim cover.stands_for(@cover, @notes)
   claim is_small_enough(@cover.motifs)
 
-pub fn pack(notes: Score, core_count: Int = 1) -> List<u8> {
+// Any of the notes that are in `chosen` make the first motif.
+pub fn pack(notes: Score, core_count: Int = 1, chosen: Score = Set()) -> List<u8> {
   require notes.size <= max_notes
 
-  found = search.compress(notes, core_count)
+  found = search.compress(notes, core_count, chosen)
   proof packed.size_is_limited(found)
   envelope.seal(packed.encode(found))
 }

@@ -59,6 +59,18 @@ pub fn entries(score: Score, theme: Theme, allowed: Size) -> List<Entry> {
   found
 }
 
+// Returns the notes at any one place where the score has the plain theme with no differences.
+pub fn exact_occurrence(score: Score, theme: Theme) -> Score? {
+  for start in score {
+    placing = Placing { form: :plain, time: start.time, pitch: start.pitch }
+    if theme.count_kept(score, placing, theme.notes) == theme.notes.size {
+      return Set.of(Entry { placing, matches: theme.compare(score, placing) }.notes())
+    }
+  }
+
+  none
+}
+
 // A placing, and how many notes it keeps of some part of the theme.
 data Candidate { placing: Placing, kept: Int }
 

@@ -87,7 +87,7 @@ claim before io.save(path, _, _) { last may_replace(path) returned true }
 
 // No command saves anything but a packed score that has some notes.
 claim before io.save(_, saved, _) {
-  any archive.pack(notes, _) returned file { file == saved and notes.size > 0 }
+  any archive.pack(notes, _, _) returned file { file == saved and notes.size > 0 }
 }
 
 fn main() -> u8 {
@@ -141,7 +141,7 @@ fn demo(options: Demo) {
 fn pack(input: cli.FileOrDash, output: Path) {
   // What's saved is the packed form of the notes in the text that was read.
   claim before io.save(path, saved, _) {
-    path == output and any archive.pack(notes, _) returned file {
+    path == output and any archive.pack(notes, _, _) returned file {
       file == saved and any read_unless_same(_, _) returned text {
         every note: score.Note { notes.has(note) == score.lists(text, note) }
       }
