@@ -47,7 +47,8 @@ data Generate {
 }
 
 data Pack {
-  out: cli.File,  // where to write the packed score
+  out: cli.File,           // where to write the packed score
+  theme: cli.FileOrDash?,  // a score with the notes of motif A, such as the subject
 }
 
 data Show {
@@ -69,7 +70,7 @@ Demo is cli.Cli {
 }
 
 Generate is cli.Cli { seed as "--seed N", entries as "--entries N" }
-Pack is cli.Cli { out as "-o --out FILE" }
+Pack is cli.Cli { out as "-o --out FILE", theme as "--theme THEME" }
 Show is cli.Cli
 
 Find is cli.Cli {
@@ -122,7 +123,7 @@ fn run(command: Command) {
   match command {
     :demo(options) => demo(options)
     :generate(options) => print_score(composer.compose(options.seed, options.entries).notes())
-    :pack(input, options) => pack(input, options.out.path())
+    :pack(input, options) => pack(input, options.out.path(), options.theme)
     :unpack(input) => print_score(read_packed(input).notes)
     :show(input, options) => print(describe(read_packed(input), options.roll))
     :find(input, options) => find(input, options)
@@ -138,7 +139,7 @@ fn demo(options: Demo) {
   print("{fugue.title()}, from seed {options.seed}\n{describe(unpacked, options.roll)}\n{plan}")
 }
 
-fn pack(input: cli.FileOrDash, output: Path) {
+fn pack(input: cli.FileOrDash, output: Path, theme_input: cli.FileOrDash?) {
   // What's saved is the packed form of the notes in the text that was read.
   claim before io.save(path, saved, _) {
     path == output and any archive.pack(notes, _, _) returned file {
@@ -150,20 +151,31 @@ fn pack(input: cli.FileOrDash, output: Path) {
 
   claim if succeeds { io.save returned _ }
 
-  // A score with no mistakes is refused only for its size.
-  claim every score.parse(_) returned notes {
-    (fails Refused(_)) == not (1 <= notes.size <= 2_000_000)
+  // Without a theme, a score with no mistakes is refused only for its size.
+  claim if theme_input is none {
+    every score.parse(_) returned notes { (fails Refused(_)) == not (1 <= notes.size <= 2_000_000) }
   }
 
-  // A score that's refused leaves the output as it was, and nothing is printed.
+  // A score or a theme that's refused leaves the output as it was, and nothing is printed.
   claim if fails Refused(_) { io.save never called and io.printed() == "" }
+
+  if are_both_standard_input(input, theme_input) {
+    fail Misused { reason: "the score and the theme can't both be standard input" }
+  }
 
   text = read_unless_same(input, output)
   notes = score.parse(text) catch e { fail refusal(input, "{e}") }
   if size_problem(notes.size) is some(reason) { fail refusal(input, reason) }
 
-  unpacked = pack_and_read_back(notes, output)
+  chosen = if theme_input is some(source) { locate_theme(source, notes) } else { Set<score.Note>() }
+  unpacked = pack_and_read_back(notes, output, chosen)
   if not is_standard_output(output) { print(describe(unpacked, with_roll: false)) }
+}
+
+// A varied entry won't do, since a motif's notes all have to be in the score.
+fn locate_theme(source: cli.FileOrDash, notes: score.Score) -> score.Score {
+  finder.exact_occurrence(notes, read_theme(source))
+    else fail refusal(source, "the theme never enters, in its plain form with no differences")
 }
 
 // Says why no score may have this many notes.
@@ -189,7 +201,7 @@ fn find(input: cli.FileOrDash, options: Find) {
 
   claim if fails Refused(_) or fails Misused(_) { io.printed() == "" }
 
-  if input.path() is none and options.theme is some(source) and source.path() is none {
+  if are_both_standard_input(input, options.theme) {
     fail Misused { reason: "the packed file and the theme can't both be standard input" }
   }
 
@@ -229,6 +241,10 @@ fn motif_theme(input: cli.FileOrDash, unpacked: archive.Unpacked, name: Str) -> 
   }
 }
 
+fn are_both_standard_input(input: cli.FileOrDash, theme_input: cli.FileOrDash?) -> Bool {
+  input.path() is none and theme_input is some(source) and source.path() is none
+}
+
 // If it is, an analysis would be printed into the packed file.
 fn is_standard_output(output: Path) -> Bool { io.is_same_file(output, "/dev/stdout") }
 
@@ -248,8 +264,12 @@ fn read_unless_same(input: cli.FileOrDash, output: Path) -> List<u8> {
 }
 
 // The analysis is made from the packed bytes, so it shows what the file really holds.
-fn pack_and_read_back(notes: score.Score, output: Path?) -> archive.Unpacked {
-  file = archive.pack(notes, cores.count())
+fn pack_and_read_back(
+  notes: score.Score,
+  output: Path?,
+  chosen: score.Score = Set(),
+) -> archive.Unpacked {
+  file = archive.pack(notes, cores.count(), chosen)
   if output is some(path) { save(path, file) }
   archive.unpack(file) catch _ { never }
 }
