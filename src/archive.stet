@@ -66,30 +66,39 @@ fn are_within_limit(motifs: [Motif]) -> Bool {
 }
 
 // Whatever is packed unpacks to the same notes, and each shift that was stored lands on them.
-pub fn unpacks_exactly(notes: Score, core_count: Int) -> ProofOnly<Bool> {
+pub fn unpacks_exactly(notes: Score, core_count: Int, chosen: Score) -> ProofOnly<Bool> {
   require notes.size <= max_notes
   claim succeeds and result
 
-  unpacked = unpack(pack(notes, core_count))
+  unpacked = unpack(pack(notes, core_count, chosen))
   proof_only(unpacked.notes == notes and cover.stands_for(unpacked.cover, notes))
 }
 
+// Notes of the score that were chosen are the first motif of the file.
+pub fn chosen_comes_first(notes: Score, core_count: Int, chosen: Score) -> ProofOnly<Bool> {
+  require notes.size <= max_notes, not chosen.is_empty(), notes.has_all(chosen)
+  claim succeeds and result
+
+  unpacked = unpack(pack(notes, core_count, chosen))
+  proof_only(cover.begins_with(unpacked.cover.motifs, chosen))
+}
+
 // A score's text that's read, packed, unpacked and printed lists the same notes, and no others.
-pub fn text_comes_back(text: [u8], core_count: Int) -> ProofOnly<Bool> {
+pub fn text_comes_back(text: [u8], core_count: Int, chosen: Score) -> ProofOnly<Bool> {
   claim if score.is_score(text) { succeeds and result }
 
   notes = score.parse(text)
   if notes.size > max_notes { return proof_only(true) }  // The command refuses it.
-  printed = score.to_text(unpack(pack(notes, core_count)).notes)
+  printed = score.to_text(unpack(pack(notes, core_count, chosen)).notes)
   proof_only(every note: score.Note { score.lists(printed, note) == score.lists(text, note) })
 }
 
 // Whatever is packed is refused as truncated, if only its first bytes are kept.
-pub fn truncation_is_refused(notes: Score, core_count: Int, kept: Size) -> Bool {
+pub fn truncation_is_refused(notes: Score, core_count: Int, chosen: Score, kept: Size) -> Bool {
   require notes.size <= max_notes
   claim result
 
-  file = pack(notes, core_count)
+  file = pack(notes, core_count, chosen)
   if kept >= file.size { return true }
   _ = unpack(file[..kept]) catch e { return e is envelope.Refusal(:truncated) }
   false

@@ -93,6 +93,17 @@ pub spec fn stands_for(cover: Cover, score: Score) -> Bool {
     and (every note: Note { sounds(cover, note) == score.has(note) })
 }
 
+// Some shift takes the first motif to just these notes.
+pub spec fn begins_with(motifs: [Motif], notes: Score) -> Bool {
+  motifs.size > 0 and any shift: Shift { lands_on_just(motifs[0], shift, notes) }
+}
+
+pub spec fn lands_on_just(motif: Motif, shift: Shift, notes: Score) -> Bool {
+  every to: Note {
+    notes.has(to) == any note in motif.notes { lands_on(note, shift, to) }
+  }
+}
+
 pub spec fn points_in(motif: Motif) -> Int { motif.notes.size + motif.shifts.size }
 
 // A note that several entries share counts once for each.

@@ -61,10 +61,18 @@ pub fn entries(score: Score, theme: Theme, allowed: Size) -> List<Entry> {
 
 // Returns the notes at any one place where the score has the plain theme with no differences.
 pub fn exact_occurrence(score: Score, theme: Theme) -> Score? {
+  claim (result is not none) == occurs_exactly(score, theme)
+  claim if result is some(notes) {
+    not notes.is_empty() and score.has_all(notes) and is_plain_copy(notes, theme)
+  }
+
   for start in score {
     placing = Placing { form: :plain, time: start.time, pitch: start.pitch }
     if theme.count_kept(score, placing, theme.notes) == theme.notes.size {
-      return Set.of(Entry { placing, matches: theme.compare(score, placing) }.notes())
+      entry = Entry { placing, matches: theme.compare(score, placing) }
+      notes = Set.of(entry.notes())
+      proof all_kept(notes, entry, score, theme)
+      return notes
     }
   }
 
@@ -168,6 +176,23 @@ fn mostly_kept(score: Score, theme: Theme, form: Form, part: [Note]) -> List<Can
 spec fn fits(placing: Placing, score: Score, theme: Theme, allowed: Int) -> Bool {
   can_take(theme, placing.form)
     and theme.notes.size - kept_of(score, theme, placing, theme.notes) <= allowed
+}
+
+pub spec fn occurs_exactly(score: Score, theme: Theme) -> Bool {
+  any placing: Placing { placing.form == :plain and fits(placing, score, theme, 0) }
+}
+
+// These are the theme's notes and no others, at some time and pitch.
+pub spec fn is_plain_copy(notes: Score, theme: Theme) -> Bool {
+  any placing: Placing { placing.form == :plain and are_placed(notes, theme, placing) }
+}
+
+spec fn are_placed(notes: Score, theme: Theme, placing: Placing) -> Bool {
+  every to: Note {
+    notes.has(to) == any note in theme.notes {
+      to.time == time_in(theme, placing, note) and to.pitch == pitch_in(theme, placing, note)
+    }
+  }
 }
 
 // The score has the theme in the entry's form, with just the entry's differences, and few enough.

@@ -25,6 +25,7 @@ pub fn of_score(notes: Score) -> List<Key> {
   proved require notes.size <= max_notes
   claim are_keys(result) and result.size == notes.size
   claim every key in result { notes.has(to_note(key)) }
+  claim every note in notes { is_note(result, of_note(note)) }
 
   in_order(notes).map(of_note)
 }
@@ -33,6 +34,9 @@ pub fn of_score(notes: Score) -> List<Key> {
 pub fn positions_of(wanted: Score, notes: [Key]) -> List<u32> {
   proved require are_keys(notes)
   claim result.is_empty() or is_phrase(result, notes.size)
+  claim every at: u32 {
+    result.has(at) == (at < notes.size and wanted.has(to_note(notes[at])))
+  }
 
   var positions = List<u32>()
   for position, key in notes {

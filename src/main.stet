@@ -156,8 +156,32 @@ fn pack(input: cli.FileOrDash, output: Path, theme_input: cli.FileOrDash?) {
     every score.parse(_) returned notes { (fails Refused(_)) == not (1 <= notes.size <= 2_000_000) }
   }
 
+  // A theme that was read is refused exactly when the score doesn't have it, note for note.
+  claim after read_theme(_) returned theme { finder.exact_occurrence(_, theme) called }
+  claim before finder.exact_occurrence(notes, _) {
+    any read_unless_same(_, _) returned text {
+      every note: score.Note { notes.has(note) == score.lists(text, note) }
+    }
+  }
+
+  claim every finder.exact_occurrence(notes, theme) returned _ {
+    (fails Refused(_)) == not finder.occurs_exactly(notes, theme)
+  }
+
+  // The first motif is chosen only by a theme, and is a copy of it in the score.
+  claim before archive.pack(notes, _, chosen) {
+    if theme_input is not none {
+      not chosen.is_empty()
+        and notes.has_all(chosen)
+        and any read_theme(_) returned theme { finder.is_plain_copy(chosen, theme) }
+    } else {
+      chosen.is_empty()
+    }
+  }
+
   // A score or a theme that's refused leaves the output as it was, and nothing is printed.
-  claim if fails Refused(_) { io.save never called and io.printed() == "" }
+  claim if fails Refused(_) or fails Misused(_) { io.save never called and io.printed() == "" }
+  claim if succeeds { read_theme never failed }
 
   if are_both_standard_input(input, theme_input) {
     fail Misused { reason: "the score and the theme can't both be standard input" }

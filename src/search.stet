@@ -14,6 +14,8 @@
 
 must not panic
 
+part proofs/search
+
 import ./cover { Cover, Motif }
 import ./coverage { Coverage }
 import ./entries { Tally }
@@ -40,6 +42,9 @@ pub fn compress(notes: Score, core_count: Int = 1, chosen: Score = Set()) -> Cov
   claim cover.stands_for(result, notes)
   claim result.motifs.sum(cover.points_in) <= 3 * notes.size and result.leftovers.size <= notes.size
   claim result.motifs.sum(cover.notes_in_entries) <= 2 * notes.size
+  claim if not chosen.is_empty() and notes.has_all(chosen) {
+    cover.begins_with(result.motifs, chosen)
+  }
 
   pool_count = max(min(core_count, notes.size / least_notes_per_pool), 1)
   motifs = find_motifs(notes, chosen, Limits { pool_count })
@@ -53,15 +58,21 @@ fn find_motifs(notes: Score, chosen: Score, limits: Limits) -> List<Motif> {
   claim every motif in result { cover.fits(motif, notes) }
   claim result.sum(cover.points_in) <= 3 * notes.size
   claim result.sum(cover.notes_in_entries) <= 2 * notes.size
+  claim if not chosen.is_empty() and notes.has_all(chosen) { cover.begins_with(result, chosen) }
 
   keyed = keys.of_score(notes)
   compact = keys.compacted(keyed)  // The search only returns positions, so it needs no real times.
   var scene = Scene { coverage: Coverage.new(compact), finder: Finder.new(compact) }
   var motifs = List<Motif>()
   first = keys.positions_of(chosen, keyed)
+  prove every note in chosen {
+    if notes.has(note) { is_in_phrase(note, keyed, first) }
+  }
+
   if not first.is_empty() {
     motif = motif_of(keyed, first, cover_with(edit scene, first).starts)
     proof fits_the_score(motif, keyed, notes)
+    proof is_what_was_chosen(motif, keyed, first, chosen)
     motifs.push(motif)
   }
 
@@ -74,6 +85,10 @@ fn find_motifs(notes: Score, chosen: Score, limits: Limits) -> List<Motif> {
       <= 3 * (notes.size - search.scene.coverage.uncovered_count)
     invariant motifs.sum(cover.notes_in_entries)
       <= 2 * (notes.size - search.scene.coverage.uncovered_count)
+    invariant if not chosen.is_empty() and notes.has_all(chosen) {
+      cover.begins_with(motifs, chosen)
+    }
+
     decreases search.scene.coverage.uncovered_count
 
     phrase = copy search.leader().phrase
@@ -197,6 +212,7 @@ fn motif_of(notes: [Key], phrase: [u32], start_positions: [u32]) -> Motif {
   claim lands_on_keys(result, notes)
     and cover.points_in(result) == phrase.size + start_positions.size
   claim cover.notes_in_entries(result) == phrase.size * start_positions.size
+  claim has_shape(result, notes, phrase)
 
   starts = start_positions.map(position => keys.to_note(notes[position]))
   head = Note { time: 0, pitch: starts[0].pitch }

@@ -1,4 +1,5 @@
-// Why a placing that was passed over stays at least half listed.
+// Why a placing that was passed over stays at least half listed, and why one that keeps every
+// note is a copy of the theme.
 
 part of finder
 
@@ -8,4 +9,21 @@ proof fn listing_more(fewer: [Entry], more: [Entry]) {
   claim every notes: List<Note> {
     if is_half_listed(notes, fewer) { is_half_listed(notes, more) }
   }
+}
+
+proof fn all_kept(notes: Score, entry: Entry, score: Score, theme: Theme) {
+  require entry.placing.form == :plain, is_really_there(entry, score, theme, 0)
+  require every note: Note { notes.has(note) == notes_in(entry.matches).has(note) }
+
+  claim not notes.is_empty() and score.has_all(notes) and is_plain_copy(notes, theme)
+
+  prove every found in entry.matches { found is :kept(_) }
+  prove every i, note in theme.notes {
+    entry.matches[i] is :kept(to)
+      and notes.has(to)
+      and to.time == time_in(theme, entry.placing, note)
+      and to.pitch == pitch_in(theme, entry.placing, note)
+  }
+
+  prove are_placed(notes, theme, entry.placing)
 }
