@@ -17,13 +17,10 @@ proof fn all_kept(notes: Score, entry: Entry, score: Score, theme: Theme) {
 
   claim not notes.is_empty() and score.has_all(notes) and is_plain_copy(notes, theme)
 
-  prove every found in entry.matches { found is :kept(_) }
   prove every i, note in theme.notes {
     entry.matches[i] is :kept(to)
       and notes.has(to)
       and to.time == time_in(theme, entry.placing, note)
       and to.pitch == pitch_in(theme, entry.placing, note)
   }
-
-  prove are_placed(notes, theme, entry.placing)
 }

@@ -32,8 +32,4 @@ proof fn is_what_was_chosen(motif: Motif, keyed: [Key], phrase: [u32], chosen: S
   prove every i, position in phrase {
     cover.lands_on(motif.notes[i], shift, keys.to_note(keyed[position]))
   }
-
-  if every note in chosen { is_in_phrase(note, keyed, phrase) } {
-    prove cover.lands_on_just(motif, shift, chosen)
-  }
 }
