@@ -151,9 +151,13 @@ fn pack(input: cli.FileOrDash, output: Path, theme_input: cli.FileOrDash?) {
 
   claim if succeeds { io.save returned _ }
 
-  // Without a theme, a score with no mistakes is refused only for its size.
-  claim if theme_input is none {
+  // A score with no mistakes is refused only for its size, and before any theme is read.
+  claim if read_theme never called {
     every score.parse(_) returned notes { (fails Refused(_)) == not (1 <= notes.size <= 2_000_000) }
+  }
+
+  claim before read_theme(_) {
+    theme_input is not none and any score.parse(_) returned notes { 1 <= notes.size <= 2_000_000 }
   }
 
   // A theme that was read is refused exactly when the score doesn't have it, note for note.
