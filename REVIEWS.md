@@ -45,3 +45,39 @@ For the owner to decide:
   can leave `16 6`, which is packed as F#-1 with exit code 0, and replaces the earlier file. README.md
   warns only of a shorter piece. Refusing a last line with no line end would catch it, but would also
   refuse what some editors save.
+
+## 2027-01-07: a second review, of long scores, real tunes and the printouts
+What was tried:
+- 2,000 runs of `demo --roll`, and `show --roll` on 1,000 cut fugues that were moved, stretched or
+  transposed to the edges. A separately written reader checked the words, the motifs' timeline and the
+  piano roll against each file, and the subject's percentages in `demo`. Moving a score changed no motif.
+- 93 collections of 2 to 10 fugues with wrong notes gave the same motifs on 1 to 16 cores, and with a
+  stray note at the end of time.
+- Times for scores of 2,500 to 88,000 notes: books of fugues, chorales, free counterpoint, Alberti
+  basses, loops, MIDI ticks and uneven playing.
+- Two of Bach's subjects with tonal, inverted and major entries, a round, and a stretto.
+- 35 odd spellings and line ends. `--out` with hard, dangling and looping links, private files, long or
+  non-UTF-8 names, and redirected streams. All ran as root, so no refusal for permissions was tried.
+
+No wrong notes or panic were found. The bug in the review above is still open, and there's one more:
+1. **A book of ordinary fugues takes minutes to pack, where one fugue of that size takes seconds.**
+   - Input: these 37,748 notes, and then `fugue pack book.txt --out book.fug`.
+
+         for s in $(seq 64); do
+           fugue generate --seed $s | awk -v s=$s '{ print $1 + 1000 * s, $2 }'
+         done > book.txt
+
+   - Right answer: the same file, in seconds. One fugue of 37,591 notes takes 2.3 s, and README.md has
+     eight fugues end to end at 0.1 s. The book isn't dense or regular, and closing its pauses doesn't
+     help. A scratch copy that was allowed more memory wrote the same bytes in 26 s and 350 MB.
+   - What it did: wrote the right file after 4 min 52 s on four cores, in 77 MB. 16 fugues took 0.7 s,
+     32 took 16 s, and 48 took 87 s, so time grows with about the fourth power of the notes. 9,800 notes
+     of random four-voice melody took 44 s. SPEC.md asks only for several hundred notes, which are fast.
+
+For the owner to decide:
+- **A document that begins with `FUG1` is replaced, with exit code 0.** Put "FUG1: my notes on the first
+  fugue" in notes.txt, and `pack score.txt --out notes.txt` destroys it. NOTES.md allows that, but
+  README.md says "never a score or any other document". Which should hold?
+- **One mistyped time can turn seconds into minutes.** `generate --entries 1000` packs in 15 s. With the
+  line `9999999 C4` added, it took 6 min 56 s to find the same motifs. README.md says only that a score
+  with long silences "is slower". Is that warning enough?
