@@ -227,6 +227,19 @@ test "nor a score that reaches it through a pipe" with scenarios {
   })
 }
 
+fn not_replaced(name: Str) -> CommandResult {
+  misused("{name}: it isn't a packed score, so it wasn't replaced")
+}
+
+test "a document that begins as a packed file does isn't replaced" with scenarios {
+  notes = each("FUG1: my notes on the first fugue\n", "FUG")
+  with_tool(() => {
+    write_file("notes.txt", notes)
+    expect run_command("{each("pack tune", "demo")} --out notes.txt") == not_replaced("notes.txt")
+    expect read_file("notes.txt") == notes
+  })
+}
+
 test "no command replaces a file that isn't a packed score" (contents: List<u8>) with scenarios {
   if "FUG1".bytes.starts_with(contents.first_items(4)) { return }
   with_tool(() => {
