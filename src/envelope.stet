@@ -51,6 +51,14 @@ pub fn open(file: [u8]) -> [u8] fails Refusal {
   body
 }
 
+// The file has the length and the checksum that its header gives.
+pub spec fn is_whole(file: [u8]) -> Bool {
+  file.size >= 12
+    and file.starts_with("FUG1")
+    and file.load_be32(4) == file.size - 12
+    and file.load_be32(8) == crc.crc32(0, file[12..])
+}
+
 pub proof fn opens_again(body: [u8]) {
   require body.size <= max_body_size
 

@@ -309,6 +309,22 @@ fn save(output: Path, file: [u8]) {
 
 // Anything but a packed file may be someone's score, even the one that's being piped in.
 fn may_replace(output: Path) -> Bool {
+  claim never uses files except [files.read]
+  claim if succeeds { io.stat(output) called }
+
+  // A file that has anything in it may be replaced exactly when it's a whole packed file.
+  claim every io.stat(_) returned stat {
+    every contents: List<u8> {
+      if succeeds
+          and stat is some(found)
+          and found.kind is :file
+          and found.size > 0
+          and io.holds(output.display(), contents) {
+        result == envelope.is_whole(contents)
+      }
+    }
+  }
+
   stat = io.stat(output) else return true
   if stat.kind is not :file or stat.size == 0 { return true }
 

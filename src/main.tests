@@ -240,21 +240,35 @@ test "a document that begins as a packed file does isn't replaced" with scenario
   })
 }
 
-test "no command replaces a file that isn't a packed score" (contents: List<u8>) with scenarios {
-  if "FUG1".bytes.starts_with(contents.first_items(4)) { return }
+fn expect_left_alone(command: Str, contents: [u8]) {
+  write_file("mine", contents)
+  expect run_command("{command} --out mine", input: tune) == not_replaced("mine")
+  expect read_file_bytes("mine") == copy contents
+}
+
+test "no command replaces a file that isn't a packed score, however it begins" (rest: List<u8>)
+    with scenarios {
+  earlier = archive.pack(score.parse("0 C4"))
+  contents = earlier[..each(0, 4, envelope.header_size, earlier.size)] + rest
+  if contents.is_empty() or contents == earlier { return }
+  with_tool(() => expect_left_alone(each("pack tune", "pack -", "demo --entries 5"), contents))
+}
+
+test "nor a packed one that's cut or damaged anywhere" with scenarios {
+  earlier = archive.pack(score.parse("0 C4"))
   with_tool(() => {
-    write_file("mine", contents)
-    command = each("pack tune", "pack -", "demo --entries 5")
-    expect run_command("{command} --out mine", input: tune).exit_code == 2
-    expect read_file_bytes("mine") == contents
+    for at, byte in earlier {
+      if at > 0 { expect_left_alone("pack tune", earlier[..at]) }
+      expect_left_alone("pack tune", earlier[..at] + [byte ^ 1] + earlier[at + 1..])
+    }
   })
 }
 
-test "a packed file is replaced, even if it's cut short or empty" with scenarios {
-  earlier = archive.pack(score.parse("0 C4"))
+test "an empty file is replaced, and so is one with the right length and checksum" (body: List<u8>)
+    with scenarios {
   with_tool(() => {
-    for size in 0..=earlier.size {
-      write_file("a.fug", earlier[..size])
+    for earlier in [List<u8>(), archive.pack(score.parse("0 C4")), envelope.seal(body)] {
+      write_file("a.fug", earlier)
       expect run_command("pack tune --out a.fug").exit_code == 0
       expect run_command("unpack a.fug") == CommandResult { stdout: tune }
     }
