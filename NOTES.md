@@ -21,6 +21,7 @@
     listed entries.
 11. Without `--theme`, `pack` writes and prints just what it did before it had that option.
 12. When my theme is refused, the file at `--out` is just as it was, or is still not there.
+13. `pack` and `demo` never replace a file unless it's empty, or is a whole and undamaged packed score.
 
 ## Other rules
 - A note has no length and no voice, so two voices that strike the same pitch together are one note.
@@ -47,8 +48,8 @@
   that was found earlier in the score, and then the longer one.
 - A nearly regular score of thousands of notes may be slow, as README.md says.
 - The owner needs no proof that the search ends, or of which motifs it chooses. Tests are enough.
-- `pack` and `demo --out` replace a file without asking if it's empty or begins as a packed file
-  does. They leave any other file alone, with exit code 2.
+- A file at `--out` counts as whole and undamaged if it begins as a packed file does, and its length and
+  checksum are right. It's replaced without asking, even if `unpack` would refuse what's inside.
 - With `--out /dev/stdout`, the packed file is printed, and the analysis isn't.
 - A file with bytes after its end is refused.
 - A generated fugue is in C major, F major or G minor, and has from 5 to 10,000 entries of its subject.

@@ -35,18 +35,22 @@ pub fn seal(body: [u8]) -> List<u8> {
   file
 }
 
-// Goes by the header alone, so the file may still be damaged, or cut short even to nothing.
-pub fn looks_packed(file: [u8]) -> Bool { magic.starts_with(file.first_items(magic.size)) }
+// Returns the size that the whole file has to have, going by its header.
+pub fn promised_size(file: [u8]) -> Int {
+  require file.size >= header_size
+
+  header_size + Int(file.load_be32(4))
+}
 
 // Returns the body.
 pub fn open(file: [u8]) -> [u8] fails Refusal {
-  if not looks_packed(file) { fail :not_packed }
-  if file.size < header_size { fail :truncated }
+  claim succeeds == is_whole(file)
+
+  if not magic.starts_with(file.first_items(magic.size)) { fail :not_packed }
+  if file.size < header_size or file.size < promised_size(file) { fail :truncated }
+  if file.size > promised_size(file) { fail :trailing_bytes }
 
   body = file[header_size..]
-  promised_size = Int(file.load_be32(4))
-  if body.size < promised_size { fail :truncated }
-  if body.size > promised_size { fail :trailing_bytes }
   if crc.crc32(0, body) != file.load_be32(8) { fail :wrong_checksum }
   body
 }

@@ -307,7 +307,7 @@ fn save(output: Path, file: [u8]) {
   io.save(output, file)
 }
 
-// Anything but a packed file may be someone's score, even the one that's being piped in.
+// Anything but a whole packed file may be someone's score, even the one that's being piped in.
 fn may_replace(output: Path) -> Bool {
   claim never uses files except [files.read]
   claim if succeeds { io.stat(output) called }
@@ -328,9 +328,13 @@ fn may_replace(output: Path) -> Bool {
   stat = io.stat(output) else return true
   if stat.kind is not :file or stat.size == 0 { return true }
 
-  var header = [u8(0); envelope.header_size]
-  size = io.open(output).read_at(0, edit header)
-  envelope.looks_packed(header[..size])
+  // The header is enough to rule out a large document, without reading it all.
+  file = io.open(output)
+  header = file.read_exact(0, envelope.header_size) else return false
+  if envelope.promised_size(header) != file.size() { return false }
+
+  _ = envelope.open(file.read_all()) catch envelope.Refusal(_) { return false }
+  true
 }
 
 fn describe(unpacked: archive.Unpacked, with_roll: Bool) -> Text {
