@@ -97,6 +97,29 @@ test "a mistyped score gets a message, and nothing is written" with scenarios {
   })
 }
 
+test "a sign in front of an octave is a mistake, in a score or a theme" with scenarios {
+  reason = "a pitch is a name from C-1 to G9, or a number from 0 to 127"
+  with_tool(() => {
+    expect run_command("pack - --out tune.fug", input: "0 C4\n4 C+4\n")
+      == refused("standard input: line 2: {reason}")
+
+    write_file("score.txt", "0 E0\n4 D0\n8 C0\n")
+    expect run_command("pack score.txt --out tune.fug --theme -", input: "0 E0\n4 D0\n8 C-0\n")
+      == refused("standard input: line 3: {reason}")
+    expect read_file_bytes("tune.fug") is none
+  })
+}
+
+test "octave -1, leading zeros and a last line with no end are allowed" with scenarios {
+  with_tool(() => {
+    expect run_command("pack - --out tune.fug", input: "0 C-1\n4 C04\n8 060\n12 B0")
+      == CommandResult {
+        stdout: "4 notes in 22 bytes (22 without motifs): 0 motifs, and 4 left over\n\n"
+          + "bar        1\nleft over  . . . .\n",
+      }
+  })
+}
+
 test "a score whose lines end in CR alone isn't taken for one long comment" with scenarios {
   with_tool(() => {
     expect run_command("pack - --out out", input: "# My tune\r0 C4\r1 D4\r")
