@@ -212,10 +212,16 @@ spec fn named_pitch(word: [u8]) -> Int? {
   }
 
   match word[1] {
-    '#' => in_octave_4 + 1 + 12 * ((try parsed_int(word[2..])) - 4)
-    'b' => in_octave_4 - 1 + 12 * ((try parsed_int(word[2..])) - 4)
-    else => in_octave_4 + 12 * ((try parsed_int(word[1..])) - 4)
+    '#' => in_octave_4 + 1 + 12 * ((try octave_in(word[2..])) - 4)
+    'b' => in_octave_4 - 1 + 12 * ((try octave_in(word[2..])) - 4)
+    else => in_octave_4 + 12 * ((try octave_in(word[1..])) - 4)
   }
+}
+
+// An octave has no sign, except the minus of octave -1.
+spec fn octave_in(word: [u8]) -> Int? {
+  octave = try parsed_int(word)
+  if word[0].is_digit() or octave == -1 { octave } else { none }
 }
 
 pub spec fn listing(notes: [Note]) -> [u8] { notes.flat_map(note => line_of(note) + ['\n']) }

@@ -14,6 +14,28 @@ test "every pitch has a name that reads back" {
   expect parse_pitch("B#3") == 60 and parse_pitch("Cb4") == 59
 }
 
+test "a short word is a pitch exactly when it's one of these spellings" {
+  var spellings = Map<Text, Int>()
+  for zeros in ["", "0", "00", "000"] {
+    for number in 0..=127 { spellings["{zeros}{number}"] = number }
+    for (class, above_c) in [("C", 0), ("Cb", -1), ("C#", 1), ("B", 11), ("Bb", 10), ("B#", 12)] {
+      spellings["{class}-{zeros}1"] = above_c
+      for octave in 0..=9 {
+        spellings["{class}{zeros}{octave}"] = 12 * octave + 12 + above_c
+      }
+    }
+  }
+
+  var words: List<Text> = [""]
+  for _ in 0..4 {
+    words = words.flat_map(word => "CB#b+-0129".char_list().map(next => "{word}{next}"))
+    for word in words {
+      expected = if spellings.get(word) is some(pitch) { Pitch.of(pitch) } else { none }
+      expect (word, parse_pitch(word)) == (word, expected)
+    }
+  }
+}
+
 test "a mistake is reported with its line" {
   expect parse("0 C4\n\n4") fails BadLine { number: 3, mistake: :not_two_words }
   expect parse("0 C4 E4") fails BadLine { number: 1, mistake: :not_two_words }
@@ -21,7 +43,7 @@ test "a mistake is reported with its line" {
   time = each("-1", "1.5", "4294967296", "99999999999999999999")
   expect parse("{time} C4") fails BadLine { number: 1, mistake: :bad_time }
 
-  pitch = each("128", "-1", "H4", "C", "C#", "G#9", "Cb-1", "C9223372036854775807")
+  pitch = each("128", "-1", "H4", "C", "C#", "G#9", "Cb-1", "B#-2", "C9223372036854775807")
   expect parse("0 {pitch}") fails BadLine { number: 1, mistake: :bad_pitch }
 }
 
