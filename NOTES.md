@@ -33,6 +33,7 @@
 - `unpack` and `show` refuse a file whose entries have more than 4,000,000 notes in all, whenever it
   was written, with exit code 1. A note counts once for each entry that has it, and leftovers don't count.
 - A line of a score ends with LF or CR LF. One that goes on after a CR is refused, even a comment.
+- `C-01` is in octave -1. `B#-2` is refused for its sign, though `C-1` is the same pitch.
 - A second byte-order mark, or one that isn't at the very start, is a mistake unless it's inside a
   comment. `unpack` never prints one.
 - A note that's listed twice is one note. `unpack` prints notes in order of time and then pitch, and

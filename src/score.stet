@@ -71,9 +71,14 @@ fn parse_pitch(word: [u8]) -> Pitch? {
 
   natural = try semitones_above_c(try word.first())
   accidental = if word.get(1) == '#' { 1 } else if word.get(1) == 'b' { -1 } else { 0 }
-  octave = try word[1 + accidental.abs()..].to_int()
-  if not (-2 <= octave <= 9) { return none }
+  octave = try parse_octave(word[1 + accidental.abs()..])
+  if octave > 9 { return none }
   Pitch.of(12 * (octave + 1) + natural + accidental)
+}
+
+fn parse_octave(word: [u8]) -> Int? {
+  digits = word.strip_prefix("-") else return word.parse_digits(10)
+  if digits.parse_digits(10) == 1 { -1 } else { none }
 }
 
 // ## Scores as text
