@@ -766,6 +766,60 @@ test "a tonal answer isn't an entry of motif A, which would change its notes" wi
   })
 }
 
+const tonal_analysis = """
+  8 notes in 35 bytes (30 without motifs): 1 motif, and 4 left over
+
+  Motif A: 4 notes, 1 entry
+    notes   C4 G4 E4 D4
+    enters  1:1 on C4
+
+  bar        1       2
+  motif A    [======
+  left over          . . . .
+
+  """
+
+test "but pack says that it was left out" with scenarios {
+  opening = "0 C4\n4 G4\n8 E4\n12 D4\n"
+  with_tool(() => {
+    write_file("piece.txt", opening + "16 G4\n20 C5\n24 B4\n28 A4\n")
+    write_file("subject.txt", opening)
+    expect run_command("pack piece.txt --out piece.fug --theme subject.txt") == CommandResult {
+      stdout: tonal_analysis,
+      stderr: "fugue: motif A leaves out 1 varied entry, which `find` lists\n",
+    }
+  })
+}
+
+const varied_analysis = """
+  29 notes in 68 bytes (72 without motifs): 1 motif, and 17 left over
+
+  Motif A: 6 notes, 2 entries
+    notes   D4 A4 F4 D4 C#4 E4
+    enters  1:1 on D4, 5:1 on D3 (-12)
+
+  bar        1       2       3       4       5
+  motif A    [=======                        [=======
+  left over          . . ..... . ... . . ....
+
+  """
+
+test "it counts the varied entries of the plain form, and of no other" with scenarios {
+  varied = head
+    + "# a tonal answer\n16 A4\n20 D5\n24 C5\n27 A4\n28 Ab4\n30 B4\n"
+    + "# in the major, without its last note\n32 F3\n36 C4\n40 A3\n43 F3\n44 E3\n"
+    + "# inverted, with one note changed\n48 A4\n52 D4\n56 F4\n59 A4\n60 Bb4\n62 G4\n"
+    + "# the subject, an octave down\n64 D3\n68 A3\n72 F3\n75 D3\n76 C#3\n78 E3\n"
+
+  with_piece(() => {
+    write_file("piece.txt", varied)
+    expect run_command("pack piece.txt --out piece.fug --theme subject.txt") == CommandResult {
+      stdout: varied_analysis,
+      stderr: "fugue: motif A leaves out 2 varied entries, which `find` lists\n",
+    }
+  })
+}
+
 // Returns how `pack` ends, which has to be the same with an earlier file and with none.
 fn pack_changing_nothing(arguments: Str, input: Str) -> CommandResult {
   earlier = archive.pack(score.parse(tune))
