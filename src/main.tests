@@ -4,6 +4,7 @@ import server/scenarios {
 }
 import ./cover { Cover }
 import ./envelope
+import ./find_model { Puzzle, all_entries, puzzle }
 import ./packed
 import ./readers { number, read_motifs, read_roll }
 import ./samples { Crowded, crowded_score, noise, planted_score }
@@ -818,6 +819,34 @@ test "it counts the varied entries of the plain form, and of no other" with scen
       stderr: "fugue: motif A leaves out 2 varied entries, which `find` lists\n",
     }
   })
+}
+
+// The theme itself is added to the score, so that it isn't refused.
+fn expect_entries_accounted_for(others: Score, theme: [Note]) {
+  notes = others.union(Set.of(theme))
+  plain = all_entries(notes, theme, theme.size / 3).filter(fit => fit.form == 0)
+  write_file("score.txt", score.to_text(notes))
+  write_file("theme.txt", score.to_text(Set.of(theme)))
+  outcome = run_command("pack score.txt --out a.fug --theme theme.txt")
+  motif = archive.unpack(read_file_bytes("a.fug") else []).cover.motifs[0]
+  stored = motif.shifts.map(shift => motif.entry(shift))
+  expect outcome.exit_code == 0 and outcome.stdout == run_command("show a.fug").stdout
+  expect outcome.stderr == match plain.count(fit => not stored.has(fit.used())) {
+    0 => ""
+    1 => "fugue: motif A leaves out 1 varied entry, which `find` lists\n"
+    count => "fugue: motif A leaves out {count} varied entries, which `find` lists\n"
+  }
+}
+
+test "each plain entry that find lists is in motif A, or counted as left out" (seed: Int)
+    with scenarios {
+  Puzzle { notes, theme, .. } = puzzle(seed)
+  with_tool(() => expect_entries_accounted_for(notes, theme))
+}
+
+test "and so it is where the theme overlaps itself" (crowd: List<Crowded>) with scenarios {
+  theme = in_order(score.parse(each("0 0\n1 0\n2 0", "0 0\n1 1\n2 0\n3 1\n4 2\n5 0")))
+  with_tool(() => expect_entries_accounted_for(crowded_score(crowd), theme))
 }
 
 // Returns how `pack` ends, which has to be the same with an earlier file and with none.
