@@ -1,11 +1,5 @@
 # Notes
 
-## Open questions
-- Is it right that `pack --theme` skips a varied `plain` entry, such as a tonal answer? The ticket has
-  motif A enter at each `plain` entry that `find` lists by default, but those may have changed or missing
-  notes. Storing one would put notes into the file that aren't in the score, against rules 1 and 2. So
-  motif A takes only those with no differences, and a theme that has none of those "never enters".
-
 ## Rules that must always hold
 1. Every file that `pack` or `demo` writes unpacks to exactly its notes, even where motifs overlap.
 2. Wherever I'm told that a motif enters, every one of its notes is really there in my score.
@@ -22,6 +16,8 @@
 11. Without `--theme`, `pack` writes and prints just what it did before it had that option.
 12. When my theme is refused, the file at `--out` is just as it was, or is still not there.
 13. `pack` and `demo` never replace a file unless it's empty, or is a whole and undamaged packed score.
+14. When `pack --theme` succeeds, each `plain` entry that `find` lists by default is either in motif A or
+    counted as left out.
 
 ## Other rules
 - A note has no length and no voice, so two voices that strike the same pitch together are one note.
@@ -59,6 +55,8 @@
 - The theme is read and refused as `find --theme` reads and refuses it.
 - Motif A is the theme, whatever it's worth, and even with one entry. It enters at each `plain` entry
   with no differences that `find --theme` lists by default, and nowhere else.
+- The line that counts the varied entries comes last, even with `--out /dev/stdout`. It's left out only
+  if standard error is the packed file, as with `--out /dev/stdout 2>&1`, where it would break rule 1.
 - It's stored and listed from its first entry, so the theme's own time and pitch make no difference.
 - The search goes on as if it had chosen motif A, and letters its own motifs from B.
 - If motif A would have no entry, the exit code is 1 ("never enters"). With `-` for both the score and

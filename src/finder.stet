@@ -15,6 +15,8 @@ pub fn Entry.notes(self) -> List<Note> {
   @matches.filter_map(found => found.note())
 }
 
+pub fn Entry.is_varied(self) -> Bool { @matches.any(found => found is not :kept(_)) }
+
 // Returns the entries with at most `allowed` differences, in order of their first notes.
 pub fn entries(score: Score, theme: Theme, allowed: Size) -> List<Entry> {
   require 2 * allowed < theme.notes.size

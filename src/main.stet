@@ -195,15 +195,30 @@ fn pack(input: cli.FileOrDash, output: Path, theme_input: cli.FileOrDash?) {
   notes = score.parse(text) catch e { fail refusal(input, "{e}") }
   if size_problem(notes.size) is some(reason) { fail refusal(input, reason) }
 
-  chosen = if theme_input is some(source) { locate_theme(source, notes) } else { Set<score.Note>() }
+  source = theme_input else return pack_and_describe(notes, output)
+  theme = read_theme(source)
+
+  // A varied entry won't do, since a motif's notes all have to be in the score.
+  chosen = finder.exact_occurrence(notes, theme)
+    else fail refusal(source, "the theme never enters, in its plain form with no differences")
+
+  pack_and_describe(notes, output, chosen)
+  mention_varied_entries(notes, theme, output)
+}
+
+fn pack_and_describe(notes: score.Score, output: Path, chosen: score.Score = Set()) {
   unpacked = pack_and_read_back(notes, output, chosen)
   if not is_standard_output(output) { print(describe(unpacked, with_roll: false)) }
 }
 
-// A varied entry won't do, since a motif's notes all have to be in the score.
-fn locate_theme(source: cli.FileOrDash, notes: score.Score) -> score.Score {
-  finder.exact_occurrence(notes, read_theme(source))
-    else fail refusal(source, "the theme never enters, in its plain form with no differences")
+// It says nothing if that would be written into the packed file.
+fn mention_varied_entries(notes: score.Score, theme: Theme, output: Path) {
+  entries = finder.entries(notes, theme, theme.default_differences())
+  count = entries.count(entry => entry.placing.form is :plain and entry.is_varied())
+  if count == 0 or io.is_same_file(output, "/dev/stderr") { return }
+
+  left_out = count.with_noun("varied entry", "varied entries")
+  io.print_error("fugue: motif A leaves out {left_out}, which `find` lists")
 }
 
 // Says why no score may have this many notes.
@@ -241,7 +256,7 @@ fn find(input: cli.FileOrDash, options: Find) {
   }
 
   size = theme.notes.size
-  allowed = options.differences else size / 3
+  allowed = options.differences else theme.default_differences()
   if allowed >= size.ceil_div(2) {
     fail Misused { reason: "--differences has to be less than half of the theme's {size} notes" }
   }

@@ -30,6 +30,9 @@ pub fn Theme.of(notes: [Note]) -> Theme {
   Theme { notes: by_time }
 }
 
+// How many notes of an entry may be changed or missing, unless the user says otherwise.
+pub fn Theme.default_differences(self) -> Size { @notes.size / 3 }
+
 // Measured from note 1, a form multiplies each pitch by `direction`, and each time by `halves` / 2.
 pub table Form        | title: Str   | direction: Int | halves: Int {
   plain               | "plain"      | 1              | 2
