@@ -86,6 +86,11 @@ data WouldOverwriteOther { output: Text }
 claim never uses files except [files.read, io.save]
 claim before io.save(path, _, _) { last may_replace(path) returned true }
 
+// That look comes after the search, during which a document may have appeared.
+claim before io.save(path, _, _) {
+  after archive.pack(_, _, _) returned _ { may_replace(path) returned true }
+}
+
 // No command saves anything but a packed score that has some notes.
 claim before io.save(_, saved, _) {
   any archive.pack(notes, _, _) returned file { file == saved and notes.size > 0 }
@@ -312,6 +317,11 @@ fn pack_and_read_back(
   output: Path?,
   chosen: score.Score = Set(),
 ) -> archive.Unpacked {
+  // No search begins for an output that would be refused.
+  claim before archive.pack(_, _, _) {
+    if output is some(path) { may_replace(path) returned true }
+  }
+
   file = archive.pack(notes, cores.count(), chosen)
   if output is some(path) { save(path, file) }
   archive.unpack(file) catch _ { never }

@@ -898,6 +898,18 @@ test "pack reports the command line, then the score, and then the theme" with sc
   })
 }
 
+test "a wrong output comes after all of those, and after a theme that never enters" with scenarios {
+  out = each("subject.txt", "missing/a.fug", "folder")
+  with_piece(() => {
+    write_file("folder/tune", tune)
+    expect run_command("pack - --out {out}") == refused("standard input: it has no notes")
+    expect run_command("pack tune --out {out} --theme -", input: "0 D4\n4 A4\n4 F4\n8 D4\n")
+      == refused("standard input: a theme plays one note at a time")
+    expect run_command("pack tune --out {out} --theme -", input: head)
+      == refused("standard input: the theme never enters, in its plain form with no differences")
+  })
+}
+
 test "pack doesn't overwrite its theme" with scenarios {
   with_piece(() => {
     source = each("subject.txt", "-")

@@ -4,9 +4,13 @@ set -eu
 
 "$PROGRAM" generate --entries 3000 > long.txt
 "$PROGRAM" generate > other.txt
+awk '$1 < 32' long.txt > subject.txt
+printf FUG > draft.txt
+mkdir folder
+ln -s folder link
 
 expect_refused_at_once() {
-  for command in "pack long.txt" "demo --entries 3000"; do
+  for command in "pack long.txt" "pack long.txt --theme subject.txt" "demo --entries 3000"; do
     code=0
     timeout 20 "$PROGRAM" $command --out "$1" > printed 2> err || code=$?
     test "$code" = 2
@@ -16,5 +20,29 @@ expect_refused_at_once() {
 }
 
 expect_refused_at_once other.txt "it isn't a packed score, so it wasn't replaced"
+expect_refused_at_once draft.txt "it isn't a packed score, so it wasn't replaced"
 expect_refused_at_once missing/long.fug "no such file or folder"
+expect_refused_at_once folder/missing/long.fug "no such file or folder"
+expect_refused_at_once other.txt/long.fug "it isn't a folder"
+expect_refused_at_once folder "it's a folder"
+expect_refused_at_once link "it's a folder"
+for out in . .. folder/ missing/; do
+  expect_refused_at_once "$out" "the path or the operation is invalid"
+done
 "$PROGRAM" generate | cmp - other.txt
+test "$(cat draft.txt)" = FUG
+
+# A search that's interrupted leaves nothing behind.
+code=0
+STET_CORES=1 timeout 2 "$PROGRAM" pack long.txt --out folder/long.fug || code=$?
+test "$code" = 124
+test -z "$(ls -A folder)"
+
+# A document that appears during the search is left alone.
+STET_CORES=1 "$PROGRAM" demo --entries 300 --out late.txt > printed 2> err &
+sleep 0.2
+echo "My notes" > late.txt
+code=0
+wait $! || code=$?
+test "$code" = 2
+test "$(cat late.txt)" = "My notes"
