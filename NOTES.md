@@ -47,6 +47,8 @@
 - The owner needs no proof that the search ends, or of which motifs it chooses. Tests are enough.
 - A file at `--out` counts as whole and undamaged if it begins as a packed file does, and its length and
   checksum are right. It's replaced without asking, even if `unpack` would refuse what's inside.
+- A wrong `--out` is reported before the search, but after any mistake in the score or the theme. A full
+  disk, a file that's read-only, and a pipe or a device that can't be written are found only after it.
 - With `--out /dev/stdout`, the packed file is printed, and the analysis isn't.
 - A file with bytes after its end is refused.
 - A generated fugue is in C major, F major or G minor, and has from 5 to 10,000 entries of its subject.

@@ -81,9 +81,10 @@ data Refused { input: Text, reason: Text }
 data Misused { reason: Text }
 data WouldOverwriteScore {}
 data WouldOverwriteOther { output: Text }
+data GivenUp {}
 
 // A file is only ever written whole, and only after a look at what it would replace.
-claim never uses files except [files.read, io.save]
+claim never uses files except [files.read, io.save, rehearse_save]
 claim before io.save(path, _, _) { last may_replace(path) returned true }
 
 // That look comes after the search, during which a document may have appeared.
@@ -319,7 +320,14 @@ fn pack_and_read_back(
 ) -> archive.Unpacked {
   // No search begins for an output that would be refused.
   claim before archive.pack(_, _, _) {
-    if output is some(path) { may_replace(path) returned true }
+    if output is some(path) {
+      may_replace(path) returned true and rehearse_save(path) returned _
+    }
+  }
+
+  if output is some(path) {
+    check_replaceable(path)
+    rehearse_save(path)
   }
 
   file = archive.pack(notes, cores.count(), chosen)
@@ -328,8 +336,31 @@ fn pack_and_read_back(
 }
 
 fn save(output: Path, file: [u8]) {
-  if not may_replace(output) { fail WouldOverwriteOther { output: output.display() } }
+  check_replaceable(output)
   io.save(output, file)
+}
+
+// Fails as a save would, if the output is a folder or can't be created. The limits allow no look at
+// the folder that it's in, so this begins a save and gives it up.
+fn rehearse_save(output: Path) {
+  claim never uses files except [files.read, io.save_with]
+  claim before io.save_with(path, _, _) {
+    last io.stat(path) returned stat and (stat is none or stat?.kind == :folder)
+  }
+
+  if io.stat(output) is some(stat) and stat.kind is not :folder { return }
+
+  // To `save_with`, but not to `save`, a path in /dev is invalid too.
+  has_no_name = output.name() is none or output.display().ends_with("/")
+  io.save_with(output, _ => fail GivenUp {}) catch e {
+    if e is io.Error(error) and (error.reason is not :invalid or has_no_name) {
+      fail io.error(output, error.reason)
+    }
+  }
+}
+
+fn check_replaceable(output: Path) {
+  if not may_replace(output) { fail WouldOverwriteOther { output: output.display() } }
 }
 
 // Anything but a whole packed file may be someone's score, even the one that's being piped in.

@@ -39,8 +39,8 @@ test "$code" = 124
 test -z "$(ls -A folder)"
 
 # A document that appears during the search is left alone.
-STET_CORES=1 "$PROGRAM" demo --entries 300 --out late.txt > printed 2> err &
-sleep 0.2
+STET_CORES=1 "$PROGRAM" demo --entries 200 --out late.txt > printed 2> err &
+sleep 0.1
 echo "My notes" > late.txt
 code=0
 wait $! || code=$?
