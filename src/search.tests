@@ -103,6 +103,38 @@ test "a countersubject can be worth more, and then the subject comes second" {
   expect second.shifts.map(shift => second.entry(shift)) == planned.map(each => each.notes)
 }
 
+// Returns how many rounds the search has, and how many of them leave a pool without its runs.
+fn count_rounds(notes: Score, limits: Limits) -> (Int, Int) {
+  keyed = keys.of_score(notes)
+  var search =
+    Search.new(Scene { coverage: Coverage.new(keyed), finder: Finder.new(keyed) }, limits)
+  var rounds = 0, wasted = 0
+  search.first_round()
+  while not search.leader().phrase.is_empty() {
+    rounds += 1
+    wasted += Int(not search.pools.all(pool => pool.has_runs_from(search.min_size)))
+    taken = cover_with(edit search.scene, copy search.leader().phrase)
+    search.next_round(Changes.of(keyed.size, taken.new_notes))
+  }
+
+  (rounds, wasted)
+}
+
+// Runs grow with the square of the notes, so this pool is as tight as the real one for 54 fugues.
+test "a book of fugues has many rounds, but few have to find all the runs again" {
+  set_time_limit(120s)
+  var notes = Set<Note>()
+  first_seed = each(1, 100)
+  for i in 0..6 {
+    for note in composer.compose(first_seed + i, 9).notes() {
+      notes.add(Note { ..note, time: note.time + 1000 * i })
+    }
+  }
+
+  (rounds, wasted) = count_rounds(notes, Limits { pool_bytes: Limits {}.pool_bytes / (9 * 9) })
+  expect rounds > 40 and wasted <= 2
+}
+
 // ## A plain version of the search, with no keys, indexes, pruning or memory of earlier rounds
 
 // Of two phrases that are worth the same, the one that comes first here wins.
