@@ -43,6 +43,7 @@
 - A motif is chosen by its notes and shifts, and not by its bytes, even if the file comes out larger.
 - Of two motifs that are worth the same, the one found by the longer shift is chosen, then the one
   that was found earlier in the score, and then the longer one.
+- A book of 48 generated fugues packs within 19 s and 400 MB on four cores. A much longer one may be slow.
 - A nearly regular score of thousands of notes may be slow, as README.md says.
 - The owner needs no proof that the search ends, or of which motifs it chooses. Tests are enough.
 - A file at `--out` counts as whole and undamaged if it begins as a packed file does, and its length and

@@ -19,7 +19,7 @@ type Distance = u16
 fn distance_of(positions: Size) -> Distance { u16(min(positions, 0xffff)) }
 
 // How far each position is from the next one that the latest motif covered.
-pub type Changes { distances: List<Distance> }
+pub type Changes { distances: List<Distance>, pub readonly covered_count: Size }
 
 pub fn Changes.of(note_count: Size, covered: [u32]) -> Changes {
   proved require every position in covered { position < note_count }
@@ -33,7 +33,7 @@ pub fn Changes.of(note_count: Size, covered: [u32]) -> Changes {
     distances[position] = distance_of(next - position)
   }
 
-  Changes { distances }
+  Changes { distances, covered_count: covered.size }
 }
 
 data Run {
@@ -49,6 +49,9 @@ const bytes_per_run = 16
 // Runs are sorted out this many at a time, between looks at the leader.
 const batch_size = 128
 
+// An enlarged pool may take this many times as much memory.
+const growth = 10
+
 // Few runs are this long by chance.
 const scouted_size = 16
 
@@ -63,24 +66,28 @@ pub type Pool {
   min_size: Int = min_motif_size,
   is_keeping: Bool = true,  // If not, as when they don't fit, the next round finds the runs again.
   most_bytes: Int,
+  enlarged_bytes: Int,
   judge: Judge,
   _padding: [u8; 128] = [0; 128],  // So that two threads' pools don't share a line of the cache.
 }
-  claim is_min_size(@min_size) and @gaps.size <= @most_bytes < 1 << 32
+  claim is_min_size(@min_size) and @gaps.size <= @most_bytes <= @enlarged_bytes < 1 << 32
 
 pub fn Pool.new(note_count: Size, share: Share, most_bytes: Int) -> Pool {
-  proved require note_count <= max_notes, 0 <= most_bytes < 1 << 32
+  proved require note_count <= max_notes, 0 <= most_bytes < 1 << 28
   claim result.is_for(note_count) and result.leader().is_nobody()
 
-  var pool = Pool { share, most_bytes, judge: Judge.new(note_count) }
+  enlarged_bytes = growth * most_bytes
+  var pool = Pool { share, most_bytes, enlarged_bytes, judge: Judge.new(note_count) }
 
   // Lists that grew by themselves would leave old copies behind. Room that isn't used costs
   // nothing.
   pairs = note_count * note_count / 2
-  pool.runs.reserve(min(most_bytes / bytes_per_run, pairs / min_motif_size))
-  pool.gaps.reserve(min(most_bytes, pairs))
+  pool.runs.reserve(min(enlarged_bytes / bytes_per_run, pairs / min_motif_size))
+  pool.gaps.reserve(min(enlarged_bytes, pairs))
   pool
 }
+
+pub fn Pool.enlarge(edit self) { @most_bytes = @enlarged_bytes }
 
 pub fn Pool.leader(self) -> read Leader { @judge.leader }
 

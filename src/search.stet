@@ -29,11 +29,14 @@ import ./score { Note, Score }
 // The shifts are shared among a pool for each core. A short score isn't worth so many threads.
 const least_notes_per_pool = 256
 
+// With more than about this many rounds to go, it's worth more memory to keep the runs.
+const many_rounds = 16
+
 // These change only the time and memory that a search takes.
 data Limits {
   pool_count: Int = 1,
-  pool_bytes: Int = 32 << 20,  // For the runs that are kept between rounds, in all.
-} where 0 < pool_count <= max_notes and 0 <= pool_bytes < 1 << 32
+  pool_bytes: Int = 32 << 20,  // For the runs that are kept between rounds, in all, at first.
+} where 0 < pool_count <= max_notes and 0 <= pool_bytes < 1 << 28
 
 // Any of the notes that are in `chosen` make the first motif, whatever it's worth. The cover is the
 // same for any number of cores.
@@ -145,6 +148,11 @@ fn Search.first_round(edit self) {
 fn Search.next_round(edit self, changes: Changes) {
   proved require changes.note_count() == @scene.coverage.notes.size
   claim @is_ready()
+
+  // While motifs are large, the pairs dwindle so fast that it costs little to group them again.
+  if many_rounds * changes.covered_count < @scene.coverage.uncovered_count {
+    for edit pool in @pools { pool.enlarge() }
+  }
 
   @revise_pools(changes)
   while @leader().phrase.is_empty() and @min_size > min_motif_size {
