@@ -50,7 +50,8 @@
   checksum are right. It's replaced without asking, even if `unpack` would refuse what's inside.
 - A wrong `--out` is reported before the search, but after any mistake in the score or the theme. A full
   disk, a file that's read-only, and a pipe or a device that can't be written are found only after it.
-- With `--out /dev/stdout`, the packed file is printed, and the analysis isn't.
+- With `--out /dev/stdout`, the packed file is printed, and the analysis isn't. If that's redirected to
+  a file, rule 13 holds for the file.
 - A file with bytes after its end is refused.
 - A generated fugue is in C major, F major or G minor, and has from 5 to 10,000 entries of its subject.
 

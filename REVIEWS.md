@@ -81,3 +81,8 @@ For the owner to decide:
 - **One mistyped time can turn seconds into minutes.** `generate --entries 1000` packs in 15 s. With the
   line `9999999 C4` added, it took 6 min 56 s to find the same motifs. README.md says only that a score
   with long silences "is slower". Is that warning enough?
+
+## 2027-01-07: what became of those two reviews
+Both bugs are fixed, and the commits say more. The owner decided that `--out` replaces only an empty
+file or a whole packed one, and that `pack --theme` counts the varied entries that it leaves out. A cut
+last line and a far-off time stay as they are, and README.md gives each limit.
