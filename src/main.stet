@@ -190,7 +190,10 @@ fn pack(input: cli.FileOrDash, output: Path, theme_input: cli.FileOrDash?) {
   }
 
   // A score or a theme that's refused leaves the output as it was, and nothing is printed.
-  claim if fails Refused(_) or fails Misused(_) { io.save never called and io.printed() == "" }
+  claim if fails Refused(_) or fails Misused(_) {
+    io.save never called and rehearse_save never called and io.printed() == ""
+  }
+
   claim if succeeds { read_theme never failed }
 
   if are_both_standard_input(input, theme_input) {
