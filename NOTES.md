@@ -6,17 +6,15 @@
 3. A file that was cut short is refused, and never read as a shorter piece.
 4. A damaged file or a mistyped score gets a message, and not a crash or wrong notes.
 5. Several hundred notes take seconds at most, and little memory, whatever the notes are.
-6. Packing or unpacking never destroys the file that it reads, or leaves half a file behind.
-7. When `pack` refuses my score, the file at `--out` is just as it was, or is still not there.
+6. No command destroys a file that it reads, or leaves half a file behind. `pack` and `demo` replace
+   only a file that's empty, or is a whole and undamaged packed score.
+7. When `pack` refuses my score or my theme, the file at `--out` is just as it was, or is still not there.
 8. A score with one byte-order mark in front gives the same file and printout as it does without it.
 9. Wherever `find` tells me of an entry, the theme in that form, with just the listed differences, is
    really there in my score.
 10. `find` leaves out no placing that fits, unless at least half of the notes that it uses are in
     listed entries.
-11. Without `--theme`, `pack` writes and prints just what it did before it had that option.
-12. When my theme is refused, the file at `--out` is just as it was, or is still not there.
-13. `pack` and `demo` never replace a file unless it's empty, or is a whole and undamaged packed score.
-14. When `pack --theme` succeeds, each `plain` entry that `find` lists by default is either in motif A or
+11. When `pack --theme` succeeds, each `plain` entry that `find` lists by default is either in motif A or
     counted as left out.
 
 ## Other rules
@@ -51,7 +49,7 @@
 - A wrong `--out` is reported before the search, but after any mistake in the score or the theme. A full
   disk, a file that's read-only, and a pipe or a device that can't be written are found only after it.
 - With `--out /dev/stdout`, the packed file is printed, and the analysis isn't. If that's redirected to
-  a file, rule 13 holds for the file.
+  a file, rule 6 holds for the file.
 - A file with bytes after its end is refused.
 - A generated fugue is in C major, F major or G minor, and has from 5 to 10,000 entries of its subject.
 
