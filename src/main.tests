@@ -50,6 +50,8 @@ test "a refused file gets a message, and no notes are printed" with scenarios {
     file = archive.pack(score.parse(tune))
     write_file("short", file[..file.size - 1])
     expect run_command("unpack short") == refused("short: it's truncated")
+    write_file("cut.fug", "FUG1")
+    expect run_command("show cut.fug") == refused("cut.fug: it's truncated")
     write_file("damaged", file[..file.size - 1] + [file[file.size - 1] ^ 1])
     expect run_command("unpack damaged") == refused("damaged: it's damaged: its checksum is wrong")
     expect run_command("unpack -", input: tune)
@@ -125,6 +127,8 @@ test "a score whose lines end in CR alone isn't taken for one long comment" with
   with_tool(() => {
     expect run_command("pack - --out out", input: "# My tune\r0 C4\r1 D4\r")
       == refused("standard input: line 1: a line has to end with LF or CR LF, and not CR alone")
+    expect run_command("pack - --out tune.fug", input: "0 C4\n# My tune\r4 D4\r8 E4\r")
+      == refused("standard input: line 2: a line has to end with LF or CR LF, and not CR alone")
   })
 }
 
@@ -916,5 +920,178 @@ test "pack doesn't overwrite its theme" with scenarios {
     expect run_command("pack piece.txt --out subject.txt --theme {source}", input: head)
       == misused("subject.txt: it isn't a packed score, so it wasn't replaced")
     expect read_file("subject.txt") == head
+  })
+}
+
+// ## One score through every command
+
+const study = "# the subject, and its answer\n"
+  + "0 C4\n4 G4\n6 D#4\n8 D4\n12 B3\n16 G4\n20 D5\n22 A#4\n24 A4\n28 Gb4\n"
+  + "# a figure with a chord, three times: the last ends on the subject's first note\n"
+  + "17 C3\n17 E3\n19 F3\n23 A2\n34 D3\n34 F#3\n36 G3\n40 B2\n42 D#3\n42 G3\n44 G#3\n48 48\n"
+  + "# the subject, an octave down\n"
+  + "48 C3\n52 G3\n54 Eb3\n56 D3\n60 B2\n"
+  + "# augmented\n"
+  + "56 F5\n64 C6\n68 Ab5\n72 G5\n80 E5\n"
+  + "# inverted and diminished\n"
+  + "66 A3\n68 D3\n69 F#3\n70 G3\n72 Bb3\n"
+
+const study_subject = "0 C4\n4 G4\n6 Eb4\n8 D4\n12 B3\n"
+
+const study_analysis = """
+  36 notes in 69 bytes (86 without motifs): 2 motifs, and 10 left over
+
+  Motif A: 5 notes, 3 entries
+    notes   C4 G4 Eb4 D4 B3
+    enters  1:1 on C4, 2:1 on G4 (+7), 4:1 on C3 (-12)
+
+  Motif B: 4 notes, 3 entries
+    notes   C3/E3 F3 A2
+    enters  2:1+1 on C3, 3:1+2 on D3 (+2), 3:3+2 on Eb3 (+3)
+
+  bar        1       2       3       4       5       6
+  motif A    [====== [======         [======
+  motif B            [===     [===[===
+  left over                              .   .....   .
+
+  """
+
+const study_roll = """
+
+  bar        1               2               3               4
+  F5                                                                 .
+  D5                             A
+  Bb4                              A
+  A4                                 A
+  G4             A           A
+  F#4                                    A
+  Eb4              A
+  D4                 A
+  C4         A
+  B3                     A
+  Ab3                                                    B
+  G3                                             B     B         A
+  F#3                                          B
+  F3                            B
+  E3                          B
+  Eb3                                                  B           A
+  D3                                           B                     A
+  C3                          B                              +
+  B2                                                 B                   A
+  A2                                B
+
+  bar        5               6               7               8
+  C6         .
+  Ab5            .
+  G5                 .
+  E5                         .
+  Bb3                .
+  A3           .
+  G3               .
+  F#3             .
+  D3             .
+
+  """
+
+const study_notes = "0 C4\n4 G4\n6 Eb4\n8 D4\n12 B3\n16 G4\n17 C3\n17 E3\n19 F3\n"
+  + "20 D5\n22 Bb4\n23 A2\n24 A4\n28 F#4\n34 D3\n34 F#3\n36 G3\n40 B2\n"
+  + "42 Eb3\n42 G3\n44 Ab3\n48 C3\n52 G3\n54 Eb3\n56 D3\n56 F5\n60 B2\n"
+  + "64 C6\n66 A3\n68 D3\n68 Ab5\n69 F#3\n70 G3\n72 Bb3\n72 G5\n80 E5\n"
+
+const study_entries = """
+  Theme: 5 notes, 5 entries
+    1:1 on C4, plain
+    2:1 on G4 (+7), plain
+    4:1 on C3 (-12), plain
+    4:3 on F5 (+17), augmented
+    5:1+2 on A3 (-3), inv. dim.
+
+  bar        1       2       3       4       5       6
+  plain      [====== [======         [======
+  augmented                              [============
+  inv. dim.                                   [===
+
+  """
+
+test "a typed score is packed, drawn, unpacked and searched for its subject" with scenarios {
+  with_tool(() => {
+    write_file("score.txt", study)
+    write_file("subject.txt", study_subject)
+    expect run_command("pack score.txt -o score.fug") == CommandResult { stdout: study_analysis }
+    expect run_command("show score.fug --roll")
+      == CommandResult { stdout: "{study_analysis}{study_roll}" }
+    expect run_command("unpack score.fug") == CommandResult { stdout: study_notes }
+    expect run_command("find score.fug --theme subject.txt")
+      == CommandResult { stdout: study_entries }
+  })
+}
+
+const demo_printout = """
+  Fugue in C major, from seed 2
+  251 notes in 300 bytes (518 without motifs): 8 motifs, and 39 left over
+
+  Motif A: 20 notes, 5 entries
+    notes   C5 D5 B4 A4 G4 B4 C5 D5 F5 A5 G5 E5 F5 G5 A5 B5 C6 G5 E5 D5
+    enters  1:1 on C5, 3:1 on G2 (-29), 5:1 on C4 (-12), 10:1 on C5, 11:3 on C4 (-12)
+
+  Motif B: 4 notes, 5 entries
+    notes   D3 D3 G2 G2
+    enters  7:1 on D3, 7:1 on F#5 (+28), 7:2+2 on E3 (+2), 7:2+2 on G5 (+29), 7:3 on D3
+
+  Motif C: 4 notes, 4 entries
+    notes   A4 F#4 G4 B4
+    enters  4:1 on A4, 6:1 on D3 (-19), 7:1 on A3 (-12), 8:1 on D4 (-7)
+
+  Motif D: 12 notes, 2 entries
+    notes   D5 F#5 D5 E5 C5 B4 A4 G4 A4 B4 A4 C5
+    enters  3:1 on D5, 5:1 on G3 (-19)
+
+  Motif E: 10 notes, 2 entries
+    notes   B2 C3/A5 F#3 B5 A5 F#5 G5 C3/A5
+    enters  7:1+1 on B2, 8:1+1 on E2 (-7)
+
+  Motif F: 3 notes, 4 entries
+    notes   E5 A5 B5
+    enters  5:3 on E5, 6:1 on D5 (-2), 9:1 on E5, 14:2 on C5 (-4)
+
+  Motif G: 6 notes, 2 entries
+    notes   G3 A2 G2 A2/F4 C3
+    enters  9:2+2 on G3, 14:2 on A3 (+2)
+
+  Motif H: 3 notes, 3 entries
+    notes   G2 C4 D4
+    enters  9:1 on G2, 14:1 on G3 (+12), 14:2 on A2 (+2)
+
+  bar        1       3       5       7       9       11      13      15
+  motif A    [=======[=======[=======            [=====[=======
+  motif B                            [[[=====
+  motif C                [===    [===[===[===
+  motif D            [=======[=======
+  motif E                            [===[===
+  motif F                      [=[=          [=                   [=
+  motif G                                     [===                [==
+  motif H                                    [===                [[===
+  left over            .     ... . ..   .   .....    .         . .....
+
+  The generator's own plan:
+  bar        1       3       5       7       9       11      13      15
+  subject    [=======[=======[=======            [=====[=======
+  counter 1          [=======[=======
+  counter 2                  [=======
+  episodes                           [===[===
+  free                                       [===[====         . [===.
+
+  Where its notes went:
+    subject    100% in A
+    counter 1  70% in D, 23% in C
+    counter 2  60% left over, 40% in F
+    episodes   38% in B, 38% in E, 15% in C
+    free       49% left over, 23% in G, 17% in H, 11% in F
+
+  """
+
+test "demo prints a fugue's analysis, and then the generator's plan" with scenarios {
+  with_tool(() => {
+    expect run_command("demo --seed 2 --entries 5") == CommandResult { stdout: demo_printout }
   })
 }
