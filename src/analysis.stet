@@ -4,37 +4,38 @@ import ./archive { Unpacked }
 import ./cover { Cover, Motif }
 import ./score { Note, Shift, bar, beat }
 
-pub data Entry { shift: Shift, notes: List<Note> } where not notes.is_empty()
+// A motif's notes after one of its shifts, in order.
+pub data MotifEntry { shift: Shift, notes: List<Note> } where not notes.is_empty()
 
-pub data Theme { name: Text, entries: List<Entry> } where not entries.is_empty()
+pub data NamedMotif { name: Text, entries: List<MotifEntry> } where not entries.is_empty()
 
-pub data Analysis { themes: List<Theme>, leftovers: List<Note> }
+pub data Analysis { motifs: List<NamedMotif>, leftovers: List<Note> }
 
 pub fn Analysis.of(found: Cover) -> Analysis {
   proved require every motif in found.motifs { cover.stays_in_range(motif) }
   claim never panics
-  claim result.themes.size == found.motifs.size and result.leftovers == found.leftovers
-  claim every i, theme in result.themes { describes(theme, found.motifs[i]) }
+  claim result.motifs.size == found.motifs.size and result.leftovers == found.leftovers
+  claim every i, named in result.motifs { describes(named, found.motifs[i]) }
 
-  var themes = List<Theme>()
-  for index, motif in found.motifs { themes.push(Theme.of(motif, name_of(index))) }
-  Analysis { themes, leftovers: found.leftovers }
+  var motifs = List<NamedMotif>()
+  for index, motif in found.motifs { motifs.push(NamedMotif.of(motif, name_of(index))) }
+  Analysis { motifs, leftovers: found.leftovers }
 }
 
-fn Theme.of(motif: Motif, take name: Text) -> Theme {
+fn NamedMotif.of(motif: Motif, take name: Text) -> NamedMotif {
   proved require cover.stays_in_range(motif)
   claim describes(result, motif)
 
   shifts = motif.shifts.sorted_by(shift => (shift.time, shift.pitch))
-  Theme { name, entries: shifts.map(shift => Entry.of(motif, shift)) }
+  NamedMotif { name, entries: shifts.map(shift => MotifEntry.of(motif, shift)) }
 }
 
-fn Entry.of(motif: Motif, shift: Shift) -> Entry {
+fn MotifEntry.of(motif: Motif, shift: Shift) -> MotifEntry {
   proved require cover.stays_in_range(motif), motif.shifts.has(shift)
   claim result.shift == shift and is_entry_of(result, motif)
 
   notes = motif.entry(shift) catch _ { never }
-  Entry { shift, notes: notes.sorted_by(note => (note.time, note.pitch)) }
+  MotifEntry { shift, notes: notes.sorted_by(note => (note.time, note.pitch)) }
 }
 
 // Motifs are named A to Z, then A2 to Z2, and so on.
@@ -57,21 +58,21 @@ pub proof fn is_true_of_the_score(unpacked: Unpacked, note: Note) {
 }
 
 pub spec fn shows(found: Analysis, note: Note) -> Bool {
-  found.leftovers.has(note) or any theme in found.themes { has_note(theme, note) }
+  found.leftovers.has(note) or any named in found.motifs { has_note(named, note) }
 }
 
-pub spec fn has_note(theme: Theme, note: Note) -> Bool {
-  any entry in theme.entries { entry.notes.has(note) }
+pub spec fn has_note(named: NamedMotif, note: Note) -> Bool {
+  any entry in named.entries { entry.notes.has(note) }
 }
 
-spec fn describes(theme: Theme, motif: Motif) -> Bool {
-  theme.entries.size == motif.shifts.size
-    and (every entry in theme.entries { is_entry_of(entry, motif) })
-    and (every note: Note { has_note(theme, note) == cover.plays(motif, note) })
+spec fn describes(named: NamedMotif, motif: Motif) -> Bool {
+  named.entries.size == motif.shifts.size
+    and (every entry in named.entries { is_entry_of(entry, motif) })
+    and (every note: Note { has_note(named, note) == cover.plays(motif, note) })
 }
 
 // The entry is the whole motif, after one of its shifts.
-spec fn is_entry_of(entry: Entry, motif: Motif) -> Bool {
+spec fn is_entry_of(entry: MotifEntry, motif: Motif) -> Bool {
   motif.shifts.has(entry.shift) and every to: Note {
     entry.notes.has(to) == any note in motif.notes { cover.lands_on(note, entry.shift, to) }
   }

@@ -11,9 +11,9 @@ const timeline_columns = 76
 const columns_per_bar_number = 8
 
 pub fn lanes(found: Analysis) -> List<Lane> {
-  var rows = found.themes.map(theme => Lane {
-    label: "motif {theme.name}",
-    spans: theme.entries.map(entry => entry.notes),
+  var rows = found.motifs.map(motif => Lane {
+    label: "motif {motif.name}",
+    spans: motif.entries.map(entry => entry.notes),
   })
 
   rows.push(Lane { label: "left over", spans: found.leftovers.map(note => [note]) })
@@ -76,16 +76,16 @@ fn marks_of(found: Analysis) -> Map<Note, u8> {
 
   var marks = Map<Note, u8>()
   for note in found.leftovers { marks[note] = '.' }
-  for i, theme in found.themes {
+  for i, motif in found.motifs {
     invariant every note: Note {
       marks.has(note)
         == (found.leftovers.has(note)
-          or any done in found.themes[..i] { analysis.has_note(done, note) })
+          or any done in found.motifs[..i] { analysis.has_note(done, note) })
     }
 
-    letter = if theme.name.size == 1 { theme.name[0] } else { u8('#') }
-    notes = Set.of(theme.entries.flat_map(entry => entry.notes))
-    prove every note: Note { notes.has(note) == analysis.has_note(theme, note) }
+    letter = if motif.name.size == 1 { motif.name[0] } else { u8('#') }
+    notes = Set.of(motif.entries.flat_map(entry => entry.notes))
+    prove every note: Note { notes.has(note) == analysis.has_note(motif, note) }
     spec before = marks
     for note in notes {
       invariant every other: Note {

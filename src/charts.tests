@@ -31,7 +31,7 @@ test "the timeline fits the page, however long the score is" {
     left over  .{" ".repeat(62)}.
 
     """
-  expect timeline(lanes(Analysis { themes: [], leftovers: [] })) == ""
+  expect timeline(lanes(Analysis { motifs: [], leftovers: [] })) == ""
 }
 
 test "each mark of the timeline is under the time of its note" (

@@ -26,8 +26,8 @@ fn spans_of(fugue: Fugue, material: Material) -> List<List<Note>> {
 
 // Says how much of these notes each motif plays. It rounds down, so 100% means every note.
 fn shares(notes: Score, found: Analysis) -> Text {
-  var parts = found.themes.map(theme => {
-    ("in {theme.name}", percent_in(notes, theme.entries.flat_map(entry => entry.notes)))
+  var parts = found.motifs.map(motif => {
+    ("in {motif.name}", percent_in(notes, motif.entries.flat_map(entry => entry.notes)))
   })
 
   parts.push(("left over", percent_in(notes, found.leftovers)))

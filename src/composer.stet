@@ -34,7 +34,8 @@ table Voice | middle: Pitch {
   bass      | 48
 }
 
-const themes: [Material; 3] = [:subject, :countersubject_1, :countersubject_2]
+// The lines that sound together in an entry.
+const entry_materials: [Material; 3] = [:subject, :countersubject_1, :countersubject_2]
 
 // Harmonies, as the root of each beat's chord.
 const subject_harmonies: List<List<Int>> = [
@@ -56,7 +57,7 @@ const middle_keys = [-2, -1, 1]
 type Composer {
   rng: random.Rng,
   fugue: Fugue,
-  theme_lines: List<Line>,
+  entry_lines: List<Line>,
   episode_lines: List<Line>,
   time: Int = 0,
   key: Int = 0,
@@ -85,9 +86,9 @@ fn Composer.new(seed: Int) -> Composer {
   var rng = random.new(seed)
   (tonic, mode) = home_keys[rng.below(home_keys.size)]
   harmony = subject_harmonies[rng.below(subject_harmonies.size)]
-  theme_lines = counterpoint.invent(edit rng, mode, harmony, themes.size)
+  entry_lines = counterpoint.invent(edit rng, mode, harmony, entry_materials.size)
   episode_lines = counterpoint.invent(edit rng, mode, episode_harmony, 3)
-  Composer { rng, fugue: Fugue { tonic, mode, plan: [] }, theme_lines, episode_lines }
+  Composer { rng, fugue: Fugue { tonic, mode, plan: [] }, entry_lines, episode_lines }
 }
 
 // ## The sections
@@ -96,19 +97,22 @@ fn Composer.exposition(edit self) {
   voices = @shuffled_voices()
   for entry in 0..voices.size {
     @key = entry % 2  // The second entry is the answer, in the dominant.
-    for theme in 0..=entry {
-      @play(themes[theme], @theme_lines[theme], voices[entry - theme])
+    for line in 0..=entry {
+      @play(entry_materials[line], @entry_lines[line], voices[entry - line])
     }
 
     @time += 2 * bar
   }
 }
 
-// The voices trade the three themes, and a second entry in a row answers the first.
+// The voices trade the three lines, and a second entry in a row answers the first.
 fn Composer.middle_entries(edit self, count: Int) {
   for entry in 0..count {
     if entry > 0 { @key += 1 }
-    for theme, voice in @shuffled_voices() { @play(themes[theme], @theme_lines[theme], voice) }
+    for line, voice in @shuffled_voices() {
+      @play(entry_materials[line], @entry_lines[line], voice)
+    }
+
     @time += 2 * bar
   }
 }
@@ -134,7 +138,7 @@ fn route(from: Int, goal: Int) -> List<Int> {
 
 // A second voice starts the subject before the first has finished, on the beat where it fits best.
 fn Composer.stretto(edit self) {
-  subject = copy @theme_lines[0]
+  subject = copy @entry_lines[0]
   delays = [2 * beat, 3 * beat, 4 * beat, 5 * beat, 6 * beat]
   delay = delays.min_by(delay => {
     counterpoint.clashes(@fugue.mode, subject, delayed(subject, delay), 2 * bar)

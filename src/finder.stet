@@ -5,20 +5,20 @@ part proofs/finder
 import ./placings { Form, Match, Placing, Theme, can_take, is_right, kept_of, pitch_in, time_in }
 import ./score { Note, Score }
 
-// It has a match for each of the theme's notes.
-pub data Entry { placing: Placing, matches: List<Match> }
+// A place where a theme enters, with a match for each of its notes.
+pub data ThemeEntry { placing: Placing, matches: List<Match> }
 
 // Returns the score's notes that it uses, kept or changed, in order.
-pub fn Entry.notes(self) -> List<Note> {
+pub fn ThemeEntry.notes(self) -> List<Note> {
   claim result == notes_in(@matches)
 
   @matches.filter_map(found => found.note())
 }
 
-pub fn Entry.is_varied(self) -> Bool { @matches.any(found => found is not :kept(_)) }
+pub fn ThemeEntry.is_varied(self) -> Bool { @matches.any(found => found is not :kept(_)) }
 
 // Returns the entries with at most `allowed` differences, in order of their first notes.
-pub fn entries(score: Score, theme: Theme, allowed: Size) -> List<Entry> {
+pub fn entries(score: Score, theme: Theme, allowed: Size) -> List<ThemeEntry> {
   require 2 * allowed < theme.notes.size
   claim every entry in result { is_really_there(entry, score, theme, allowed) }
 
@@ -29,7 +29,7 @@ pub fn entries(score: Score, theme: Theme, allowed: Size) -> List<Entry> {
     }
   }
 
-  var found = List<Entry>(), taken = Set<Note>()
+  var found = List<ThemeEntry>(), taken = Set<Note>()
   candidates = fitting(score, theme, allowed)
   for i, fit in candidates {
     invariant every entry in found { is_really_there(entry, score, theme, allowed) }
@@ -38,7 +38,7 @@ pub fn entries(score: Score, theme: Theme, allowed: Size) -> List<Entry> {
       is_half_listed(notes_in(theme.compare(score, candidates[j].placing)), found)
     }
 
-    entry = Entry { placing: fit.placing, matches: theme.compare(score, fit.placing) }
+    entry = ThemeEntry { placing: fit.placing, matches: theme.compare(score, fit.placing) }
     used = entry.notes()
     prove used.count(note => not taken.has(note)) + used.count(note => is_listed(note, found))
       == used.size
@@ -71,7 +71,7 @@ pub fn exact_occurrence(score: Score, theme: Theme) -> Score? {
   for start in score {
     placing = Placing { form: :plain, time: start.time, pitch: start.pitch }
     if theme.count_kept(score, placing, theme.notes) == theme.notes.size {
-      entry = Entry { placing, matches: theme.compare(score, placing) }
+      entry = ThemeEntry { placing, matches: theme.compare(score, placing) }
       notes = Set.of(entry.notes())
       proof all_kept(notes, entry, score, theme)
       return notes
@@ -198,7 +198,7 @@ spec fn are_placed(notes: Score, theme: Theme, placing: Placing) -> Bool {
 }
 
 // The score has the theme in the entry's form, with just the entry's differences, and few enough.
-spec fn is_really_there(entry: Entry, score: Score, theme: Theme, allowed: Int) -> Bool {
+spec fn is_really_there(entry: ThemeEntry, score: Score, theme: Theme, allowed: Int) -> Bool {
   can_take(theme, entry.placing.form)
     and entry.matches.size == theme.notes.size
     and entry.matches.size - entry.matches.count(found => found is :kept(_)) <= allowed
@@ -222,11 +222,11 @@ spec fn note_in(found: Match) -> Note? {
   }
 }
 
-spec fn is_listed(note: Note, listed: [Entry]) -> Bool {
+spec fn is_listed(note: Note, listed: [ThemeEntry]) -> Bool {
   any entry in listed { notes_in(entry.matches).has(note) }
 }
 
-spec fn is_half_listed(notes: [Note], listed: [Entry]) -> Bool {
+spec fn is_half_listed(notes: [Note], listed: [ThemeEntry]) -> Bool {
   2 * notes.count(note => is_listed(note, listed)) >= notes.size
 }
 

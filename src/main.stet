@@ -260,7 +260,7 @@ fn find(input: cli.FileOrDash, options: Find) {
   unpacked = read_packed(input)
   theme = match (options.theme, options.motif) {
     (some(source), _) => read_theme(source)
-    (_, some(name)) => motif_theme(input, unpacked, name)
+    (_, some(name)) => theme_from_motif(input, unpacked, name)
     else => never
   }
 
@@ -283,9 +283,9 @@ fn read_theme(input: cli.FileOrDash) -> Theme {
   Theme.of(notes.keys()) catch flaw { fail refusal(input, flaw.message) }
 }
 
-fn motif_theme(input: cli.FileOrDash, unpacked: archive.Unpacked, name: Str) -> Theme {
+fn theme_from_motif(input: cli.FileOrDash, unpacked: archive.Unpacked, name: Str) -> Theme {
   found = Analysis.of(unpacked.cover)
-  motif = found.themes.first_where(each => each.name == name)
+  motif = found.motifs.first_where(each => each.name == name)
     else fail Misused { reason: "{input_name(input)}: it has no motif {name}" }
 
   Theme.of(motif.entries[0].notes) catch flaw {

@@ -5,6 +5,7 @@ import ./score { Note, Pitch, Score, Time }
 const min_notes = 3
 const max_notes = 100
 
+// The tune that the user asks `find` to look for, or `pack` to make motif A.
 pub type Theme { pub readonly notes: List<Note> }
   claim 3 <= @notes.size <= 100
   claim every j in 0..@notes.size {

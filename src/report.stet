@@ -1,6 +1,6 @@
 // The analysis in words.
 
-import ./analysis { Analysis, Theme, place_name }
+import ./analysis { Analysis, NamedMotif, place_name }
 import ./archive { Unpacked }
 import ./cover { Cover }
 import ./envelope
@@ -22,16 +22,16 @@ pub fn summary(unpacked: Unpacked) -> Text {
 // Lists each motif's notes, and where it enters.
 pub fn motifs(found: Analysis) -> Text {
   var text = ""
-  for theme in found.themes { text.add("\n{describe(theme)}") }
+  for motif in found.motifs { text.add("\n{describe(motif)}") }
   text
 }
 
-fn describe(theme: Theme) -> Text {
-  first = theme.entries[0]
+fn describe(motif: NamedMotif) -> Text {
+  first = motif.entries[0]
   entries =
-    theme.entries.map(entry => entrance(entry.notes[0], entry.shift.pitch - first.shift.pitch))
+    motif.entries.map(entry => entrance(entry.notes[0], entry.shift.pitch - first.shift.pitch))
 
-  "Motif {theme.name}: {first.notes.size.with_noun("note", "notes")}, "
+  "Motif {motif.name}: {first.notes.size.with_noun("note", "notes")}, "
     + "{entries.size.with_noun("entry", "entries")}\n"
     + wrapped("  notes  ", melody(first.notes), "")
     + wrapped("  enters ", entries, ",")

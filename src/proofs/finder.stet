@@ -3,7 +3,7 @@
 
 part of finder
 
-proof fn listing_more(fewer: [Entry], more: [Entry]) {
+proof fn listing_more(fewer: [ThemeEntry], more: [ThemeEntry]) {
   require every entry in fewer { more.has(entry) }
 
   claim every notes: List<Note> {
@@ -11,7 +11,7 @@ proof fn listing_more(fewer: [Entry], more: [Entry]) {
   }
 }
 
-proof fn all_kept(notes: Score, entry: Entry, score: Score, theme: Theme) {
+proof fn all_kept(notes: Score, entry: ThemeEntry, score: Score, theme: Theme) {
   require entry.placing.form == :plain, is_really_there(entry, score, theme, 0)
   require every note: Note { notes.has(note) == notes_in(entry.matches).has(note) }
 
