@@ -3,25 +3,25 @@
 import ./analysis { Analysis }
 import ./score { Note, bar, pitch_name }
 
-// A row of the timeline. Each span is the notes of one entry, in order.
-pub data Lane { label: Text, spans: List<List<Note>> }
+// Each span is the notes of one entry, in order.
+pub data TimelineRow { label: Text, spans: List<List<Note>> }
 
 const label_width = 11
 const timeline_columns = 76
 const columns_per_bar_number = 8
 
-pub fn lanes(found: Analysis) -> List<Lane> {
-  var rows = found.motifs.map(motif => Lane {
+pub fn timeline_rows(found: Analysis) -> List<TimelineRow> {
+  var rows = found.motifs.map(motif => TimelineRow {
     label: "motif {motif.name}",
     spans: motif.entries.map(entry => entry.notes),
   })
 
-  rows.push(Lane { label: "left over", spans: found.leftovers.map(note => [note]) })
+  rows.push(TimelineRow { label: "left over", spans: found.leftovers.map(note => [note]) })
   rows
 }
 
 // Draws each span as `[===`, from its first note to its last, or as a dot if it's a single note.
-pub fn timeline(rows: [Lane]) -> Text {
+pub fn timeline(rows: [TimelineRow]) -> Text {
   times = rows.flat_map(row => row.spans.flat_map(span => span.map(note => note.time)))
   start = (times.min() else return "") / bar * bar
   length = (times.max() else panic("there's a first time")) + 1 - start

@@ -15,7 +15,7 @@ fn example() -> Analysis {
 }
 
 test "the timeline starts at the first bar that has a note, and shows a stretto" {
-  expect timeline(lanes(example())) == """
+  expect timeline(timeline_rows(example())) == """
     bar        2       3       4       5
     motif A    [==[====
     motif B           [=                  [=
@@ -26,12 +26,12 @@ test "the timeline starts at the first bar that has a note, and shows a stretto"
 
 test "the timeline fits the page, however long the score is" {
   far = Analysis.of(Cover { motifs: [], leftovers: in_order(parse("0 C4\n4294967295 C4")) })
-  expect timeline(lanes(far)) == """
+  expect timeline(timeline_rows(far)) == """
     bar        1       33554433        100663297       167772161       234881025
     left over  .{" ".repeat(62)}.
 
     """
-  expect timeline(lanes(Analysis { motifs: [], leftovers: [] })) == ""
+  expect timeline(timeline_rows(Analysis { motifs: [], leftovers: [] })) == ""
 }
 
 test "each mark of the timeline is under the time of its note" (
@@ -44,9 +44,9 @@ test "each mark of the timeline is under the time of its note" (
 
   // Two more notes make the score start in bar 1, and have at least two numbered bars.
   rows = [
-    Lane { label: "entry", spans: [entry] },
-    Lane { label: "lone", spans: [[Note { ..note, time: lone }]] },
-    Lane { label: "more", spans: [[Note { ..note, time: 0 }], [Note { ..note, time: 16 }]] },
+    TimelineRow { label: "entry", spans: [entry] },
+    TimelineRow { label: "lone", spans: [[Note { ..note, time: lone }]] },
+    TimelineRow { label: "more", spans: [[Note { ..note, time: 0 }], [Note { ..note, time: 16 }]] },
   ]
 
   text = timeline(rows)

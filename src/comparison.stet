@@ -1,7 +1,7 @@
 // Sets the generator's own plan beside the motifs that the search found without seeing it.
 
 import ./analysis { Analysis }
-import ./charts { Lane }
+import ./charts { TimelineRow }
 import ./composer { Fugue, Material }
 import ./score { Note, Score }
 
@@ -9,12 +9,15 @@ import ./score { Note, Score }
 const least_percent = 10
 
 pub fn describe(fugue: Fugue, found: Analysis) -> Text {
-  lanes =
-    Material.all.map(material => Lane { label: material.title, spans: spans_of(fugue, material) })
-  var text = "The generator's own plan:\n{charts.timeline(lanes)}\nWhere its notes went:\n"
-  for lane in lanes {
-    notes = Set.of(lane.spans.flat_map(span => span))
-    text.add("  {lane.label.pad_end(10)} {shares(notes, found)}\n")
+  rows = Material.all.map(material => TimelineRow {
+    label: material.title,
+    spans: spans_of(fugue, material),
+  })
+
+  var text = "The generator's own plan:\n{charts.timeline(rows)}\nWhere its notes went:\n"
+  for row in rows {
+    notes = Set.of(row.spans.flat_map(span => span))
+    text.add("  {row.label.pad_end(10)} {shares(notes, found)}\n")
   }
 
   text

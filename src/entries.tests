@@ -1,11 +1,11 @@
 import ./keys
-import ./recurrences { Finder }
+import ./recurrences { Sieve }
 import ./samples { Crowded, crowded_score }
 import ./score { parse }
 
 fn Tally.find_and_count(edit self, coverage: Coverage, phrase: [u32]) -> (Grade, Worth) {
   var places = Places.new()
-  Finder.new(coverage.notes).find_places(phrase, edit places)
+  Sieve.new(coverage.notes).find_places(phrase, edit places)
   grade = @survey(coverage, phrase, edit places)
   (grade, @choose_entries(coverage))
 }

@@ -95,7 +95,7 @@ pub fn printout(notes: Score, theme: [Note], allowed: Int) -> Text {
   }
 
   if entries.is_empty() { return text }
-  var rows = form_names.map(label => charts.Lane { label, spans: [] })
+  var rows = form_names.map(label => charts.TimelineRow { label, spans: [] })
   for entry in entries { rows[entry.form].spans.push(entry.used()) }
   "{text}\n{charts.timeline(rows.filter(row => row.spans.size > 0))}"
 }

@@ -1,6 +1,6 @@
 // What `find` prints: a theme's entries in words, and a timeline of their forms.
 
-import ./charts { Lane }
+import ./charts { TimelineRow }
 import ./finder { ThemeEntry }
 import ./placings { Form, Theme }
 import ./report { entrance, shifted_pitch }
@@ -8,7 +8,7 @@ import ./report { entrance, shifted_pitch }
 pub fn describe(theme: Theme, entries: [ThemeEntry]) -> Text {
   var text = "Theme: {theme.notes.size} notes, {entries.size.with_noun("entry", "entries")}\n"
   for entry in entries { text.add(describe_entry(theme, entry)) }
-  if not entries.is_empty() { text.add("\n{charts.timeline(lanes(entries))}") }
+  if not entries.is_empty() { text.add("\n{charts.timeline(timeline_rows(entries))}") }
   text
 }
 
@@ -28,8 +28,8 @@ fn describe_entry(theme: Theme, entry: ThemeEntry) -> Text {
   text
 }
 
-fn lanes(entries: [ThemeEntry]) -> List<Lane> {
-  var rows = Form.all.map(form => Lane { label: form.title, spans: [] })
+fn timeline_rows(entries: [ThemeEntry]) -> List<TimelineRow> {
+  var rows = Form.all.map(form => TimelineRow { label: form.title, spans: [] })
   for entry in entries { rows[Int(entry.placing.form)].spans.push(entry.notes()) }
   rows.retain(row => not row.spans.is_empty())
   rows

@@ -8,7 +8,7 @@ must not panic
 import ./coverage { Coverage }
 import ./entries { Tally }
 import ./keys { ascends, is_forward, max_notes }
-import ./recurrences { Finder, Places, most_places }
+import ./recurrences { Sieve, Places, most_places }
 import ./worth { Grade, Worth, break_even, grade_for_new_notes, grade_for_size }
 
 // Two notes are just an interval, which would recur everywhere and explain nothing.
@@ -24,7 +24,7 @@ type Gap = Int where 0 <= it <= widest_gap
 const most_remembered_words = 1 << 12
 
 // What a round reads, and doesn't change.
-pub data Scene { coverage: Coverage, finder: Finder }
+pub data Scene { coverage: Coverage, sieve: Sieve }
 
 // The best phrase of a round so far, and the shift whose pattern it came from.
 pub data Leader { phrase: List<u32>, shift: Int, worth: Worth }
@@ -182,7 +182,7 @@ fn Judge.try_phrase(edit self, scene: Scene, phrase: [u32], shift: Int) -> Grade
   proved require is_forward(shift)
   claim @is_ready(scene)
 
-  grade = scene.grade_for_occurrences(phrase.size, scene.finder.most_occurrences(phrase))
+  grade = scene.grade_for_occurrences(phrase.size, scene.sieve.most_occurrences(phrase))
   if grade < @leading_grade { grade } else { min(grade, @try_closely(scene, phrase, shift)) }
 }
 
@@ -198,8 +198,8 @@ fn Judge.try_closely(edit self, scene: Scene, phrase: [u32], shift: Int) -> Grad
 
   // A real motif often has a note or two before or after it by luck, which makes that end rare.
   if phrase.size > 6 {
-    at_start = scene.finder.most_occurrences(phrase.first_items(5))
-    at_end = scene.finder.most_occurrences(phrase.last_items(5))
+    at_start = scene.sieve.most_occurrences(phrase.first_items(5))
+    at_end = scene.sieve.most_occurrences(phrase.last_items(5))
     grade = scene.grade_for_occurrences(phrase.size, min(at_start, at_end))
     if grade < @leading_grade { return grade }
   }
@@ -219,7 +219,7 @@ fn Judge.first_verdict(edit self, scene: Scene, phrase: [u32]) -> Verdict {
   proved require @is_ready(scene), scene.coverage.is_new_phrase(phrase)
   claim @is_ready(scene) and result.is_possible()
 
-  scene.finder.find_places(phrase, edit @places)
+  scene.sieve.find_places(phrase, edit @places)
   var verdict = Verdict { grade: scene.grade_for_occurrences(phrase.size, @places.count) }
   if verdict.grade < @leading_grade { return verdict }
 
@@ -249,7 +249,7 @@ pub spec fn Leader.is_sound(self, coverage: Coverage) -> Bool {
 
 pub spec fn Judge.note_count(self) -> Int { @tally.note_count() }
 
-pub spec fn Scene.is_sound(self) -> Bool { @finder.notes == @coverage.notes }
+pub spec fn Scene.is_sound(self) -> Bool { @sieve.notes == @coverage.notes }
 
 pub spec fn Judge.is_ready(self, scene: Scene) -> Bool {
   scene.is_sound()

@@ -19,7 +19,7 @@ test "a run's grade allows for a piece that's too short to be tried yet" {
   }
 
   notes = keys.of_score(parse(text))
-  scene = Scene { coverage: Coverage.new(notes), finder: Finder.new(notes) }
+  scene = Scene { coverage: Coverage.new(notes), sieve: Sieve.new(notes) }
   run: List<u32> = if each(true, false) { [0, 6, 7, 8, 9] } else { [0, 1, 6, 7, 8, 9] }
   var judge = Judge.new(notes.size)
   judge.start_round(5)

@@ -399,7 +399,7 @@ fn may_replace(output: Path) -> Bool {
 fn describe(unpacked: archive.Unpacked, with_roll: Bool) -> Text {
   found = Analysis.of(unpacked.cover)
   var text = report.summary(unpacked) + report.motifs(found)
-  if not unpacked.notes.is_empty() { text.add("\n{charts.timeline(charts.lanes(found))}") }
+  if not unpacked.notes.is_empty() { text.add("\n{charts.timeline(charts.timeline_rows(found))}") }
   if with_roll { text.add(charts.piano_roll(found)) }
   text
 }

@@ -26,7 +26,8 @@ const most_rows_per_phrase = 16
 // The bits of 512 positions, which fill one vector.
 type Bits = [u64; 8]
 
-pub type Finder {
+// The rows of one score, which let through every place where a phrase occurs, and few others.
+pub type Sieve {
   pub readonly notes: [Key],
   reach: Int,  // The longest offset that has a row.
   row_size: u32,
@@ -39,7 +40,7 @@ pub type Finder {
     is_in_its_rows(@rows, @row_size, @notes, @reach, position)
   }
 
-pub fn Finder.new(notes: [Key]) -> Finder {
+pub fn Sieve.new(notes: [Key]) -> Sieve {
   proved require are_keys(notes)
   claim result.notes == notes
 
@@ -72,7 +73,7 @@ pub fn Finder.new(notes: [Key]) -> Finder {
     }
   }
 
-  Finder { notes, reach, row_size: u32(row_size), rows }
+  Sieve { notes, reach, row_size: u32(row_size), rows }
 }
 
 inline fn add_place(edit rows: [Bits], row_start: Size, position: Size) {
@@ -113,7 +114,7 @@ inline fn row_number(offset: Int) -> Size {
 
 // Returns a row that has every position from which the offset reaches a note. A long offset gets
 // the row of 0, which has them all.
-inline fn Finder.row(self, offset: Int) -> [Bits] {
+inline fn Sieve.row(self, offset: Int) -> [Bits] {
   claim result.size == @row_size
   claim if offset == 0 {
     every at: Int {
@@ -131,7 +132,7 @@ inline fn Finder.row(self, offset: Int) -> [Bits] {
 
 // Returns at least the number of times that a phrase occurs, going by its middle five notes. A
 // phrase is given by ascending positions.
-pub simd fn Finder.most_occurrences(self, phrase: [u32]) -> Int {
+pub simd fn Sieve.most_occurrences(self, phrase: [u32]) -> Int {
   require phrase.size >= 3
   proved require every position in phrase { position < @notes.size }
   claim 0 <= result <= most_places
@@ -246,7 +247,7 @@ inline fn queue_words(row: [Bits], edit queue: [Word]) -> Size {
 }
 
 // This takes longer than `most_occurrences`, but chooses the best anchor and uses more rows.
-pub simd fn Finder.find_places(self, phrase: [u32], edit places: Places) {
+pub simd fn Sieve.find_places(self, phrase: [u32], edit places: Places) {
   proved require is_phrase(phrase, @notes.size)
   claim places.are_for(@notes, phrase)
 
@@ -301,7 +302,7 @@ inline fn total(counts: [u64; 8]) -> Int {
 }
 
 // Returns the index of the phrase's note that has the most others within reach.
-fn Finder.most_crowded(self, phrase: [u32]) -> Size {
+fn Sieve.most_crowded(self, phrase: [u32]) -> Size {
   proved require is_phrase(phrase, @notes.size)
   claim result < phrase.size
 

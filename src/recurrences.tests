@@ -1,16 +1,16 @@
 import ./samples { Crowded, crowded_score, noise }
 import ./score { Note, Score, in_order, parse }
 
-// Returns the positions of each occurrence that's at one of the finder's places.
-fn occurrences(finder: Finder, phrase: [u32]) -> List<List<u32>> {
+// Returns the positions of each occurrence that's at one of the sieve's places.
+fn occurrences(sieve: Sieve, phrase: [u32]) -> List<List<u32>> {
   var found = Places.new(), places = List<u32>()
-  finder.find_places(phrase, edit found)
+  sieve.find_places(phrase, edit found)
   found.list(edit places)
   places.sort()
-  anchor = finder.notes[phrase[found.anchor]]
+  anchor = sieve.notes[phrase[found.anchor]]
   landings = places.map(place => phrase.filter_map(position => {
-    target = finder.notes[position] - anchor + finder.notes[place]
-    u32(try finder.notes.find_where(key => key == target))
+    target = sieve.notes[position] - anchor + sieve.notes[place]
+    u32(try sieve.notes.find_where(key => key == target))
   }))
 
   landings.filter(landed => landed.size == phrase.size)
@@ -36,20 +36,20 @@ fn plain_occurrences(notes: [Note], pattern: [u32]) -> List<List<u32>> {
 fn expect_plain_answers(notes: Score, size: Int, spacing: Int, step: Int = 1) {
   ordered = in_order(notes)
   keyed = keys.of_score(notes)
-  finder = Finder.new(keyed)
+  sieve = Sieve.new(keyed)
   for first in 0..ordered.size - (size - 1) * spacing by step {
     pattern = List.filled_by(size, i => u32(first + i * spacing))
     expected = plain_occurrences(ordered, pattern)
-    expect occurrences(finder, pattern) == expected
-    expect finder.most_occurrences(pattern) >= expected.size
+    expect occurrences(sieve, pattern) == expected
+    expect sieve.most_occurrences(pattern) >= expected.size
   }
 }
 
 test "occurrences come before and after the pattern, and may overlap" {
   notes = keys.of_score(parse("0 C4\n1 D4\n2 E4\n3 F#4\n4 G4\n8 C2\n9 D2\n10 E2"))
-  finder = Finder.new(notes)
-  expect occurrences(finder, [1, 2, 3]) == [[0, 1, 2], [1, 2, 3], [5, 6, 7]]
-  expect finder.most_occurrences([1, 2, 3]) == 3
+  sieve = Sieve.new(notes)
+  expect occurrences(sieve, [1, 2, 3]) == [[0, 1, 2], [1, 2, 3], [5, 6, 7]]
+  expect sieve.most_occurrences([1, 2, 3]) == 3
 }
 
 test "it finds what the plain version finds" (crowd: List<Crowded>) {

@@ -22,7 +22,7 @@ import ./entries { Tally }
 import ./judge { Leader, Scene, is_min_size, min_motif_size, min_size_to_match }
 import ./keys { Key, are_keys, max_notes, occurs }
 import ./pool { Changes, Pool }
-import ./recurrences { Finder, Places }
+import ./recurrences { Sieve, Places }
 import ./runs { Grouping, Share }
 import ./score { Note, Score }
 
@@ -65,7 +65,7 @@ fn find_motifs(notes: Score, chosen: Score, limits: Limits) -> List<Motif> {
 
   keyed = keys.of_score(notes)
   compact = keys.compacted(keyed)  // The search only returns positions, so it needs no real times.
-  var scene = Scene { coverage: Coverage.new(compact), finder: Finder.new(compact) }
+  var scene = Scene { coverage: Coverage.new(compact), sieve: Sieve.new(compact) }
   var motifs = List<Motif>()
   first = keys.positions_of(chosen, keyed)
   prove every note in chosen {
@@ -207,7 +207,7 @@ fn cover_with(edit scene: Scene, phrase: [u32]) -> Tally {
   claim scene.coverage.uncovered_count == old scene.coverage.uncovered_count - result.new_notes.size
 
   var places = Places.new(), tally = Tally.new(scene.coverage.notes.size)
-  scene.finder.find_places(phrase, edit places)
+  scene.sieve.find_places(phrase, edit places)
   _ = tally.survey(scene.coverage, phrase, edit places)
   _ = tally.choose_entries(scene.coverage)
   scene.coverage.cover_all(tally.new_notes)

@@ -106,8 +106,7 @@ test "a countersubject can be worth more, and then the subject comes second" {
 // Returns how many rounds the search has, and how many of them leave a pool without its runs.
 fn count_rounds(notes: Score, limits: Limits) -> (Int, Int) {
   keyed = keys.of_score(notes)
-  var search =
-    Search.new(Scene { coverage: Coverage.new(keyed), finder: Finder.new(keyed) }, limits)
+  var search = Search.new(Scene { coverage: Coverage.new(keyed), sieve: Sieve.new(keyed) }, limits)
   var rounds = 0, wasted = 0
   search.first_round()
   while not search.leader().phrase.is_empty() {
