@@ -7,15 +7,15 @@ import ./coverage { Coverage }
 import ./judge { widest_gap }
 import ./keys { Offset, ascends, is_close, is_forward, max_notes }
 import ./patterns { Patterns }
-import ./roll { Found, Roll, Stretches }
+import ./grid { Found, Grid, Stretches }
 
 // How the pairs of notes are grouped by their shift.
-pub type Grouping = in_lanes(Roll) | by_sorting
+pub type Grouping = in_lanes(Grid) | by_sorting
 
 pub fn Grouping.of(coverage: Coverage) -> Grouping {
   claim result.is_of(coverage)
 
-  if roll.suits(coverage) { :in_lanes(Roll.of(coverage)) } else { :by_sorting }
+  if grid.suits(coverage) { :in_lanes(Grid.of(coverage)) } else { :by_sorting }
 }
 
 // One of several parts into which the shifts are divided, so that each can have a thread.
@@ -68,10 +68,10 @@ pub fn Grouping.runs(self, coverage: Coverage, share: Share, too_long: Int) -> R
   proved require @is_of(coverage)
   claim result.are_from(self, coverage)
 
-  if self is :in_lanes(sheet) {
-    waiting = share.bands(sheet.band_count()).reversed()
+  if self is :in_lanes(grid) {
+    waiting = share.bands(grid.band_count()).reversed()
     return Runs {
-      source: :in_lanes(Bands { waiting, stretches: Stretches.new(sheet, coverage) }),
+      source: :in_lanes(Bands { waiting, stretches: Stretches.new(grid, coverage) }),
       too_long,
     }
   }
@@ -127,29 +127,29 @@ inline fn Source.next(
   match edit self {
     :by_sorting(sorted) => sorted.next(coverage, min_size, edit positions)
     :in_lanes(bands) => {
-      :in_lanes(sheet) = grouping else never
-      bands.next(sheet, coverage, min_size, too_long, edit positions)
+      :in_lanes(grid) = grouping else never
+      bands.next(grid, coverage, min_size, too_long, edit positions)
     }
   }
 }
 
 inline fn Bands.next(
   edit self,
-  sheet: Roll,
+  grid: Grid,
   coverage: Coverage,
   min_size: Int,
   too_long: Int,
   edit positions: List<u32>,
 ) -> Found? {
-  proved require @are_of(sheet, coverage), 0 < min_size < too_long
-  claim @are_of(sheet, coverage)
+  proved require @are_of(grid, coverage), 0 < min_size < too_long
+  claim @are_of(grid, coverage)
   claim if result is some(found) { found.is_in(coverage, positions) }
 
   loop {
-    invariant @are_of(sheet, coverage)
+    invariant @are_of(grid, coverage)
 
-    if @stretches.next(sheet, coverage, edit positions) is some(found) { return found }
-    @stretches.start_band(sheet, coverage, try @waiting.pop(), min_size, too_long)
+    if @stretches.next(grid, coverage, edit positions) is some(found) { return found }
+    @stretches.start_band(grid, coverage, try @waiting.pop(), min_size, too_long)
   }
 }
 
@@ -202,7 +202,7 @@ pub inline fn end_of_run(positions: [u32], start: Size) -> Size {
 // ## Terms for the search's claims
 
 pub spec fn Grouping.is_of(self, coverage: Coverage) -> Bool {
-  if self is :in_lanes(sheet) { sheet.is_of(coverage) } else { true }
+  if self is :in_lanes(grid) { grid.is_of(coverage) } else { true }
 }
 
 pub spec fn Runs.has_run(self) -> Bool { @start < @end <= @positions.size }
@@ -217,15 +217,15 @@ pub spec fn Runs.are_from(self, grouping: Grouping, coverage: Coverage) -> Bool 
 
 spec fn Source.is_from(self, grouping: Grouping, coverage: Coverage) -> Bool {
   match self {
-    :in_lanes(bands) => grouping is :in_lanes(sheet) and bands.are_of(sheet, coverage)
+    :in_lanes(bands) => grouping is :in_lanes(grid) and bands.are_of(grid, coverage)
     :by_sorting(sorted) => sorted.is_of(coverage)
   }
 }
 
-spec fn Bands.are_of(self, sheet: Roll, coverage: Coverage) -> Bool {
-  sheet.is_of(coverage)
-    and @stretches.are_of(sheet, coverage)
-    and every band in @waiting { 0 <= band < sheet.band_count() }
+spec fn Bands.are_of(self, grid: Grid, coverage: Coverage) -> Bool {
+  grid.is_of(coverage)
+    and @stretches.are_of(grid, coverage)
+    and every band in @waiting { 0 <= band < grid.band_count() }
 }
 
 spec fn Sorted.is_of(self, coverage: Coverage) -> Bool {

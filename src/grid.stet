@@ -1,7 +1,7 @@
 // Groups pairs of notes by their shift, 512 shifts at a time, and finds where a pattern has a long
 // run. It suits a score with few long silences, and ./patterns takes any other.
 //
-// The roll has a word for each time, with a bit for each pitch. Reading eight words from some time
+// The grid has a word for each time, with a bit for each pitch. Reading eight words from some time
 // after a note, and rotating its own pitch to the bottom, says which of 8 * 64 shifts take that
 // note to another. Those shifts are a band, and each has a lane.
 //
@@ -15,7 +15,7 @@
 
 must not panic
 
-part proofs/roll
+part proofs/grid
 
 import ./coverage { Coverage }
 import ./judge { widest_gap }
@@ -33,7 +33,7 @@ claim block_size == widest_gap
 // With more times than this for each note, most lanes are empty, and sorting the pairs is quicker.
 const most_times_per_note = 64
 
-// Where a note is in the roll. A covered note is put in the silence after the end.
+// Where a note is in the grid. A covered note is put in the silence after the end.
 data Spot { time: u32, rotation: u32 where it < 64 }
 
 // An uncovered note, as it's counted.
@@ -43,10 +43,10 @@ data Dot {
   nearest: u8 where it <= block_size,  // The last block's first dot that's within the widest gap.
 }
 
-// The times and pitches that a roll spans.
+// The times and pitches that a grid spans.
 data Frame { start: Time, length: Size, lowest: Pitch, pitch_range: Pitch }
 
-pub type Roll {
+pub type Grid {
   frame: Frame,
   words: List<u64>,  // The second half is silent, so that no band reads past the end.
   spots: List<[Spot; block_size]> = [],
@@ -77,22 +77,22 @@ fn Frame.of(coverage: Coverage) -> Frame {
 }
 
 // Takes the notes that are uncovered now.
-pub fn Roll.of(coverage: Coverage) -> Roll {
+pub fn Grid.of(coverage: Coverage) -> Grid {
   require suits(coverage)
   claim result.is_of(coverage)
 
   frame = Frame.of(coverage)
-  var roll = Roll { frame, words: List.filled(2 * frame.length + lane_words, u64(0)) }
+  var grid = Grid { frame, words: List.filled(2 * frame.length + lane_words, u64(0)) }
   for block in 0..coverage.notes.size.ceil_div(block_size) {
-    invariant roll.spots.size == block and roll.is_part_of(coverage)
+    invariant grid.spots.size == block and grid.is_part_of(coverage)
 
-    roll.add_block(coverage)
+    grid.add_block(coverage)
   }
 
-  roll
+  grid
 }
 
-fn Roll.add_block(edit self, coverage: Coverage) {
+fn Grid.add_block(edit self, coverage: Coverage) {
   proved require @is_part_of(coverage), @spots.size * block_size < coverage.notes.size
   claim @is_part_of(coverage) and @spots.size == old @spots.size + 1
 
@@ -183,7 +183,7 @@ fn Frame.mixed_lanes(self, spot: Spot) -> u64 {
   wrapped ^ 0xffff_ffff_0000_0000
 }
 
-pub fn Roll.band_count(self) -> Int { @frame.length.ceil_div(lane_words) }
+pub fn Grid.band_count(self) -> Int { @frame.length.ceil_div(lane_words) }
 
 // Returns the lanes in which a note reaches another, given the words from a band's first time on.
 inline fn hits(words: [u64], spot: Spot) -> Lanes {
@@ -232,13 +232,13 @@ data Mixed { members: List<u32> = [], shifts: List<Offset> = [] }
 // The first `size` positions of a list are in the shift's pattern, and may be exactly one run.
 pub data Found { shift: Offset, size: Size, is_run: Bool }
 
-pub fn Stretches.new(roll: Roll, _coverage: Coverage) -> Stretches {
-  proved require roll.is_of(_coverage)
-  claim result.are_of(roll, _coverage)
+pub fn Stretches.new(grid: Grid, _coverage: Coverage) -> Stretches {
+  proved require grid.is_of(_coverage)
+  claim result.are_of(grid, _coverage)
 
   Stretches {
-    joins: List.filled(roll.spots.size + 1, no_lanes),
-    endings: List.filled(roll.spots.size + 1, Ending {
+    joins: List.filled(grid.spots.size + 1, no_lanes),
+    endings: List.filled(grid.spots.size + 1, Ending {
       block: 0,
       lanes: no_lanes,
       mixed: no_lanes,
@@ -250,20 +250,20 @@ pub fn Stretches.new(roll: Roll, _coverage: Coverage) -> Stretches {
 // in just one result of `next`. There may be results for other runs too.
 pub fn Stretches.start_band(
   edit self,
-  roll: Roll,
+  grid: Grid,
   _coverage: Coverage,
   band: Size,
   min_size: Int,
   too_long: Int,
 ) {
-  proved require roll.is_of(_coverage),
-    @are_of(roll, _coverage),
-    band < roll.band_count(),
+  proved require grid.is_of(_coverage),
+    @are_of(grid, _coverage),
+    band < grid.band_count(),
     0 < min_size < too_long
-  claim @are_of(roll, _coverage)
+  claim @are_of(grid, _coverage)
 
   @time = band * lane_words
-  @ending_count = roll.find_endings(@time, min_size, too_long, edit @joins, edit @endings)
+  @ending_count = grid.find_endings(@time, min_size, too_long, edit @joins, edit @endings)
   @endings_begun = 0
   @lanes.clear()
   @cache.blocks.fill(-1)
@@ -272,29 +272,29 @@ pub fn Stretches.start_band(
 // Returns none at the end of the band.
 pub simd fn Stretches.next(
   edit self,
-  roll: Roll,
+  grid: Grid,
   coverage: Coverage,
   edit positions: List<u32>,
 ) -> Found? {
-  proved require roll.is_of(coverage), @are_of(roll, coverage)
-  claim @are_of(roll, coverage)
+  proved require grid.is_of(coverage), @are_of(grid, coverage)
+  claim @are_of(grid, coverage)
   claim if result is some(found) { found.is_in(coverage, positions) }
 
   loop {
     if @mixed.next(coverage, edit positions) is some(found) { return found }
-    lane = try @next_lane(roll, coverage)
-    stretch = @read(roll, coverage, lane, edit positions)
+    lane = try @next_lane(grid, coverage)
+    stretch = @read(grid, coverage, lane, edit positions)
     if not stretch.is_run {
-      @mixed.start(positions[..stretch.size], @time, lane, roll.frame.pitch_range)
+      @mixed.start(positions[..stretch.size], @time, lane, grid.frame.pitch_range)
     } else if stretch.shift > 0 {
       return stretch
     }
   }
 }
 
-inline fn Stretches.next_lane(edit self, _roll: Roll, _coverage: Coverage) -> Lane? {
-  proved require @are_of(_roll, _coverage)
-  claim @are_of(_roll, _coverage) and (result is none or @endings_begun > 0)
+inline fn Stretches.next_lane(edit self, _grid: Grid, _coverage: Coverage) -> Lane? {
+  proved require @are_of(_grid, _coverage)
+  claim @are_of(_grid, _coverage) and (result is none or @endings_begun > 0)
 
   while @lanes.is_empty() {
     invariant @endings_begun <= @ending_count and (@lanes.is_empty() or @endings_begun > 0)
@@ -310,22 +310,22 @@ inline fn Stretches.next_lane(edit self, _roll: Roll, _coverage: Coverage) -> La
 // Reads one lane's stretch of the latest ending. Its shift is only right if it isn't mixed.
 inline fn Stretches.read(
   edit self,
-  roll: Roll,
+  grid: Grid,
   _coverage: Coverage,
   lane: Lane,
   edit positions: List<u32>,
 ) -> Found {
-  proved require roll.is_of(_coverage), @are_of(roll, _coverage), @endings_begun > 0
-  claim @are_of(roll, _coverage) and result.size <= positions.size
+  proved require grid.is_of(_coverage), @are_of(grid, _coverage), @endings_begun > 0
+  claim @are_of(grid, _coverage) and result.size <= positions.size
   claim result.size == 0 or _coverage.is_new_phrase(positions[..result.size])
   claim if result.is_run and result.shift > 0 { result.is_in(_coverage, positions) }
 
   ending = @endings[@endings_begun - 1]
-  words = roll.words[@time..]
-  prove roll.is_ending(words, @joins, ending)
+  words = grid.words[@time..]
+  prove grid.is_ending(words, @joins, ending)
   first = first_block(@joins, ending.block, lane)
-  size = roll.read_members(words, first, ending.block, lane, edit @cache, edit positions)
-  proof stretch_is_true(roll, _coverage, @time, @joins, ending, lane, first, positions[..size])
+  size = grid.read_members(words, first, ending.block, lane, edit @cache, edit positions)
+  proof stretch_is_true(grid, _coverage, @time, @joins, ending, lane, first, positions[..size])
   shift = keys.of_shift(@time + lane / 64, (lane + 32) % 64 - 32)
   Found { shift, size, is_run: not has_lane(ending.mixed, lane) }
 }
@@ -377,7 +377,7 @@ simd fn keep_in_pattern(coverage: Coverage, shift: Offset, edit positions: [u32]
 }
 
 // Follows the stretches of the band that starts at this time, and returns the number of endings.
-simd fn Roll.find_endings(
+simd fn Grid.find_endings(
   self,
   time: Size,
   min_size: Int,
@@ -477,7 +477,7 @@ inline fn sum_block(words: [u64], dots: [[Dot; 4]], edit tails: Tails, parity: S
 }
 
 // An empty block after the last one ends every stretch.
-inline fn Roll.dots_of(self, block: Size) -> [[Dot; 4]] {
+inline fn Grid.dots_of(self, block: Size) -> [[Dot; 4]] {
   proved require @has_true_blocks(), block <= @spots.size
   claim result == @dots_in(block)
 
@@ -512,7 +512,7 @@ inline fn first_block(joins: [Lanes], last: Size, lane: Lane) -> Size {
 }
 
 // Puts a stretch's positions at the start of `members`, and returns how many there are.
-inline fn Roll.read_members(
+inline fn Grid.read_members(
   self,
   words: [u64],
   first: Size,

@@ -1,8 +1,8 @@
 // Why a stretch has only uncovered notes, and why they all have partners unless it's mixed.
 
-part of roll
+part of grid
 
-// ## What a roll holds
+// ## What a grid holds
 
 spec fn Frame.holds(self, notes: [Key]) -> Bool {
   0 < @length <= most_times_per_note * max_notes and every key in notes {
@@ -65,13 +65,13 @@ spec fn Frame.has_true_dots(self, spots: [Spot; block_size], dots: [[Dot; 4]]) -
     }
 }
 
-spec fn Roll.dots_in(self, block: Int) -> [[Dot; 4]] {
+spec fn Grid.dots_in(self, block: Int) -> [[Dot; 4]] {
   is_block = 0 <= block < @block_starts.size - 1
     and @block_starts[block] <= @block_starts[block + 1] <= @dots.size
   if is_block { @dots[@block_starts[block]..@block_starts[block + 1]] } else { [] }
 }
 
-spec fn Roll.has_true_blocks(self) -> Bool {
+spec fn Grid.has_true_blocks(self) -> Bool {
   opaque
 
   @block_starts.size == @spots.size + 1
@@ -84,20 +84,20 @@ spec fn Roll.has_true_blocks(self) -> Bool {
 }
 
 // A band with this many words can be read at any spot.
-spec fn Roll.has_room(self, word_count: Int) -> Bool {
+spec fn Grid.has_room(self, word_count: Int) -> Bool {
   @frame.length + lane_words <= word_count and every spots in @spots {
     every spot in spots { spot.time <= @frame.length }
   }
 }
 
-spec fn Roll.is_part_of(self, coverage: Coverage) -> Bool {
+spec fn Grid.is_part_of(self, coverage: Coverage) -> Bool {
   @frame.holds(coverage.notes)
     and @frame.has_true_bits(coverage.notes, @words)
     and @has_true_blocks()
     and every block, spots in @spots { @frame.has_true_spots(coverage, block * block_size, spots) }
 }
 
-pub spec fn Roll.is_of(self, coverage: Coverage) -> Bool {
+pub spec fn Grid.is_of(self, coverage: Coverage) -> Bool {
   @is_part_of(coverage) and @spots.size == coverage.notes.size.ceil_div(block_size)
 }
 
@@ -114,11 +114,11 @@ proof fn rotation_moves_bits(word: u64, rotation: u32, bit: Int) {
   claim (word.rotate_left(rotation) >> bit) & 1 == (word >> (((64 - rotation) % 64 + bit) % 64)) & 1
 }
 
-spec fn Roll.has_hit(self, words: [u64], block: Int, lane: Lane) -> Bool {
+spec fn Grid.has_hit(self, words: [u64], block: Int, lane: Lane) -> Bool {
   0 <= block < @spots.size and any spot in @spots[block] { is_hit(words, spot, lane) }
 }
 
-spec fn Roll.has_mixed_hit(self, words: [u64], block: Int, lane: Lane) -> Bool {
+spec fn Grid.has_mixed_hit(self, words: [u64], block: Int, lane: Lane) -> Bool {
   0 <= block < @spots.size
     and any spot in @spots[block] { is_hit(words, spot, lane) and @frame.mixes(spot, lane % 64) }
 }
@@ -158,7 +158,7 @@ spec fn has_mixing(words: [u64], dot: Dot, mixed: Lanes) -> Bool {
   }
 }
 
-spec fn Roll.has_true_joins(self, words: [u64], joins: [Lanes]) -> Bool {
+spec fn Grid.has_true_joins(self, words: [u64], joins: [Lanes]) -> Bool {
   every block, joined in joins {
     every lane: Lane {
       if has_lane(joined, lane) { block > 0 and @has_hit(words, block, lane) }
@@ -167,7 +167,7 @@ spec fn Roll.has_true_joins(self, words: [u64], joins: [Lanes]) -> Bool {
 }
 
 // A lane that isn't marked as mixed has started a new stretch since its last mixed hit.
-spec fn Roll.has_true_mixing(self, words: [u64], joins: [Lanes], mixed: Lanes) -> Bool {
+spec fn Grid.has_true_mixing(self, words: [u64], joins: [Lanes], mixed: Lanes) -> Bool {
   every block in 0..joins.size {
     every lane: Lane {
       if @has_mixed_hit(words, block, lane) and not has_lane(mixed, lane) {
@@ -177,7 +177,7 @@ spec fn Roll.has_true_mixing(self, words: [u64], joins: [Lanes], mixed: Lanes) -
   }
 }
 
-spec fn Roll.is_ending(self, words: [u64], joins: [Lanes], ending: Ending) -> Bool {
+spec fn Grid.is_ending(self, words: [u64], joins: [Lanes], ending: Ending) -> Bool {
   opaque
 
   ending.block < @spots.size < joins.size
@@ -186,7 +186,7 @@ spec fn Roll.is_ending(self, words: [u64], joins: [Lanes], ending: Ending) -> Bo
 }
 
 proof fn one_more_block(
-  roll: Roll,
+  grid: Grid,
   words: [u64],
   before: [Lanes],
   joins: [Lanes],
@@ -194,31 +194,31 @@ proof fn one_more_block(
   was_mixed: Lanes,
   mixed: Lanes,
 ) {
-  require roll.has_true_blocks(),
-    0 <= block <= roll.spots.size < before.size,
-    is_silent_from(words, roll.frame.length)
+  require grid.has_true_blocks(),
+    0 <= block <= grid.spots.size < before.size,
+    is_silent_from(words, grid.frame.length)
   require joins.size == before.size, joins[..block] == before[..block]
-  require roll.has_true_joins(words, before[..block]),
-    roll.has_true_mixing(words, before[..block], was_mixed)
-  require has_mixing_from(words, roll.dots_in(block), 0, mixed)
+  require grid.has_true_joins(words, before[..block]),
+    grid.has_true_mixing(words, before[..block], was_mixed)
+  require has_mixing_from(words, grid.dots_in(block), 0, mixed)
   require every lane: Lane {
     if has_lane(joins[block], lane) {
       block > 0
-        and has_hit_dot(words, roll.dots_in(block), lane)
+        and has_hit_dot(words, grid.dots_in(block), lane)
         and (has_lane(mixed, lane) or not has_lane(was_mixed, lane))
     }
   }
 
-  claim roll.has_true_joins(words, joins[..block + 1])
-  claim roll.has_true_mixing(words, joins[..block + 1], mixed)
+  claim grid.has_true_joins(words, joins[..block + 1])
+  claim grid.has_true_mixing(words, joins[..block + 1], mixed)
   claim every ending: Ending {
-    if ending.block < block and roll.is_ending(words, before, ending) {
-      roll.is_ending(words, joins, ending)
+    if ending.block < block and grid.is_ending(words, before, ending) {
+      grid.is_ending(words, joins, ending)
     }
   }
 
   prove every lane: Lane {
-    if roll.has_mixed_hit(words, block, lane) { has_lane(mixed, lane) }
+    if grid.has_mixed_hit(words, block, lane) { has_lane(mixed, lane) }
   }
 }
 
@@ -269,12 +269,12 @@ spec fn are_bits_of(byte: u8, base: Int, positions: [u32]) -> Bool {
     and every position in positions { has_bit(byte, position - base) }
 }
 
-spec fn Roll.is_hit_at(self, words: [u64], lane: Lane, position: Int) -> Bool {
+spec fn Grid.is_hit_at(self, words: [u64], lane: Lane, position: Int) -> Bool {
   0 <= position < block_size * @spots.size
     and is_hit(words, @spots[position / block_size][position % block_size], lane)
 }
 
-spec fn Roll.are_hits(
+spec fn Grid.are_hits(
   self,
   words: [u64],
   lane: Lane,
@@ -290,7 +290,7 @@ spec fn Roll.are_hits(
 }
 
 proof fn more_hits(
-  roll: Roll,
+  grid: Grid,
   words: [u64],
   lane: Lane,
   from: Int,
@@ -299,22 +299,22 @@ proof fn more_hits(
   base: Int,
   more: [u32],
 ) {
-  require roll.are_hits(words, lane, before, from, base),
+  require grid.are_hits(words, lane, before, from, base),
     are_bits_of(byte, base, more),
     from <= base
   require every position in base..base + 8 {
-    if has_bit(byte, position - base) { roll.is_hit_at(words, lane, position) }
+    if has_bit(byte, position - base) { grid.is_hit_at(words, lane, position) }
   }
 
   require before.size == 0 or base + 8 <= before[before.size - 1] + 2 * block_size
 
-  claim roll.are_hits(words, lane, before + more, from, base + 8)
+  claim grid.are_hits(words, lane, before + more, from, base + 8)
 }
 
 spec fn shift_of(time: Int, lane: Lane) -> Int { 256 * (time + lane / 64) + (lane + 32) % 64 - 32 }
 
 proof fn stretch_is_true(
-  roll: Roll,
+  grid: Grid,
   coverage: Coverage,
   time: Size,
   joins: [Lanes],
@@ -323,12 +323,12 @@ proof fn stretch_is_true(
   first: Size,
   members: [u32],
 ) {
-  require roll.is_of(coverage),
-    time < roll.frame.length,
-    roll.is_ending(roll.words[time..], joins, ending)
+  require grid.is_of(coverage),
+    time < grid.frame.length,
+    grid.is_ending(grid.words[time..], joins, ending)
   require every block in first + 1..ending.block + 1 { has_lane(joins[block], lane) }
-  require roll.are_hits(
-    roll.words[time..],
+  require grid.are_hits(
+    grid.words[time..],
     lane,
     members,
     first * block_size,
@@ -340,13 +340,13 @@ proof fn stretch_is_true(
     coverage.is_run(shift_of(time, lane), members)
   } by {
     prove every position in members { coverage.has_partner(position, shift_of(time, lane)) } by {
-      prove not roll.has_mixed_hit(roll.words[time..], position / block_size, lane)
+      prove not grid.has_mixed_hit(grid.words[time..], position / block_size, lane)
     }
   }
 
   prove every position in members {
-    roll.frame.is_spot_of(
-      roll.spots[position / block_size][position % block_size],
+    grid.frame.is_spot_of(
+      grid.spots[position / block_size][position % block_size],
       coverage,
       position,
     )
@@ -369,17 +369,17 @@ spec fn Mixed.is_of(self, coverage: Coverage) -> Bool {
   (@members.is_empty() or coverage.is_new_phrase(@members)) and every shift in @shifts { shift > 0 }
 }
 
-pub spec fn Stretches.are_of(self, roll: Roll, coverage: Coverage) -> Bool {
+pub spec fn Stretches.are_of(self, grid: Grid, coverage: Coverage) -> Bool {
   opaque
 
-  @time < roll.frame.length <= roll.words.size
-    and @joins.size > roll.spots.size
-    and @endings.size > roll.spots.size
+  @time < grid.frame.length <= grid.words.size
+    and @joins.size > grid.spots.size
+    and @endings.size > grid.spots.size
     and @endings_begun <= @ending_count <= @endings.size
     and (@lanes.is_empty() or @endings_begun > 0)
     and (every ending in @endings[..@ending_count] {
-      roll.is_ending(roll.words[@time..], @joins, ending)
+      grid.is_ending(grid.words[@time..], @joins, ending)
     })
-    and @cache.is_for(roll.words[@time..], roll.spots)
+    and @cache.is_for(grid.words[@time..], grid.spots)
     and @mixed.is_of(coverage)
 }
