@@ -4,13 +4,13 @@ must not panic
 
 import ./cover { Cover, Motif }
 import ./envelope
-import ./keys { max_notes }
+import ./keys { max_score_notes }
 import ./packed
 import ./score { Score }
 import ./search
 
 // More than half of each entry that's packed is new, so no score's entries have more notes in all.
-const max_entry_notes = 2 * max_notes
+const max_entry_notes = 2 * max_score_notes
 
 pub data TooManyNotes {}
 
@@ -28,7 +28,7 @@ pub type Unpacked {
 
 // Any of the notes that are in `chosen` make the first motif.
 pub fn pack(notes: Score, core_count: Int = 1, chosen: Score = Set()) -> List<u8> {
-  require notes.size <= max_notes
+  require notes.size <= max_score_notes
 
   found = search.compress(notes, core_count, chosen)
   proof packed.size_is_limited(found)
@@ -67,7 +67,7 @@ fn are_within_limit(motifs: [Motif]) -> Bool {
 
 // Whatever is packed unpacks to the same notes, and each shift that was stored lands on them.
 pub fn unpacks_exactly(notes: Score, core_count: Int, chosen: Score) -> ProofOnly<Bool> {
-  require notes.size <= max_notes
+  require notes.size <= max_score_notes
   claim succeeds and result
 
   unpacked = unpack(pack(notes, core_count, chosen))
@@ -76,7 +76,7 @@ pub fn unpacks_exactly(notes: Score, core_count: Int, chosen: Score) -> ProofOnl
 
 // Notes of the score that were chosen are the first motif of the file.
 pub fn chosen_comes_first(notes: Score, core_count: Int, chosen: Score) -> ProofOnly<Bool> {
-  require notes.size <= max_notes, not chosen.is_empty(), notes.has_all(chosen)
+  require notes.size <= max_score_notes, not chosen.is_empty(), notes.has_all(chosen)
   claim succeeds and result
 
   unpacked = unpack(pack(notes, core_count, chosen))
@@ -88,14 +88,14 @@ pub fn text_comes_back(text: [u8], core_count: Int, chosen: Score) -> ProofOnly<
   claim if score.is_score(text) { succeeds and result }
 
   notes = score.parse(text)
-  if notes.size > max_notes { return proof_only(true) }  // The command refuses it.
+  if notes.size > max_score_notes { return proof_only(true) }  // The command refuses it.
   printed = score.to_text(unpack(pack(notes, core_count, chosen)).notes)
   proof_only(every note: score.Note { score.lists(printed, note) == score.lists(text, note) })
 }
 
 // Whatever is packed is refused as truncated, if only its first bytes are kept.
 pub fn truncation_is_refused(notes: Score, core_count: Int, chosen: Score, kept: Size) -> Bool {
-  require notes.size <= max_notes
+  require notes.size <= max_score_notes
   claim result
 
   file = pack(notes, core_count, chosen)

@@ -6,7 +6,7 @@ must not panic
 part proofs/entries
 
 import ./coverage { Coverage }
-import ./keys { Key, Offset, is_note, is_phrase, max_notes, occurs }
+import ./keys { Key, Offset, is_note, is_phrase, max_score_notes, occurs }
 import ./recurrences { Places, most_places }
 import ./worth { Grade, Worth }
 
@@ -81,7 +81,7 @@ pub simd fn Tally.survey(
 
 // Drops the false places, and counts the uncovered notes at the others.
 inline fn keep_occurrences(edit sightings: List<Sighting>, coverage: Coverage, offsets: [Offset]) {
-  proved require offsets.size <= max_notes, every at in sightings { at.uncovered == 0 }
+  proved require offsets.size <= max_score_notes, every at in sightings { at.uncovered == 0 }
   claim sightings.size <= old sightings.size
     and every at in sightings { at.is_true(coverage, offsets) }
   claim every key: Key {
@@ -103,7 +103,7 @@ inline fn keep_occurrences(edit sightings: List<Sighting>, coverage: Coverage, o
 // Moves to the front the sightings from which the offset lands on a note, and returns how many
 // there are. It counts that note too, if it's uncovered.
 simd fn keep_landing(edit sightings: [Sighting], coverage: Coverage, offset: Offset) -> Size {
-  proved require every at in sightings { at.uncovered < max_notes }
+  proved require every at in sightings { at.uncovered < max_score_notes }
   claim result <= sightings.size
   claim every at in sightings[..result] {
     any was in old sightings { at.follows(was, coverage, offset) }
@@ -127,7 +127,7 @@ simd fn keep_landing(edit sightings: [Sighting], coverage: Coverage, offset: Off
 }
 
 inline fn best_grade(sightings: [Sighting], size: Size, edit by_uncovered: List<u32>) -> Grade {
-  proved require size <= max_notes,
+  proved require size <= max_score_notes,
     sightings.size <= most_places,
     every at in sightings { at.uncovered <= size }
 
@@ -141,7 +141,8 @@ inline fn best_grade(sightings: [Sighting], size: Size, edit by_uncovered: List<
 
   var best: Grade = 0, entries = 0, new_notes = 0
   for uncovered in reverse size / 2 + 1..size + 1 {
-    invariant entries == by_uncovered[uncovered..].sum() and 0 <= new_notes <= entries * max_notes
+    invariant entries == by_uncovered[uncovered..].sum()
+      and 0 <= new_notes <= entries * max_score_notes
 
     if by_uncovered[uncovered] == 0 { continue }
     entries += by_uncovered[uncovered]

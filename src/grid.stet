@@ -19,7 +19,7 @@ part proofs/grid
 
 import ./coverage { Coverage }
 import ./judge { widest_gap }
-import ./keys { Key, Offset, is_note, max_notes }
+import ./keys { Key, Offset, is_note, max_score_notes }
 import ./lanes {
   Lane, Lanes, both, count_limit, counts_of, either, has_lane, lane_words, lanes_by, no_lanes,
   without,
@@ -332,7 +332,7 @@ inline fn Stretches.read(
 
 // A mixed stretch is tried for each interval that its lane could stand for.
 inline fn Mixed.start(edit self, members: [u32], band_time: Size, lane: Lane, pitch_range: Pitch) {
-  proved require band_time < most_times_per_note * max_notes
+  proved require band_time < most_times_per_note * max_score_notes
   claim @members == members and every shift in @shifts { shift > 0 }
 
   @members.clear()
@@ -521,7 +521,7 @@ inline fn Grid.read_members(
   edit cache: Cache,
   edit members: List<u32>,
 ) -> Size {
-  proved require first <= last < @spots.size <= max_notes,
+  proved require first <= last < @spots.size <= max_score_notes,
     @has_room(words.size),
     cache.is_for(words, @spots)
   proved require every block in first + 1..last + 1 { @has_hit(words, block, lane) }

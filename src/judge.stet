@@ -7,7 +7,7 @@ must not panic
 
 import ./coverage { Coverage }
 import ./entries { Tally }
-import ./keys { ascends, is_forward, max_notes }
+import ./keys { ascends, is_forward, max_score_notes }
 import ./recurrences { Sieve, Places, most_places }
 import ./worth { Grade, Worth, break_even, grade_for_new_notes, grade_for_size }
 
@@ -81,7 +81,7 @@ pub type Judge {
   shape: List<Int> = [],  // The current phrase's offsets from its first note.
 }
   claim every _, verdict in @verdicts { verdict.is_possible() }
-  claim 0 <= @remembered_words <= most_remembered_words + max_notes + 12
+  claim 0 <= @remembered_words <= most_remembered_words + max_score_notes + 12
 
 pub fn Judge.new(note_count: Size) -> Judge {
   claim result.note_count() == note_count and result.leader.is_nobody()
@@ -155,7 +155,7 @@ fn Judge.try_with_pieces(edit self, scene: Scene, phrase: [u32], shift: Int, gap
 
 // Returns a grade for all phrases up to this size, if they're too short to win.
 fn Judge.rules_out(self, size: Int) -> Grade? {
-  proved require size <= max_notes
+  proved require size <= max_score_notes
 
   if size < min_motif_size { return 0 }
   if grade_for_size(size) < @leading_grade { grade_for_size(size) } else { none }
@@ -187,7 +187,7 @@ fn Judge.try_phrase(edit self, scene: Scene, phrase: [u32], shift: Int) -> Grade
 }
 
 fn Scene.grade_for_occurrences(self, size: Int, occurrences: Int) -> Grade {
-  proved require 0 < size <= max_notes, 0 <= occurrences <= most_places
+  proved require 0 < size <= max_score_notes, 0 <= occurrences <= most_places
 
   grade_for_new_notes(size, min(size * occurrences, @coverage.uncovered_count))
 }
@@ -233,7 +233,7 @@ fn Judge.first_verdict(edit self, scene: Scene, phrase: [u32]) -> Verdict {
 
 // ## Terms for the search's claims
 
-pub spec fn is_min_size(size: Int) -> Bool { min_motif_size <= size <= max_notes + 1 }
+pub spec fn is_min_size(size: Int) -> Bool { min_motif_size <= size <= max_score_notes + 1 }
 
 spec fn Verdict.is_possible(self) -> Bool {
   if @worth is some(found) { found.is_possible() } else { true }

@@ -13,7 +13,7 @@ import ./score { Note, Score, Shift, Time, in_order }
 const stride = 256
 
 // Whatever is packed has to unpack, so this also sets how much memory a forged file can take.
-pub const max_notes = 2_000_000
+pub const max_score_notes = 2_000_000
 
 pub type Key = Int where 0 <= it < 1 << 40
 
@@ -22,7 +22,7 @@ pub type Offset = Int where -(1 << 41) < it < 1 << 41
 
 // Returns the keys of a score in ascending order. A note's index in this list is its position.
 pub fn of_score(notes: Score) -> List<Key> {
-  proved require notes.size <= max_notes
+  proved require notes.size <= max_score_notes
   claim are_keys(result) and result.size == notes.size
   claim every key in result { notes.has(to_note(key)) }
   claim every note in notes { is_note(result, of_note(note)) }
@@ -117,7 +117,7 @@ pub proof fn keys_add_as_notes_move(a: Note, b: Note, from: Note, to: Note) {
 
 // These are the keys of some score that isn't too long, in ascending order.
 pub spec fn are_keys(notes: [Key]) -> Bool {
-  notes.size <= max_notes
+  notes.size <= max_score_notes
     and (every key in notes { key % 256 < 128 })
     and every j in 0..notes.size {
       every i in 0..j { notes[i] < notes[j] }

@@ -233,8 +233,8 @@ fn mention_varied_entries(notes: score.Score, theme: Theme, output: Path) {
 // Says why no score may have this many notes.
 fn size_problem(note_count: Size) -> Text? {
   if note_count == 0 { return "it has no notes" }
-  if note_count <= keys.max_notes { return none }
-  "it has more than {keys.max_notes.with_commas()} notes"
+  if note_count <= keys.max_score_notes { return none }
+  "it has more than {keys.max_score_notes.with_commas()} notes"
 }
 
 fn find(input: cli.FileOrDash, options: Find) {

@@ -135,7 +135,7 @@ fn count_pairs_from(notes: [Key], shift: Int) -> Int {
 
   var count = 0, far = 0
   for i, note in notes {
-    invariant 0 <= far <= notes.size and 0 <= count <= i * keys.max_notes
+    invariant 0 <= far <= notes.size and 0 <= count <= i * keys.max_score_notes
 
     while far < notes.size and notes[far] - note < shift { far += 1 }
     count += notes.size - far

@@ -1,10 +1,10 @@
 import ./samples { Crowded, crowded_score, noise }
 import ./score { Note }
 
-type Found = List<(Int, List<u32>)>
+type PatternList = List<(Int, List<u32>)>
 
-fn found_in_bands(notes: [Key], min_size: Size, band_size: Int) -> Found {
-  var found: Found = [], patterns = Patterns.in_bands(notes, band_size), pattern = List<u32>()
+fn found_in_bands(notes: [Key], min_size: Size, band_size: Int) -> PatternList {
+  var found: PatternList = [], patterns = Patterns.in_bands(notes, band_size), pattern = List<u32>()
   while patterns.next(edit pattern, _ => true) is some(shift) {
     if pattern.size >= min_size { found.push((shift, copy pattern)) }
   }
@@ -13,13 +13,13 @@ fn found_in_bands(notes: [Key], min_size: Size, band_size: Int) -> Found {
 }
 
 // The plain version keeps every pair at once.
-fn found_plainly(notes: [Key], min_size: Size) -> Found {
+fn found_plainly(notes: [Key], min_size: Size) -> PatternList {
   var by_shift = Map<Int, List<u32>>()
   for i in 0..notes.size {
     for j in i + 1..notes.size { by_shift.get_or_insert(notes[j] - notes[i], []).push(u32(i)) }
   }
 
-  var found: Found = []
+  var found: PatternList = []
   for shift, pattern in by_shift {
     if pattern.size >= min_size { found.push((shift, pattern)) }
   }

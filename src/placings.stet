@@ -2,8 +2,8 @@
 
 import ./score { Note, Pitch, Score, Time }
 
-const min_notes = 3
-const max_notes = 100
+const min_theme_notes = 3
+const max_theme_notes = 100
 
 // The tune that the user asks `find` to look for, or `pack` to make motif A.
 pub type Theme { pub readonly notes: List<Note> }
@@ -13,7 +13,7 @@ pub type Theme { pub readonly notes: List<Note> }
   }
 
 pub table Flaw | message: Text {
-  wrong_size   | "a theme needs {min_notes} to {max_notes} notes"
+  wrong_size   | "a theme needs {min_theme_notes} to {max_theme_notes} notes"
   chord        | "a theme plays one note at a time"
 }
 
@@ -22,7 +22,7 @@ pub fn Theme.of(notes: [Note]) -> Theme {
   claim succeeds == (3 <= notes.size <= 100 and not has_chord(notes))
   claim if succeeds { is_permutation(result.notes, notes) }
 
-  if not (min_notes <= notes.size <= max_notes) { fail Flaw.wrong_size }
+  if not (min_theme_notes <= notes.size <= max_theme_notes) { fail Flaw.wrong_size }
   by_time = notes.sorted_by(note => note.time)
   for i in 1..by_time.size {
     if by_time[i - 1].time == by_time[i].time { fail Flaw.chord }

@@ -9,7 +9,7 @@ part proofs/pool
 
 import ./coverage { Coverage }
 import ./judge { Judge, Leader, Scene, is_min_size, min_motif_size, min_size_to_match }
-import ./keys { Offset, max_notes }
+import ./keys { Offset, max_score_notes }
 import ./runs { Grouping, Share }
 import ./worth { Grade }
 
@@ -73,7 +73,7 @@ pub type Pool {
   claim is_min_size(@min_size) and @gaps.size <= @most_bytes <= @enlarged_bytes < 1 << 32
 
 pub fn Pool.new(note_count: Size, share: Share, most_bytes: Int) -> Pool {
-  proved require note_count <= max_notes, 0 <= most_bytes < 1 << 28
+  proved require note_count <= max_score_notes, 0 <= most_bytes < 1 << 28
   claim result.is_for(note_count) and result.leader().is_nobody()
 
   enlarged_bytes = growth * most_bytes

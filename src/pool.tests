@@ -26,9 +26,9 @@ test "a run is due if it may win, or if a note was covered on either side of its
   expect due[..count] == [1, 3, 4]
 }
 
-type Runs = Set<(Int, List<u32>)>
+type RunSet = Set<(Int, List<u32>)>
 
-fn Pool.kept_runs(self, coverage: Coverage) -> Runs {
+fn Pool.kept_runs(self, coverage: Coverage) -> RunSet {
   Set.of(@runs.map(run => {
     var positions: List<u32> = [run.first]
     for gap in @gaps[run.gaps_start..] {
@@ -40,8 +40,8 @@ fn Pool.kept_runs(self, coverage: Coverage) -> Runs {
   }))
 }
 
-fn all_runs(coverage: Coverage) -> Runs {
-  var found: Runs = Set()
+fn all_runs(coverage: Coverage) -> RunSet {
+  var found: RunSet = Set()
   whole = Share { index: 0, count: 1 }
   var walk = Grouping.by_sorting.runs(coverage, whole, Int.max_value())
   while walk.next(:by_sorting, coverage, min_motif_size) {

@@ -11,7 +11,7 @@ must not panic
 
 part proofs/recurrences
 
-import ./keys { Key, are_keys, is_note, is_phrase, max_notes }
+import ./keys { Key, are_keys, is_note, is_phrase, max_score_notes }
 
 const row_count_bits = 11
 const row_count = 1 << row_count_bits
@@ -155,7 +155,7 @@ pub simd fn Sieve.most_occurrences(self, phrase: [u32]) -> Int {
 }
 
 // A row is whole vectors, so a count of its bits is no more than this.
-pub const most_places = max_notes + 512
+pub const most_places = max_score_notes + 512
 
 data Word { bits: u64, first: u32 }
 

@@ -5,7 +5,7 @@ must not panic
 
 import ./coverage { Coverage }
 import ./judge { widest_gap }
-import ./keys { Offset, ascends, is_close, is_forward, max_notes }
+import ./keys { Offset, ascends, is_close, is_forward, max_score_notes }
 import ./patterns { Patterns }
 import ./grid { Found, Grid, Stretches }
 
@@ -20,7 +20,7 @@ pub fn Grouping.of(coverage: Coverage) -> Grouping {
 
 // One of several parts into which the shifts are divided, so that each can have a thread.
 pub data Share { index: Size, count: Size, is_sample: Bool = false }
-  where index < count <= max_notes
+  where index < count <= max_score_notes
 
 // The samples of all the shares have about this many bands between them.
 const sample_bands = 24

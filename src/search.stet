@@ -20,7 +20,7 @@ import ./cover { Cover, Motif }
 import ./coverage { Coverage }
 import ./entries { Tally }
 import ./judge { Leader, Scene, is_min_size, min_motif_size, min_size_to_match }
-import ./keys { Key, are_keys, max_notes, occurs }
+import ./keys { Key, are_keys, max_score_notes, occurs }
 import ./pool { Changes, Pool }
 import ./recurrences { Sieve, Places }
 import ./runs { Grouping, Share }
@@ -36,12 +36,12 @@ const many_rounds = 16
 data Limits {
   pool_count: Int = 1,
   pool_bytes: Int = 32 << 20,  // For the runs that are kept between rounds, in all, at first.
-} where 0 < pool_count <= max_notes and 0 <= pool_bytes < 1 << 28
+} where 0 < pool_count <= max_score_notes and 0 <= pool_bytes < 1 << 28
 
 // Any of the notes that are in `chosen` make the first motif, whatever it's worth. The cover is the
 // same for any number of cores.
 pub fn compress(notes: Score, core_count: Int = 1, chosen: Score = Set()) -> Cover {
-  proved require notes.size <= max_notes
+  proved require notes.size <= max_score_notes
   claim cover.stands_for(result, notes)
   claim result.motifs.sum(cover.points_in) <= 3 * notes.size and result.leftovers.size <= notes.size
   claim result.motifs.sum(cover.notes_in_entries) <= 2 * notes.size
@@ -57,7 +57,7 @@ pub fn compress(notes: Score, core_count: Int = 1, chosen: Score = Set()) -> Cov
 // Returns the motifs in the order they were chosen. Each has its first note at time 0, at the pitch
 // of its first entry.
 fn find_motifs(notes: Score, chosen: Score, limits: Limits) -> List<Motif> {
-  proved require notes.size <= max_notes
+  proved require notes.size <= max_score_notes
   claim every motif in result { cover.fits(motif, notes) }
   claim result.sum(cover.points_in) <= 3 * notes.size
   claim result.sum(cover.notes_in_entries) <= 2 * notes.size

@@ -5,7 +5,7 @@ part of grid
 // ## What a grid holds
 
 spec fn Frame.holds(self, notes: [Key]) -> Bool {
-  0 < @length <= most_times_per_note * max_notes and every key in notes {
+  0 < @length <= most_times_per_note * max_score_notes and every key in notes {
     0 <= key / 256 - @start < @length and 0 <= key % 256 - @lowest <= @pitch_range
   }
 }
