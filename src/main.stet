@@ -140,9 +140,14 @@ fn run(command: Command) {
 
 fn demo(options: Demo) {
   fugue = composer.compose(options.seed, options.entries)
-  unpacked = pack_and_read_back(fugue.notes(), options.out?.path())
+  file = match options.out {
+    some(out) => check_pack_and_save(fugue.notes(), out.path())
+    none => archive.pack(fugue.notes(), cores.count())
+  }
+
   if options.out is some(out) and is_standard_output(out.path()) { return }
 
+  unpacked = read_back(file)
   plan = comparison.describe(fugue, Analysis.of(unpacked.cover))
   print("{fugue.title()}, from seed {options.seed}\n{describe(unpacked, options.roll)}\n{plan}")
 }
@@ -186,6 +191,11 @@ fn input_name(input: cli.FileOrDash) -> Str {
 }
 
 // ## Printing
+
+// An analysis is made from the bytes that were just packed, so it shows what the file really holds.
+fn read_back(file: [u8]) -> archive.Unpacked {
+  archive.unpack(file) catch _ { never }
+}
 
 fn describe(unpacked: archive.Unpacked, with_roll: Bool) -> Text {
   found = Analysis.of(unpacked.cover)

@@ -1,6 +1,13 @@
-// The rules on `--out`, for `pack` and `demo`.
+// The rules on `--out`, for `pack` and `demo`, in the order that they apply:
+//
+// 1. It can't be the score that's being read.
+// 2. It replaces only an empty file or a whole packed one, before the search and after it.
+// 3. If it's a folder or can't be created, that's reported before the search.
+// 4. Nothing is printed into it.
 
 part of main
+
+// ## Keeping the score
 
 // Standard input can be the output too, as in `pack - --out tune < tune`.
 fn read_unless_same(input: cli.FileOrDash, output: Path) -> List<u8> {
@@ -17,32 +24,21 @@ fn read_unless_same(input: cli.FileOrDash, output: Path) -> List<u8> {
   file.read_all()
 }
 
-// The analysis is made from the packed bytes, so it shows what the file really holds.
-fn pack_and_read_back(
-  notes: score.Score,
-  output: Path?,
-  chosen: score.Score = Set(),
-) -> archive.Unpacked {
+// ## Saving
+
+// Returns the bytes that were saved.
+fn check_pack_and_save(notes: score.Score, output: Path, chosen: score.Score = Set()) -> List<u8> {
   // No search begins for an output that would be refused.
   claim before archive.pack(_, _, _) {
-    if output is some(path) {
-      may_replace(path) returned true and rehearse_save(path) returned _
-    }
+    may_replace(output) returned true and rehearse_save(output) returned _
   }
 
-  if output is some(path) {
-    check_replaceable(path)
-    rehearse_save(path)
-  }
-
-  file = archive.pack(notes, cores.count(), chosen)
-  if output is some(path) { save(path, file) }
-  archive.unpack(file) catch _ { never }
-}
-
-fn save(output: Path, file: [u8]) {
   check_replaceable(output)
+  rehearse_save(output)
+  file = archive.pack(notes, cores.count(), chosen)
+  check_replaceable(output)  // A document may have appeared during the search.
   io.save(output, file)
+  file
 }
 
 fn check_replaceable(output: Path) {
@@ -91,14 +87,24 @@ fn rehearse_save(output: Path) {
 
   if io.stat(output) is some(stat) and stat.kind is not :folder { return }
 
-  // To `save_with`, but not to `save`, a path in /dev is invalid too.
-  has_no_name = output.name() is none or output.display().ends_with("/")
   io.save_with(output, _ => fail GivenUp {}) catch e {
-    if e is io.Error(error) and (error.reason is not :invalid or has_no_name) {
-      fail io.error(output, error.reason)
+    match e {
+      GivenUp(_) => {}  // The save could begin, which is all that was asked.
+      io.Error(error) => if would_stop_save(error, output) { fail io.error(output, error.reason) }
     }
   }
 }
 
-// If it is, an analysis would be printed into the packed file.
+// The rehearsal fails as the real save would, except that `save_with` calls two kinds of path
+// invalid. `save` refuses one that names no file too, such as `..` or `folder/`. But it writes
+// directly to one in /dev, so only the real save can tell whether that's wrong.
+fn would_stop_save(rehearsal_error: io.Error, output: Path) -> Bool {
+  names_no_file = output.name() is none or output.display().ends_with("/")
+  rehearsal_error.reason is not :invalid or names_no_file
+}
+
+// ## Printing beside the packed file
+
+// Whatever is printed on such a stream would land in the packed file, and spoil it.
 fn is_standard_output(output: Path) -> Bool { io.is_same_file(output, "/dev/stdout") }
+fn is_standard_error(output: Path) -> Bool { io.is_same_file(output, "/dev/stderr") }

@@ -73,15 +73,15 @@ fn pack(input: cli.FileOrDash, output: Path, theme_input: cli.FileOrDash?) {
 }
 
 fn pack_and_describe(notes: score.Score, output: Path, chosen: score.Score = Set()) {
-  unpacked = pack_and_read_back(notes, output, chosen)
-  if not is_standard_output(output) { print(describe(unpacked, with_roll: false)) }
+  file = check_pack_and_save(notes, output, chosen)
+  if not is_standard_output(output) { print(describe(read_back(file), with_roll: false)) }
 }
 
 // It says nothing if that would be written into the packed file.
 fn mention_varied_entries(notes: score.Score, theme: Theme, output: Path) {
   entries = finder.entries(notes, theme, theme.default_differences())
   count = entries.count(entry => entry.placing.form is :plain and entry.is_varied())
-  if count == 0 or io.is_same_file(output, "/dev/stderr") { return }
+  if count == 0 or is_standard_error(output) { return }
 
   left_out = count.with_noun("varied entry", "varied entries")
   io.print_error("fugue: motif A leaves out {left_out}, which `find` lists")
