@@ -15,7 +15,7 @@ pub fn ThemeEntry.notes(self) -> List<Note> {
   @matches.filter_map(found => found.note())
 }
 
-pub fn ThemeEntry.is_varied(self) -> Bool { @matches.any(found => found is not :kept(_)) }
+fn ThemeEntry.is_varied(self) -> Bool { @matches.any(found => found is not :kept(_)) }
 
 // Returns the entries with at most `allowed` differences, in order of their first notes.
 pub fn entries(score: Score, theme: Theme, allowed: Size) -> List<ThemeEntry> {
@@ -79,6 +79,13 @@ pub fn exact_occurrence(score: Score, theme: Theme) -> Score? {
   }
 
   none
+}
+
+// Counts the plain entries that `find` lists by default, but that a motif of the theme can't have,
+// since they're varied.
+pub fn count_left_out(score: Score, theme: Theme) -> Int {
+  listed = entries(score, theme, theme.default_differences())
+  listed.count(entry => entry.placing.form is :plain and entry.is_varied())
 }
 
 // A placing, and how many notes it keeps of some part of the theme.

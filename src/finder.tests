@@ -59,6 +59,18 @@ test occurrence_in {
   "0 D3\n4 F#3\n12 E3"      => none  // augmented
 }
 
+fn left_out_in(notes: Str) -> Int {
+  count_left_out(parse(notes), Theme.of(parse("0 C4\n4 G4\n8 E4\n12 D4").keys()))
+}
+
+test left_out_in {
+  "0 G4\n4 D5\n8 B4\n12 A4" => 0  // exact
+  "0 G4\n4 C5\n8 B4\n12 A4" => 1  // a changed note
+  "0 G4\n4 D5\n8 B4"        => 1  // a missing one
+  "0 G4\n4 C5\n8 B4"        => 0  // too many differences
+  "0 G4\n4 C4\n8 E4\n12 F4" => 0  // inverted, with a changed note
+}
+
 test "every entry of a generated fugue's subject is found" {
   fugue = composer.compose(each(1, 2, 3), 9)
   subjects = fugue.plan.filter(statement => statement.material == :subject)

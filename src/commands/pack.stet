@@ -69,7 +69,7 @@ fn pack(input: cli.FileOrDash, output: Path, theme_input: cli.FileOrDash?) {
     else fail refusal(source, "the theme never enters, in its plain form with no differences")
 
   pack_and_describe(notes, output, chosen)
-  mention_varied_entries(notes, theme, output)
+  mention_left_out(finder.count_left_out(notes, theme), output)
 }
 
 fn pack_and_describe(notes: score.Score, output: Path, chosen: score.Score = Set()) {
@@ -77,10 +77,7 @@ fn pack_and_describe(notes: score.Score, output: Path, chosen: score.Score = Set
   if not is_standard_output(output) { print(describe(read_back(file), with_roll: false)) }
 }
 
-// It says nothing if that would be written into the packed file.
-fn mention_varied_entries(notes: score.Score, theme: Theme, output: Path) {
-  entries = finder.entries(notes, theme, theme.default_differences())
-  count = entries.count(entry => entry.placing.form is :plain and entry.is_varied())
+fn mention_left_out(count: Int, output: Path) {
   if count == 0 or is_standard_error(output) { return }
 
   left_out = count.with_noun("varied entry", "varied entries")
