@@ -7,7 +7,7 @@ import ./envelope
 import ./keys { max_score_notes }
 import ./packed
 import ./score { Score }
-import ./search
+import ./search { Chosen }
 
 // More than half of each entry that's packed is new, so no score's entries have more notes in all.
 const max_entry_notes = 2 * max_score_notes
@@ -26,8 +26,7 @@ pub type Unpacked {
   claim cover.stands_for(@cover, @notes)
   claim is_small_enough(@cover.motifs)
 
-// Any of the notes that are in `chosen` make the first motif.
-pub fn pack(notes: Score, core_count: Int = 1, chosen: Score = Set()) -> List<u8> {
+pub fn pack(notes: Score, core_count: Int = 1, chosen: Chosen? = none) -> List<u8> {
   require notes.size <= max_score_notes
 
   found = search.compress(notes, core_count, chosen)
@@ -66,7 +65,7 @@ fn are_within_limit(motifs: [Motif]) -> Bool {
 }
 
 // Whatever is packed unpacks to the same notes, and each shift that was stored lands on them.
-pub fn unpacks_exactly(notes: Score, core_count: Int, chosen: Score) -> ProofOnly<Bool> {
+pub fn unpacks_exactly(notes: Score, core_count: Int, chosen: Chosen?) -> ProofOnly<Bool> {
   require notes.size <= max_score_notes
   claim succeeds and result
 
@@ -75,8 +74,8 @@ pub fn unpacks_exactly(notes: Score, core_count: Int, chosen: Score) -> ProofOnl
 }
 
 // Notes of the score that were chosen are the first motif of the file.
-pub fn chosen_comes_first(notes: Score, core_count: Int, chosen: Score) -> ProofOnly<Bool> {
-  require notes.size <= max_score_notes, not chosen.is_empty(), notes.has_all(chosen)
+pub fn chosen_comes_first(notes: Score, core_count: Int, chosen: Chosen) -> ProofOnly<Bool> {
+  require notes.size <= max_score_notes, notes.has_all(chosen)
   claim succeeds and result
 
   unpacked = unpack(pack(notes, core_count, chosen))
@@ -84,7 +83,7 @@ pub fn chosen_comes_first(notes: Score, core_count: Int, chosen: Score) -> Proof
 }
 
 // A score's text that's read, packed, unpacked and printed lists the same notes, and no others.
-pub fn text_comes_back(text: [u8], core_count: Int, chosen: Score) -> ProofOnly<Bool> {
+pub fn text_comes_back(text: [u8], core_count: Int, chosen: Chosen?) -> ProofOnly<Bool> {
   claim if score.is_score(text) { succeeds and result }
 
   notes = score.parse(text)
@@ -94,7 +93,7 @@ pub fn text_comes_back(text: [u8], core_count: Int, chosen: Score) -> ProofOnly<
 }
 
 // Whatever is packed is refused as truncated, if only its first bytes are kept.
-pub fn truncation_is_refused(notes: Score, core_count: Int, chosen: Score, kept: Size) -> Bool {
+pub fn truncation_is_refused(notes: Score, core_count: Int, chosen: Chosen?, kept: Size) -> Bool {
   require notes.size <= max_score_notes
   claim result
 

@@ -30,12 +30,14 @@ pub fn of_score(notes: Score) -> List<Key> {
   in_order(notes).map(of_note)
 }
 
-// Returns the positions of those notes that are in `wanted`.
-pub fn positions_of(wanted: Score, notes: [Key]) -> List<u32> {
+// Returns the positions of those notes that are in `wanted`, if there are any.
+pub fn phrase_of(wanted: Score, notes: [Key]) -> List<u32>? {
   proved require are_keys(notes)
-  claim result.is_empty() or is_phrase(result, notes.size)
-  claim every at: u32 {
-    result.has(at) == (at < notes.size and wanted.has(to_note(notes[at])))
+  claim (result is none) == every key in notes { not wanted.has(to_note(key)) }
+  claim if result is some(phrase) {
+    is_phrase(phrase, notes.size) and every at: u32 {
+      phrase.has(at) == (at < notes.size and wanted.has(to_note(notes[at])))
+    }
   }
 
   var positions = List<u32>()
@@ -43,7 +45,7 @@ pub fn positions_of(wanted: Score, notes: [Key]) -> List<u32> {
     if wanted.has(to_note(key)) { positions.push(u32(position)) }
   }
 
-  positions
+  if positions.is_empty() { none } else { positions }
 }
 
 // Returns the same notes from time 0, at the fastest tempo that keeps their times whole. They have

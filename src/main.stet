@@ -22,6 +22,7 @@ import ./keys
 import ./placings { Flaw, Theme }
 import ./report
 import ./score
+import ./search { Chosen }
 
 const default_seed = 1
 const default_entries = 9

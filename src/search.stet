@@ -38,16 +38,17 @@ data Limits {
   pool_bytes: Int = 32 << 20,  // For the runs that are kept between rounds, in all, at first.
 } where 0 < pool_count <= max_score_notes and 0 <= pool_bytes < 1 << 28
 
-// Any of the notes that are in `chosen` make the first motif, whatever it's worth. The cover is the
-// same for any number of cores.
-pub fn compress(notes: Score, core_count: Int = 1, chosen: Score = Set()) -> Cover {
+// Notes that the caller wants as the first motif, whatever it's worth. Any that the score lacks are
+// ignored.
+pub type Chosen = Score where not it.is_empty()
+
+// The cover is the same for any number of cores.
+pub fn compress(notes: Score, core_count: Int = 1, chosen: Chosen? = none) -> Cover {
   proved require notes.size <= max_score_notes
   claim cover.stands_for(result, notes)
   claim result.motifs.sum(cover.points_in) <= 3 * notes.size and result.leftovers.size <= notes.size
   claim result.motifs.sum(cover.notes_in_entries) <= 2 * notes.size
-  claim if not chosen.is_empty() and notes.has_all(chosen) {
-    cover.begins_with(result.motifs, chosen)
-  }
+  claim honors(result.motifs, chosen, notes)
 
   pool_count = max(min(core_count, notes.size / least_notes_per_pool), 1)
   motifs = find_motifs(notes, chosen, Limits { pool_count })
@@ -56,26 +57,21 @@ pub fn compress(notes: Score, core_count: Int = 1, chosen: Score = Set()) -> Cov
 
 // Returns the motifs in the order they were chosen. Each has its first note at time 0, at the pitch
 // of its first entry.
-fn find_motifs(notes: Score, chosen: Score, limits: Limits) -> List<Motif> {
+fn find_motifs(notes: Score, chosen: Chosen?, limits: Limits) -> List<Motif> {
   proved require notes.size <= max_score_notes
   claim every motif in result { cover.fits(motif, notes) }
   claim result.sum(cover.points_in) <= 3 * notes.size
   claim result.sum(cover.notes_in_entries) <= 2 * notes.size
-  claim if not chosen.is_empty() and notes.has_all(chosen) { cover.begins_with(result, chosen) }
+  claim honors(result, chosen, notes)
 
   keyed = keys.of_score(notes)
   compact = keys.compacted(keyed)  // The search only returns positions, so it needs no real times.
   var scene = Scene { coverage: Coverage.new(compact), sieve: Sieve.new(compact) }
   var motifs = List<Motif>()
-  first = keys.positions_of(chosen, keyed)
-  prove every note in chosen {
-    if notes.has(note) { is_in_phrase(note, keyed, first) }
-  }
-
-  if not first.is_empty() {
+  if chosen is some(wanted) and keys.phrase_of(wanted, keyed) is some(first) {
     motif = motif_of(keyed, first, cover_with(edit scene, first).starts)
     proof fits_the_score(motif, keyed, notes)
-    proof is_what_was_chosen(motif, keyed, first, chosen)
+    proof is_what_was_chosen(motif, keyed, first, wanted)
     motifs.push(motif)
   }
 
@@ -88,10 +84,7 @@ fn find_motifs(notes: Score, chosen: Score, limits: Limits) -> List<Motif> {
       <= 3 * (notes.size - search.scene.coverage.uncovered_count)
     invariant motifs.sum(cover.notes_in_entries)
       <= 2 * (notes.size - search.scene.coverage.uncovered_count)
-    invariant if not chosen.is_empty() and notes.has_all(chosen) {
-      cover.begins_with(motifs, chosen)
-    }
-
+    invariant honors(motifs, chosen, notes)
     decreases search.scene.coverage.uncovered_count
 
     phrase = copy search.leader().phrase
@@ -229,6 +222,15 @@ fn motif_of(notes: [Key], phrase: [u32], start_positions: [u32]) -> Motif {
   Motif {
     notes: phrase.map(position => keys.to_note(notes[position] + to_head)),
     shifts: starts.map(start => keys.shift_between(head, start)),
+  }
+}
+
+// If any notes were chosen, and the score has them all, they're the first motif.
+spec fn honors(motifs: [Motif], chosen: Chosen?, notes: Score) -> Bool {
+  if chosen is some(wanted) and notes.has_all(wanted) {
+    cover.begins_with(motifs, wanted)
+  } else {
+    true
   }
 }
 

@@ -220,7 +220,7 @@ fn expect_plain_motifs(notes: Score, chosen: Score = Set()) {
     Limits { pool_count: 3, pool_bytes: 2000 },
     Limits { pool_bytes: 0 },
   ] {
-    found = find_motifs(notes, chosen, limits)
+    found = find_motifs(notes, Chosen.of(chosen), limits)
     expect found.map(motif => motif.shifts.map(shift => motif.entry(shift))) == expected
   }
 }

@@ -27,7 +27,7 @@ fn read_unless_same(input: cli.FileOrDash, output: Path) -> List<u8> {
 // ## Saving
 
 // Returns the bytes that were saved.
-fn check_pack_and_save(notes: score.Score, output: Path, chosen: score.Score = Set()) -> List<u8> {
+fn check_pack_and_save(notes: score.Score, output: Path, chosen: Chosen? = none) -> List<u8> {
   // No search begins for an output that would be refused.
   claim before archive.pack(_, _, _) {
     may_replace(output) returned true and rehearse_save(output) returned _

@@ -38,11 +38,11 @@ fn pack(input: cli.FileOrDash, output: Path, theme_input: cli.FileOrDash?) {
   // The first motif is chosen only by a theme, and is a copy of it in the score.
   claim before archive.pack(notes, _, chosen) {
     if theme_input is not none {
-      not chosen.is_empty()
-        and notes.has_all(chosen)
-        and any read_theme(_) returned theme { finder.is_plain_copy(chosen, theme) }
+      chosen is some(first)
+        and notes.has_all(first)
+        and any read_theme(_) returned theme { finder.is_plain_copy(first, theme) }
     } else {
-      chosen.is_empty()
+      chosen is none
     }
   }
 
@@ -72,7 +72,7 @@ fn pack(input: cli.FileOrDash, output: Path, theme_input: cli.FileOrDash?) {
   mention_left_out(finder.count_left_out(notes, theme), output)
 }
 
-fn pack_and_describe(notes: score.Score, output: Path, chosen: score.Score = Set()) {
+fn pack_and_describe(notes: score.Score, output: Path, chosen: Chosen? = none) {
   file = check_pack_and_save(notes, output, chosen)
   if not is_standard_output(output) { print(describe(read_back(file), with_roll: false)) }
 }
