@@ -33,10 +33,17 @@ pub fn of_score(notes: Score) -> List<Key> {
 // Returns the positions of those notes that are in `wanted`, if there are any.
 pub fn phrase_of(wanted: Score, notes: [Key]) -> List<u32>? {
   proved require are_keys(notes)
-  claim (result is none) == every key in notes { not wanted.has(to_note(key)) }
   claim if result is some(phrase) {
     is_phrase(phrase, notes.size) and every at: u32 {
       phrase.has(at) == (at < notes.size and wanted.has(to_note(notes[at])))
+    }
+  } else {
+    wanted.is_empty() or any note in wanted { not is_note(notes, of_note(note)) }
+  }
+
+  claim every note in wanted {
+    if is_note(notes, of_note(note)) {
+      result is some(phrase) and any at in phrase { at < notes.size and notes[at] == of_note(note) }
     }
   }
 
@@ -52,12 +59,7 @@ pub fn phrase_of(wanted: Score, notes: [Key]) -> List<u32>? {
 // the same positions and the same patterns, and their shifts are in the same order.
 pub fn compacted(notes: [Key]) -> List<Key> {
   proved require are_keys(notes)
-  claim are_keys(result) and result.size == notes.size
-  claim every phrase: List<u32> {
-    every start: u32 {
-      if occurs(result, phrase, start) { occurs(notes, phrase, start) }
-    }
-  }
+  claim are_keys(result) and has_patterns_of(notes, result)
 
   start = to_note(notes.first() else return []).time
   tick = max(common_step(notes, start), 1)
@@ -149,6 +151,15 @@ pub spec fn is_phrase(phrase: [u32], note_count: Int) -> Bool {
 pub spec fn occurs(notes: [Key], phrase: [u32], start: u32) -> Bool {
   phrase.size > 0 and phrase[0] < notes.size and start < notes.size and every position in phrase {
     position < notes.size and is_note(notes, notes[start] + notes[position] - notes[phrase[0]])
+  }
+}
+
+// The two have as many notes, and wherever a phrase occurs in `compact`, it does in `notes` too.
+pub spec fn has_patterns_of(notes: [Key], compact: [Key]) -> Bool {
+  compact.size == notes.size and every phrase: List<u32> {
+    every start: u32 {
+      if occurs(compact, phrase, start) { occurs(notes, phrase, start) }
+    }
   }
 }
 

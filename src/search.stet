@@ -51,13 +51,14 @@ pub fn compress(notes: Score, core_count: Int = 1, chosen: Chosen? = none) -> Co
   claim honors(result.motifs, chosen, notes)
 
   pool_count = max(min(core_count, notes.size / least_notes_per_pool), 1)
-  motifs = find_motifs(notes, chosen, Limits { pool_count })
+  motifs = find_motifs(notes, chosen, Limits { pool_count }, _ => {})
   Cover.of(notes, motifs) else never
 }
 
 // Returns the motifs in the order they were chosen. Each has its first note at time 0, at the pitch
-// of its first entry.
-fn find_motifs(notes: Score, chosen: Chosen?, limits: Limits) -> List<Motif> {
+// of its first entry. `watch` sees the search after each round that has a winner, so that a test
+// can measure it.
+fn find_motifs(notes: Score, chosen: Chosen?, limits: Limits, watch: fn(Search)) -> List<Motif> {
   proved require notes.size <= max_score_notes
   claim every motif in result { cover.fits(motif, notes) }
   claim result.sum(cover.points_in) <= 3 * notes.size
@@ -69,10 +70,8 @@ fn find_motifs(notes: Score, chosen: Chosen?, limits: Limits) -> List<Motif> {
   var scene = Scene { coverage: Coverage.new(compact), sieve: Sieve.new(compact) }
   var motifs = List<Motif>()
   if chosen is some(wanted) and keys.phrase_of(wanted, keyed) is some(first) {
-    motif = motif_of(keyed, first, cover_with(edit scene, first).starts)
-    proof fits_the_score(motif, keyed, notes)
-    proof is_what_was_chosen(motif, keyed, first, wanted)
-    motifs.push(motif)
+    _ = take_motif(edit motifs, edit scene, keyed, first, notes)
+    proof is_what_was_chosen(motifs[0], keyed, first, wanted)
   }
 
   var search = Search.new(scene, limits)
@@ -87,11 +86,9 @@ fn find_motifs(notes: Score, chosen: Chosen?, limits: Limits) -> List<Motif> {
     invariant honors(motifs, chosen, notes)
     decreases search.scene.coverage.uncovered_count
 
+    watch(search)
     phrase = copy search.leader().phrase
-    taken = cover_with(edit search.scene, phrase)
-    motif = motif_of(keyed, phrase, taken.starts)
-    proof fits_the_score(motif, keyed, notes)
-    motifs.push(motif)
+    taken = take_motif(edit motifs, edit search.scene, keyed, phrase, notes)
     search.next_round(Changes.of(keyed.size, taken.new_notes))
   }
 
@@ -188,6 +185,34 @@ fn Search.leader(self) -> read Leader {
   }
 
   @pools[best].leader()
+}
+
+// Makes the phrase the next motif, and returns the tally of its entries.
+fn take_motif(
+  edit motifs: List<Motif>,
+  edit scene: Scene,
+  keyed: [Key],
+  phrase: [u32],
+  _notes: Score,
+) -> Tally {
+  proved require scene.is_sound(), scene.coverage.is_new_phrase(phrase)
+  proved require are_keys(keyed), every key in keyed { _notes.has(keys.to_note(key)) }
+  proved require keys.has_patterns_of(keyed, scene.coverage.notes)
+  claim motifs.last() is some(motif)
+    and motifs == old motifs + [motif]
+    and cover.fits(motif, _notes)
+    and has_shape(motif, keyed, phrase)
+    and cover.points_in(motif) <= 3 * result.new_notes.size
+    and cover.notes_in_entries(motif) <= 2 * result.new_notes.size
+  claim result.new_notes.size > 0 and every position in result.new_notes { position < keyed.size }
+  claim scene.is_sound() and scene.coverage.notes == old scene.coverage.notes
+  claim scene.coverage.uncovered_count == old scene.coverage.uncovered_count - result.new_notes.size
+
+  tally = cover_with(edit scene, phrase)
+  motif = motif_of(keyed, phrase, tally.starts)
+  proof fits_the_score(motif, keyed, _notes)
+  motifs.push(motif)
+  tally
 }
 
 // Covers the notes of the phrase's entries, and returns their tally.

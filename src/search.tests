@@ -105,16 +105,11 @@ test "a countersubject can be worth more, and then the subject comes second" {
 
 // Returns how many rounds the search has, and how many of them leave a pool without its runs.
 fn count_rounds(notes: Score, limits: Limits) -> (Int, Int) {
-  keyed = keys.of_score(notes)
-  var search = Search.new(Scene { coverage: Coverage.new(keyed), sieve: Sieve.new(keyed) }, limits)
   var rounds = 0, wasted = 0
-  search.first_round()
-  while not search.leader().phrase.is_empty() {
+  _ = find_motifs(notes, none, limits, search => {
     rounds += 1
     wasted += Int(not search.pools.all(pool => pool.has_runs_from(search.min_size)))
-    taken = cover_with(edit search.scene, copy search.leader().phrase)
-    search.next_round(Changes.of(keyed.size, taken.new_notes))
-  }
+  })
 
   (rounds, wasted)
 }
@@ -220,7 +215,7 @@ fn expect_plain_motifs(notes: Score, chosen: Score = Set()) {
     Limits { pool_count: 3, pool_bytes: 2000 },
     Limits { pool_bytes: 0 },
   ] {
-    found = find_motifs(notes, Chosen.of(chosen), limits)
+    found = find_motifs(notes, Chosen.of(chosen), limits, _ => {})
     expect found.map(motif => motif.shifts.map(shift => motif.entry(shift))) == expected
   }
 }
