@@ -161,13 +161,15 @@ fn read_packed(input: cli.FileOrDash) -> archive.Unpacked {
 }
 
 fn read_theme(input: cli.FileOrDash) -> Theme {
-  text = read(input)
-  notes = score.parse(text) catch e { fail refusal(input, "{e}") }
-  if size_problem(notes.size) is some(reason) {
-    fail refusal(input, "{reason}, and {Flaw.wrong_size.message}")
-  }
-
+  notes = parse_score(input, read(input), size_advice: ", and {Flaw.wrong_size.message}")
   Theme.of(notes.keys()) catch flaw { fail refusal(input, flaw.message) }
+}
+
+// `size_advice` is added to the message if there are no notes, or too many.
+fn parse_score(input: cli.FileOrDash, text: [u8], size_advice: Str = "") -> score.Score {
+  notes = score.parse(text) catch e { fail refusal(input, "{e}") }
+  if size_problem(notes.size) is some(reason) { fail refusal(input, "{reason}{size_advice}") }
+  notes
 }
 
 // Says why no score may have this many notes.
