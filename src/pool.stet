@@ -7,6 +7,7 @@ must not panic
 
 part proofs/pool
 
+import ./budget { Budget, ceiling_bytes }
 import ./coverage { Coverage }
 import ./judge { Judge, Leader, Scene, is_min_size, min_motif_size, min_size_to_match }
 import ./keys { Offset, max_score_notes }
@@ -19,7 +20,7 @@ type Distance = u16
 fn distance_of(positions: Size) -> Distance { u16(min(positions, 0xffff)) }
 
 // How far each position is from the next one that the latest motif covered.
-pub type Changes { distances: List<Distance>, pub readonly covered_count: Size }
+pub type Changes { distances: List<Distance>, covered_count: Size }
 
 pub fn Changes.of(note_count: Size, covered: [u32]) -> Changes {
   proved require every position in covered { position < note_count }
@@ -49,9 +50,6 @@ const bytes_per_run = 16
 // Runs are sorted out this many at a time, between looks at the leader.
 const batch_size = 128
 
-// An enlarged pool may take this many times as much memory.
-const growth = 10
-
 // Few runs are this long by chance.
 const scouted_size = 16
 
@@ -65,29 +63,29 @@ pub type Pool {
   // only kept if it may win as it is.
   min_size: Int = min_motif_size,
   is_keeping: Bool = true,  // If not, as when they don't fit, the next round finds the runs again.
-  most_bytes: Int,
-  enlarged_bytes: Int,
+  budget: Budget,
   judge: Judge,
   _padding: [u8; 128] = [0; 128],  // So that two threads' pools don't share a line of the cache.
 }
-  claim is_min_size(@min_size) and @gaps.size <= @most_bytes <= @enlarged_bytes < 1 << 32
+  claim is_min_size(@min_size) and @gaps.size <= @budget.allowed_bytes() < ceiling_bytes
 
-pub fn Pool.new(note_count: Size, share: Share, most_bytes: Int) -> Pool {
-  proved require note_count <= max_score_notes, 0 <= most_bytes < 1 << 28
+pub fn Pool.new(note_count: Size, share: Share, budget: Budget) -> Pool {
+  proved require note_count <= max_score_notes
   claim result.is_for(note_count) and result.leader().is_nobody()
 
-  enlarged_bytes = growth * most_bytes
-  var pool = Pool { share, most_bytes, enlarged_bytes, judge: Judge.new(note_count) }
+  var pool = Pool { share, budget, judge: Judge.new(note_count) }
 
   // Lists that grew by themselves would leave old copies behind. Room that isn't used costs
   // nothing.
   pairs = note_count * note_count / 2
-  pool.runs.reserve(min(enlarged_bytes / bytes_per_run, pairs / min_motif_size))
-  pool.gaps.reserve(min(enlarged_bytes, pairs))
+  pool.runs.reserve(min(budget.most_bytes() / bytes_per_run, pairs / min_motif_size))
+  pool.gaps.reserve(min(budget.most_bytes(), pairs))
   pool
 }
 
-pub fn Pool.enlarge(edit self) { @most_bytes = @enlarged_bytes }
+pub fn Pool.adapt_budget(edit self, changes: Changes, coverage: Coverage) {
+  @budget.adapt(changes.covered_count, coverage.uncovered_count)
+}
 
 pub fn Pool.leader(self) -> read Leader { @judge.leader }
 
@@ -261,7 +259,7 @@ fn Pool.add(edit self, scene: Scene, run: [u32], shift: Int) {
   grade = @judge.try_run(scene, run, shift)
   if not @is_keeping or not @should_keep(run.size, grade) { return }
 
-  if bytes_per_run * (@runs.size + 1) + @gaps.size + run.size > @most_bytes {
+  if bytes_per_run * (@runs.size + 1) + @gaps.size + run.size > @budget.allowed_bytes() {
     @runs.clear()
     @gaps.clear()
     @positions = proof_only([])

@@ -54,7 +54,8 @@ fn all_runs(coverage: Coverage) -> RunSet {
 test "as notes are covered and shorter runs let in, it keeps every longer run, and no false one" {
   notes = keys.of_score(noise(each(1, 2), 150, each(60, 200), 12))
   var scene = Scene { coverage: Coverage.new(notes), sieve: Sieve.new(notes) }
-  var pool = Pool.new(notes.size, Share { index: 0, count: 1 }, 1 << 20), rng = random.new(1)
+  var pool = Pool.new(notes.size, Share { index: 0, count: 1 }, Budget.new(1 << 20))
+  var rng = random.new(1)
   pool.start(scene, Grouping.of(scene.coverage), copy pool.leader(), keeps_runs: false)
   for min_size in [9, 9, 7, 7, 6, 6, 6, 4, 3, 3] {
     uncovered = scene.coverage.uncovered_positions()

@@ -16,6 +16,7 @@ must not panic
 
 part proofs/search
 
+import ./budget { Budget }
 import ./cover { Cover, Motif }
 import ./coverage { Coverage }
 import ./entries { Tally }
@@ -29,14 +30,9 @@ import ./score { Note, Score }
 // The shifts are shared among a pool for each core. A short score isn't worth so many threads.
 const least_notes_per_pool = 256
 
-// With more than about this many rounds to go, it's worth more memory to keep the runs.
-const many_rounds = 16
-
 // These change only the time and memory that a search takes.
-data Limits {
-  pool_count: Int = 1,
-  pool_bytes: Int = 32 << 20,  // For the runs that are kept between rounds, in all, at first.
-} where 0 < pool_count <= max_score_notes and 0 <= pool_bytes < 1 << 28
+data Limits { pool_count: Int = 1, budget: Budget = Budget.new() }
+  where 0 < pool_count <= max_score_notes
 
 // Notes that the caller wants as the first motif, whatever it's worth. Any that the score lacks are
 // ignored.
@@ -113,7 +109,7 @@ fn Search.new(take scene: Scene, limits: Limits) -> Search {
 
   count = limits.pool_count
   pools = List.filled_by(count, index => {
-    Pool.new(scene.coverage.notes.size, Share { index, count }, limits.pool_bytes / count)
+    Pool.new(scene.coverage.notes.size, Share { index, count }, limits.budget.divided_by(count))
   })
 
   Search { scene, pools }
@@ -139,11 +135,7 @@ fn Search.next_round(edit self, changes: Changes) {
   proved require changes.note_count() == @scene.coverage.notes.size
   claim @is_ready()
 
-  // While motifs are large, the pairs dwindle so fast that it costs little to group them again.
-  if many_rounds * changes.covered_count < @scene.coverage.uncovered_count {
-    for edit pool in @pools { pool.enlarge() }
-  }
-
+  for edit pool in @pools { pool.adapt_budget(changes, @scene.coverage) }
   @revise_pools(changes)
   while @leader().phrase.is_empty() and @min_size > min_motif_size {
     decreases @min_size

@@ -125,7 +125,7 @@ test "a book of fugues has many rounds, but few have to find all the runs again"
     }
   }
 
-  (rounds, wasted) = count_rounds(notes, Limits { pool_bytes: Limits {}.pool_bytes / (9 * 9) })
+  (rounds, wasted) = count_rounds(notes, Limits { budget: Budget.new().divided_by(9 * 9) })
   expect rounds > 40 and wasted <= 2
 }
 
@@ -212,8 +212,8 @@ fn expect_plain_motifs(notes: Score, chosen: Score = Set()) {
   for limits in [
     Limits {},
     Limits { pool_count: 4 },
-    Limits { pool_count: 3, pool_bytes: 2000 },
-    Limits { pool_bytes: 0 },
+    Limits { pool_count: 3, budget: Budget.new(2000) },
+    Limits { budget: Budget.new(0) },
   ] {
     found = find_motifs(notes, Chosen.of(chosen), limits, _ => {})
     expect found.map(motif => motif.shifts.map(shift => motif.entry(shift))) == expected
