@@ -197,7 +197,7 @@ pub spec fn Coverage.is_run(self, shift: Int, run: [u32]) -> Bool {
 
   keys.is_forward(shift)
     and @is_new_phrase(run)
-    and keys.is_close(run, 255)
+    and keys.is_close(run, keys.max_stored_gap)
     and every position in run { @has_partner(position, shift) }
 }
 

@@ -15,6 +15,10 @@ const stride = 256
 // Whatever is packed has to unpack, so this also sets how much memory a forged file can take.
 pub const max_score_notes = 2_000_000
 
+// A pool keeps each gap between a run's positions in one byte. Runs are cut at much narrower gaps,
+// but this is all that the proofs need.
+pub const max_stored_gap = 255
+
 pub type Key = Int where 0 <= it < 1 << 40
 
 // The difference between two keys, which stands for a shift.

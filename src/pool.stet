@@ -299,7 +299,10 @@ fn Pool.write(
 }
 
 inline fn write_gaps(run: [u32], edit gaps: [u8]) {
-  proved require 0 < run.size, gaps.size == run.size, keys.ascends(run), keys.is_close(run, 255)
+  proved require 0 < run.size,
+    gaps.size == run.size,
+    keys.ascends(run),
+    keys.is_close(run, keys.max_stored_gap)
   claim gaps[run.size - 1] == 0 and every i in 0..run.size - 1 { gaps[i] == run[i + 1] - run[i] }
 
   for i in 1..run.size { gaps[i - 1] = u8(run[i] - run[i - 1]) }

@@ -362,7 +362,7 @@ pub spec fn Found.is_in(self, coverage: Coverage, positions: [u32]) -> Bool {
   keys.is_forward(@shift)
     and @size <= positions.size
     and coverage.is_in_pattern(@shift, positions[..@size])
-    and (not @is_run or keys.is_close(positions[..@size], 255))
+    and (not @is_run or keys.is_close(positions[..@size], keys.max_stored_gap))
 }
 
 spec fn Mixed.is_of(self, coverage: Coverage) -> Bool {
