@@ -37,12 +37,12 @@ test "a theme's motif has the plain entries that find lists with no differences"
   expect_theme_first(notes, theme)
 }
 
-test "and so it does where the theme overlaps itself" (crowd: List<Crowded>) {
+test "a theme that overlaps itself gets the exact entries that find lists" (crowd: List<Crowded>) {
   theme = each("0 0\n1 0\n2 0", "0 0\n1 1\n2 2", "0 0\n1 0\n2 0\n3 0", "0 0\n1 1\n2 0\n3 1\n4 0")
   expect_theme_first(crowded_score(crowd), score.in_order(score.parse(theme)))
 }
 
-test "and in a solid block, at any tempo" {
+test "a theme in a solid block gets the exact entries that find lists, at any tempo" {
   step = each(1, 3, 100_000_000)
   block = List.filled_by(60, i => score.Note { time: 5 + step * (i / 3), pitch: 125 + i % 3 })
   theme = List.filled_by(each(3, 4, 7, 20), i => score.Note { time: step * i, pitch: i % 2 })

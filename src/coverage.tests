@@ -22,6 +22,6 @@ test "notes that are close together are looked up" (crowd: List<Crowded>) {
   expect_plain_lookups(crowded_score(crowd))
 }
 
-test "and so are notes that are any distance apart" (scattered: List<Note>) {
+test "notes that are any distance apart are looked up" (scattered: List<Note>) {
   expect_plain_lookups(Set.of(scattered))
 }

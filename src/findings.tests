@@ -25,12 +25,12 @@ test "with no entries, there's only the first line" {
     == "Theme: 3 notes, 0 entries\n"
 }
 
-test "what's printed is what the plain version prints" (seed: Int) {
+test "find prints what the plain version prints" (seed: Int) {
   Puzzle { notes, theme, allowed } = puzzle(seed)
   expect findings(notes, theme, allowed) == printout(notes, theme, allowed)
 }
 
-test "and for a crowded score, with a theme that spans the keyboard" (
+test "find prints as the plain version does for a crowded score and a very wide theme" (
   crowd: List<Crowded>,
   tune: [Crowded; 5],
 ) {
@@ -39,7 +39,7 @@ test "and for a crowded score, with a theme that spans the keyboard" (
   expect findings(crowded_score(crowd), theme, 2) == printout(crowded_score(crowd), theme, 2)
 }
 
-test "and for a theme that spans all of time" {
+test "find prints as the plain version does for a theme that spans all of time" {
   theme = parse("0 0\n2 127\n4294967294 0").keys()
   notes = parse("0 127\n1 0\n2 0\n4 0\n2147483647 127\n4294967291 0\n4294967295 127")
   expect findings(notes, theme, 1) == printout(notes, theme, 1)

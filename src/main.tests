@@ -79,7 +79,7 @@ test "a small file whose entries have too many notes is refused" with scenarios 
   })
 }
 
-test "and so is one of 40 KB that lays a motif of 8,000 notes end to end" with scenarios {
+test "a file of 40 KB that lays a motif of 8,000 notes end to end is refused" with scenarios {
   motif = cover.Motif {
     notes: List.filled_by(8000, i => Note { time: i, pitch: 60 }),
     shifts: List.filled_by(8000, i => score.Shift { time: 8000 * i, pitch: 0 }),
@@ -204,7 +204,7 @@ const sequence_analysis = """
 
   """
 
-test "the mark is skipped before a comment too, but not on a later line" with scenarios {
+test "a byte-order mark is skipped before a comment, but not on a later line" with scenarios {
   sequence = "\u{feff}# A sequence\n0 C4\n2 E4\n3 D4\n6 G4\n16 D4\n18 F#4\n19 E4\n22 A4\n"
   with_tool(() => {
     expect run_command("pack - --out seq.fug", input: sequence)
@@ -217,7 +217,7 @@ test "the mark is skipped before a comment too, but not on a later line" with sc
   })
 }
 
-test "a mark in front changes no file, printout or message" (
+test "a byte-order mark in front changes no file, printout or message" (
   opening: List<Filler>,
   crowd: List<Crowded>,
 ) with scenarios {
@@ -244,7 +244,7 @@ test "pack doesn't overwrite its score" with scenarios {
 }
 
 // This is `head -1 tune | fugue pack - --out tune`.
-test "nor a score that reaches it through a pipe" with scenarios {
+test "pack doesn't overwrite a score that reaches it through a pipe" with scenarios {
   with_tool(() => {
     outcome = run_command("pack - --out tune", input: "0 C4\n")
     expect read_file_bytes("tune") == copy tune.bytes
@@ -282,7 +282,7 @@ test "no command replaces a file that isn't a packed score, however it begins" (
   with_tool(() => expect_left_alone(each("pack tune", "pack -", "demo --entries 5"), contents))
 }
 
-test "nor a packed one that's cut or damaged anywhere" with scenarios {
+test "a packed file that's cut or damaged anywhere isn't replaced" with scenarios {
   earlier = archive.pack(score.parse("0 C4"))
   with_tool(() => {
     for at, byte in earlier {
@@ -394,21 +394,23 @@ fn notes_told(told: readers.Told, stored: cover.Motif) -> Score {
   notes
 }
 
-test "each entry that's listed is in the score, and the roll marks each note" (
-  crowd: List<Crowded>,
-) {
+test "the printed entries and the piano roll are true of a crowded score" (crowd: List<Crowded>) {
   expect_true_analysis(crowded_score(crowd))
 }
 
-test "and for notes that are anywhere" (notes: List<Note>) { expect_true_analysis(Set.of(notes)) }
+test "the printed analysis is true of notes that are anywhere" (notes: List<Note>) {
+  expect_true_analysis(Set.of(notes))
+}
 
-test "and for motifs that overlap, at any tempo" (seed: Int) {
+test "the printed analysis is true of motifs that overlap, at any tempo" (seed: Int) {
   expect_true_analysis(planted_score(seed, [1, 7, 17_000_001][seed.floor_mod(3)]))
 }
 
-test "and for a fugue" { expect_true_analysis(composer.compose(5, 9).notes()) }
+test "the printed analysis is true of a fugue" {
+  expect_true_analysis(composer.compose(5, 9).notes())
+}
 
-test "and for more motifs than there are letters" {
+test "the printed analysis is true of more motifs than there are letters" {
   set_time_limit(120s)
   var notes = Set<Note>()
   for i in 0..90 {
@@ -610,7 +612,7 @@ test "a theme is refused as a score is, then for its size, and then for a chord"
   })
 }
 
-test "so is a motif that can't be a theme" with scenarios {
+test "find refuses a motif that can't be a theme" with scenarios {
   (text, reason) = each(
     ("0 C4\n1 D4", "a theme needs 3 to 100 notes"),
     ("0 C4\n1 D4\n1 F4", "a theme plays one note at a time"),
@@ -784,7 +786,7 @@ const tonal_analysis = """
 
   """
 
-test "but pack says that it was left out" with scenarios {
+test "pack says that motif A leaves out a tonal answer" with scenarios {
   opening = "0 C4\n4 G4\n8 E4\n12 D4\n"
   with_tool(() => {
     write_file("piece.txt", opening + "16 G4\n20 C5\n24 B4\n28 A4\n")
@@ -809,7 +811,7 @@ const varied_analysis = """
 
   """
 
-test "it counts the varied entries of the plain form, and of no other" with scenarios {
+test "pack counts the varied entries of the plain form, and of no other" with scenarios {
   varied = head
     + "# a tonal answer\n16 A4\n20 D5\n24 C5\n27 A4\n28 Ab4\n30 B4\n"
     + "# in the major, without its last note\n32 F3\n36 C4\n40 A3\n43 F3\n44 E3\n"
@@ -848,7 +850,9 @@ test "each plain entry that find lists is in motif A, or counted as left out" (s
   with_tool(() => expect_entries_accounted_for(notes, theme))
 }
 
-test "and so it is where the theme overlaps itself" (crowd: List<Crowded>) with scenarios {
+test "each plain entry of a theme that overlaps itself is in motif A, or counted" (
+  crowd: List<Crowded>,
+) with scenarios {
   theme = in_order(score.parse(each("0 0\n1 0\n2 0", "0 0\n1 1\n2 0\n3 1\n4 2\n5 0")))
   with_tool(() => expect_entries_accounted_for(crowded_score(crowd), theme))
 }
@@ -902,7 +906,7 @@ test "pack reports the command line, then the score, and then the theme" with sc
   })
 }
 
-test "a wrong output comes after all of those, and after a theme that never enters" with scenarios {
+test "a wrong output is reported after any mistake in the score or the theme" with scenarios {
   out = each("subject.txt", "missing/a.fug", "folder")
   with_piece(() => {
     write_file("folder/tune", tune)

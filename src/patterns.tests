@@ -37,12 +37,12 @@ test "the bands give the plain version's patterns" (crowd: List<Crowded>, spare:
   expect found_in_bands(notes, min_size, notes.size + spare) == found_plainly(notes, min_size)
 }
 
-test "and for notes that are any distance apart" (scattered: List<Note>) {
+test "the patterns of notes any distance apart are the plain version's" (scattered: List<Note>) {
   notes = keys.of_score(Set.of(scattered))
   expect found_in_bands(notes, 1, notes.size) == found_plainly(notes, 1)
 }
 
-test "and for a score that fills several bands of the usual size" {
+test "the patterns that fill several bands of the usual size are the plain version's" {
   notes = keys.of_score(noise(1, 400, 300, 12))
   expect found_in_bands(notes, 3, usual_band_size) == found_plainly(notes, 3)
 }

@@ -51,7 +51,7 @@ fn all_runs(coverage: Coverage) -> RunSet {
   found
 }
 
-test "as notes are covered and shorter runs let in, it keeps every longer run, and no false one" {
+test "a pool keeps every longer run and no false one, as notes are covered and short runs let in" {
   notes = keys.of_score(noise(each(1, 2), 150, each(60, 200), 12))
   var scene = Scene { coverage: Coverage.new(notes), sieve: Sieve.new(notes) }
   var pool = Pool.new(notes.size, Share { index: 0, count: 1 }, Budget.new(1 << 20))

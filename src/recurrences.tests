@@ -52,18 +52,18 @@ test "occurrences come before and after the pattern, and may overlap" {
   expect sieve.most_occurrences([1, 2, 3]) == 3
 }
 
-test "it finds what the plain version finds" (crowd: List<Crowded>) {
+test "the sieve finds the occurrences that the plain version finds" (crowd: List<Crowded>) {
   expect_plain_answers(crowded_score(crowd), each(3, 4), each(1, 2))
 }
 
-test "and for longer patterns in a dense score" {
+test "the sieve finds each occurrence of longer patterns in a dense score" {
   expect_plain_answers(noise(1, 50, 20, 3), each(4, 7), each(1, 3))
 }
 
-test "and for patterns that are longer than their rows, in a score of more than one word" {
+test "the sieve finds patterns that are longer than their rows, in a score of more than one word" {
   expect_plain_answers(noise(1, 70, 73, 1), most_rows_per_phrase + 4, 1)
 }
 
-test "and for notes that are out of each other's reach, in a score of more than one vector" {
+test "the sieve finds notes out of each other's reach, in a score of more than one vector" {
   expect_plain_answers(noise(1, 530, 300, 3), 3, each(1, 20, 60), step: 100)
 }

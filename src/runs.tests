@@ -43,23 +43,28 @@ test "lanes give the runs that sorting gives" (crowd: List<Crowded>) {
   expect_plain_runs(crowded_score(crowd), each(0, 30), each(1, 3))
 }
 
-test "and over many blocks, with pitches that share a lane, and blocks that are all covered" {
+test "lanes give the sorted runs over many blocks, some covered, where pitches share a lane" {
   (times, pitches) = each((200, 6), (100, 30), (12, 128), (40, 64), (40, 65))
   expect_plain_runs(noise(1, 260, times, pitches), each(0, 50, 93), each(2, 5))
 }
 
-test "and for runs as long as a lane can count, or longer" {
+test "lanes give the sorted runs that are as long as a lane can count, or longer" {
   expect_plain_runs(noise(1, 130, each(130, 200), 1), 0, each(16, 31, 32, 33, 70))
 }
 
-test "and across several blocks in a row that are all covered" {
+test "lanes give the sorted runs across several blocks in a row that are all covered" {
   notes = keys.of_score(noise(1, 260, 200, 3))
   var coverage = Coverage.new(notes)
   for position in 64..each(96, 128, 160, 192) { coverage.cover(u32(position)) }
   expect_runs_by_sorting(coverage, 4)
 }
 
-test "and for generated scores" (seed: Int, times: u8, pitches: u8, percent_covered: u8) {
+test "lanes give the sorted runs of generated scores" (
+  seed: Int,
+  times: u8,
+  pitches: u8,
+  percent_covered: u8,
+) {
   score = noise(seed, 100, 100 + Int(times), 1 + pitches % 128)
   expect_plain_runs(score, percent_covered % 100, 2)
 }

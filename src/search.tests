@@ -224,18 +224,18 @@ test "each round takes the plain version's motif, even among equals" (crowd: Lis
   expect_plain_motifs(crowded_score(crowd))
 }
 
-test "and in longer scores, from a solid block to a thin scatter" {
+test "the motifs of longer scores are the plain version's, from a solid block to a thin scatter" {
   set_time_limit(120s)
   (times, pitches) = each((70, 1), (75, 1), (140, 1), (10, 7), (20, 5), (40, 12))
   expect_plain_motifs(noise(1, 70, times, pitches))
 }
 
-test "and in a fugue" {
+test "the motifs of a fugue are the plain version's" {
   set_time_limit(120s)
   expect_plain_motifs(Set.of(in_order(composer.compose(1, 5).notes()).first_items(170)))
 }
 
-test "and in generated scores, with their notes close together or far apart" (seed: Int) {
+test "the motifs of generated scores are the plain version's, dense or sparse" (seed: Int) {
   set_time_limit(120s)
   var notes = planted_score(seed, if seed % 2 == 0 { 1000 } else { 1 })
 
@@ -244,14 +244,14 @@ test "and in generated scores, with their notes close together or far apart" (se
   expect_plain_motifs(notes)
 }
 
-test "and after a chosen motif, which may be all of the score" (
+test "the motifs after a chosen one are the plain version's, even if it's all of the score" (
   chosen: List<Crowded>,
   others: List<Crowded>,
 ) {
   expect_plain_motifs(crowded_score(chosen + others), crowded_score(chosen))
 }
 
-test "and after one whose notes are next to each other or far apart" (seed: Int) {
+test "the motifs after a chosen one are the plain version's, however it's spaced" (seed: Int) {
   set_time_limit(120s)
   var rng = random.new(seed)
   notes = planted_score(seed, [1, 1000][rng.below(2)])
