@@ -2,17 +2,13 @@
 # Packs a book of 48 fugues, which the gate's quick build takes minutes to do. It needs four cores.
 # After `stet build -o fugue`, run `PROGRAM=$PWD/fugue sh slow/book.sh`.
 set -eu
+. "$(dirname "$0")/../test/helpers.sh"
 export STET_CORES=4
-
-folder=$(mktemp -d)
-trap 'rm -r "$folder"' EXIT
-cd "$folder"
+enter_empty_folder
 
 # Packs score.txt within so many seconds and kilobytes, and checks the file and the printed motifs.
 expect_packed() {
-  env time -f %M -o peak.txt timeout "$1" "$PROGRAM" pack score.txt --out score.fug > motifs.txt
-  echo "$(cat peak.txt) KB: $(head -n 1 motifs.txt)" >&2
-  test "$(cat peak.txt)" -le "$2"
+  within_kilobytes "$2" timeout "$1" "$PROGRAM" pack score.txt --out score.fug > motifs.txt
   test "$(cat score.fug motifs.txt | cksum)" = "$3"
 }
 

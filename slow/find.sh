@@ -2,9 +2,7 @@
 # Runs test/find.sh on a fugue of 1,000 entries, which the gate's quick build takes minutes to pack.
 # After `stet build -o fugue`, run `PROGRAM=$PWD/fugue sh slow/find.sh`.
 set -eu
-
-script=$(cd "$(dirname "$0")/../test" && pwd)/find.sh
-folder=$(mktemp -d)
-trap 'rm -r "$folder"' EXIT
-cd "$folder"
-ENTRIES=1000 sh "$script"
+tests=$(cd "$(dirname "$0")/../test" && pwd)
+. "$tests/helpers.sh"
+enter_empty_folder
+ENTRIES=1000 sh "$tests/find.sh"

@@ -1,33 +1,18 @@
 #!/bin/sh
 # Tries the limits on the notes of a score, and on those of a file's entries.
 set -eu
+. "$(dirname "$0")/helpers.sh"
 
 # A score with one note too many is refused, and the output is neither made nor changed.
 seq -f '%.0f C4' 0 2000000 > long.txt
 echo "0 C4" | "$PROGRAM" pack - --out old.fug > /dev/null
 cp old.fug kept.fug
 for out in old.fug new.fug; do
-  code=0
-  timeout 60 "$PROGRAM" pack - --out "$out" < long.txt > printed 2> err || code=$?
-  test "$code" = 1
-  test ! -s printed
+  expect_failure 1 timeout 60 "$PROGRAM" pack - --out "$out" < long.txt
   test "$(cat err)" = "fugue: standard input: it has more than 2,000,000 notes"
 done
 cmp old.fug kept.fug
 test ! -e new.fug
-
-within_kilobytes() {
-  most=$1
-  shift
-  env time -f %M -o peak.txt "$@"
-  echo "$(cat peak.txt) KB: $*" >&2
-  test "$(cat peak.txt)" -le "$most"
-}
-
-if ! env time -f %M -o peak.txt true; then
-  echo "memory wasn't checked, since that needs GNU time" > "$SKIP_FILE"
-  within_kilobytes() { shift; "$@"; }
-fi
 
 # A file with exactly 4,000,000 notes is accepted. printf repeats its format for each number.
 {
@@ -51,8 +36,5 @@ within_kilobytes 2000000 "$PROGRAM" find full.fug --theme theme.txt > found.txt
 test "$(head -n 1 found.txt)" = "Theme: 3 notes, 1,999,999 entries"
 
 # A theme with too many notes for any score is refused as `pack` refuses it.
-code=0
-"$PROGRAM" find old.fug --theme long.txt > printed 2> err || code=$?
-test "$code" = 1
-test ! -s printed
+expect_failure 1 "$PROGRAM" find old.fug --theme long.txt
 grep -q "it has more than 2,000,000 notes, and a theme needs 3 to 100 notes" err

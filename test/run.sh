@@ -1,6 +1,7 @@
 #!/bin/sh
 # Runs the built program, $PROGRAM, in an empty folder.
 set -eu
+. "$(dirname "$0")/helpers.sh"
 
 "$PROGRAM" generate > score.txt
 test "$(wc -l < score.txt)" -gt 400
@@ -9,18 +10,13 @@ test "$(wc -l < score.txt)" -gt 400
 "$PROGRAM" pack score.txt -o score.fug > /dev/null
 "$PROGRAM" unpack score.fug | cmp - score.txt
 
-code=0
-head -c 100 score.fug | "$PROGRAM" unpack - > out 2> err || code=$?
-test "$code" = 1
-test ! -s out
+head -c 100 score.fug | expect_failure 1 "$PROGRAM" unpack -
 grep -q truncated err
 
 # A score that's redirected to standard input is read, but never overwritten.
 "$PROGRAM" pack - -o again.fug < score.txt > /dev/null
 cmp again.fug score.fug
-code=0
-"$PROGRAM" pack - -o score.txt < score.txt 2> err || code=$?
-test "$code" = 2
+expect_failure 2 "$PROGRAM" pack - -o score.txt < score.txt
 "$PROGRAM" generate | cmp - score.txt
 
 # A packed file can go down a pipe.

@@ -1,35 +1,30 @@
 #!/bin/sh
 # Packs and unpacks large scores of every texture, each within a limit on time and memory.
 set -eu
+. "$(dirname "$0")/helpers.sh"
 
 most_kilobytes=24000
 export STET_CORES=4
 
-within_memory() {
-  env time -f %M -o peak.txt "$@"
-  echo "$(cat peak.txt) KB: $*" >&2
-  test "$(cat peak.txt)" -le "$most_kilobytes"
-}
-
-if ! env time -f %M -o peak.txt true; then
-  echo "memory wasn't checked, since that needs GNU time" > "$SKIP_FILE"
-  within_memory() { "$@"; }
-fi
-
 round_trip() {
-  within_memory timeout 30 "$PROGRAM" pack "$1" --out packed.fug > analysis.txt
+  within_kilobytes "$most_kilobytes" timeout 30 "$PROGRAM" pack "$1" --out packed.fug > analysis.txt
   "$PROGRAM" unpack packed.fug | cmp - "$1"
 }
 
-# Writes about 900 notes, drawn from the given numbers of times and pitches, as `unpack` would.
+# Turns the number of each pitch into the name that `unpack` prints.
+spell_pitches() {
+  awk 'BEGIN { split("C C# D Eb E F F# G Ab A Bb B", names, " ") }
+    { print $1, names[$2 % 12 + 1] (int($2 / 12) - 1) }'
+}
+
+# Writes about 900 notes, drawn from the given numbers of times and pitches.
 scatter() {
   awk -v times="$1" -v pitches="$2" 'BEGIN {
-    split("C C# D Eb E F F# G Ab A Bb B", names, " ")
     srand(1)
     for (time = 0; time < times; time++)
       for (pitch = 0; pitch < pitches; pitch++)
-        if (rand() * times * pitches < 900) print time, names[pitch % 12 + 1] (int(pitch / 12) - 1)
-  }' > scatter.txt
+        if (rand() * times * pitches < 900) print time, pitch
+  }' | spell_pitches > scatter.txt
   round_trip scatter.txt
 }
 
@@ -45,15 +40,14 @@ scatter 9000 128  # next to nothing recurs
 # round the given pitches, with so many at each time.
 nearly_regular() {
   awk -v at_once="$1" -v pitches="$2" 'BEGIN {
-    split("C C# D Eb E F F# G Ab A Bb B", names, " ")
     count = split(pitches, cycle, " ")
     for (i = 0; i < 1100; i++) {
       draw = (draw * 75 + 74) % 65537
       pitch = cycle[i % count + 1]
-      if (draw % 30 > 0) print int(i / at_once), names[pitch % 12 + 1] (int(pitch / 12) - 1)
+      if (draw % 30 > 0) print int(i / at_once), pitch
     }
-    print "4294967295 C4"
-  }' > regular.txt
+    print "4294967295 60"
+  }' | spell_pitches > regular.txt
   round_trip regular.txt
 }
 

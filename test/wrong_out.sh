@@ -1,6 +1,7 @@
 #!/bin/sh
 # A wrong --out is reported before a search that would take minutes.
 set -eu
+. "$(dirname "$0")/helpers.sh"
 
 "$PROGRAM" generate --entries 3000 > long.txt
 "$PROGRAM" generate > other.txt
@@ -11,10 +12,7 @@ ln -s folder link
 
 expect_refused_at_once() {
   for command in "pack long.txt" "pack long.txt --theme subject.txt" "demo --entries 3000"; do
-    code=0
-    timeout 20 "$PROGRAM" $command --out "$1" > printed 2> err || code=$?
-    test "$code" = 2
-    test ! -s printed
+    expect_failure 2 timeout 20 "$PROGRAM" $command --out "$1"
     test "$(cat err)" = "fugue: $1: $2"
   done
 }
@@ -33,16 +31,12 @@ done
 test "$(cat draft.txt)" = FUG
 
 # A search that's interrupted leaves nothing behind.
-code=0
-STET_CORES=1 timeout 2 "$PROGRAM" pack long.txt --out folder/long.fug || code=$?
-test "$code" = 124
+expect_failure 124 env STET_CORES=1 timeout 2 "$PROGRAM" pack long.txt --out folder/long.fug
 test -z "$(ls -A folder)"
 
 # A document that appears during the search is left alone.
-STET_CORES=1 "$PROGRAM" demo --entries 200 --out late.txt > printed 2> err &
+expect_failure 2 env STET_CORES=1 "$PROGRAM" demo --entries 200 --out late.txt &
 sleep 0.1
 echo "My notes" > late.txt
-code=0
-wait $! || code=$?
-test "$code" = 2
+wait $!
 test "$(cat late.txt)" = "My notes"
