@@ -88,6 +88,7 @@ data WouldOverwriteOther { output: Text }
 
 // A file is only ever written whole, and only after a look at what it would replace.
 claim never uses files except [files.read, io.save, rehearse_save]
+claim never uses io.save except [check_pack_and_save]
 claim before io.save(path, _, _) { last may_replace(path) returned true }
 
 // That look comes after the search, during which a document may have appeared.
