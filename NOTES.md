@@ -18,73 +18,66 @@
     counted as left out.
 
 ## Other rules
-- A note has no length and no voice, so two voices that strike the same pitch together are one note.
-- A shift in pitch is counted in semitones, so a tonal answer, or a subject moved from major to minor,
-  isn't the same motif. The generator writes real answers, and stays in one mode.
+These are the ones that neither SPEC.md nor README.md gives.
+
+### Scores
+- A note has no length and no voice, so one that's listed twice, or that two voices strike together, is
+  one note.
 - A time is from 0 to 4,294,967,295 sixteenths, and a pitch from 0 to 127, as in MIDI. Bars are in 4/4.
-- A packed file with no notes, which `pack` no longer writes, still unpacks and shows.
-- `pack` refuses a score of more than 2,000,000 notes, with exit code 1.
-- `unpack` and `show` refuse a file whose entries have more than 4,000,000 notes in all, whenever it
-  was written, with exit code 1. A note counts once for each entry that has it, and leftovers don't count.
-- A line of a score ends with LF or CR LF. One that goes on after a CR is refused, even a comment.
+- A line ends with LF or CR LF. One that goes on after a CR is refused, even a comment.
 - `C-01` is in octave -1. `B#-2` is refused for its sign, though `C-1` is the same pitch.
 - A second byte-order mark, or one that isn't at the very start, is a mistake unless it's inside a
   comment. `unpack` never prints one.
-- A note that's listed twice is one note. `unpack` prints notes in order of time and then pitch, and
-  doesn't keep comments or spelling: the black keys are always C#, Eb, F#, Ab and Bb.
+- `unpack` doesn't keep a pitch's spelling: the black keys are always C#, Eb, F#, Ab and Bb.
+- A generated fugue is in C major, F major or G minor, and has from 5 to 10,000 entries of its subject.
+  It has real answers, and stays in one mode.
+
+### Motifs
+- A shift in pitch is counted in semitones, so a subject moved from major to minor isn't the same motif.
 - A motif that the search finds has at least three notes, and where it's first found, each is at most
   32 notes of the score after the one before.
 - An occurrence is stored as an entry only if more than half of its notes weren't covered yet, so one
   that lies mostly inside earlier entries isn't listed.
 - The search keeps a motif only if it covers more new notes than its notes and shifts, plus one. Motifs
   are lettered in the order they were chosen.
-- A motif is chosen by its notes and shifts, and not by its bytes, even if the file comes out larger.
 - Of two motifs that are worth the same, the one found by the longer shift is chosen, then the one
   that was found earlier in the score, and then the longer one.
-- A book of 48 generated fugues packs within 19 s and 400 MB on four cores. A much longer one may be slow.
-- A nearly regular score of thousands of notes may be slow, as README.md says.
 - The owner needs no proof that the search ends, or of which motifs it chooses. Tests are enough.
+
+### Packed files and `--out`
+- A packed file with no notes unpacks and shows. One with bytes after its end is refused.
+- Toward the limit of 4,000,000, a note counts once for each entry that has it.
 - A file at `--out` counts as whole and undamaged if it begins as a packed file does, and its length and
   checksum are right. It's replaced without asking, even if `unpack` would refuse what's inside.
-- A wrong `--out` is reported before the search, but after any mistake in the score or the theme. A full
-  disk, a file that's read-only, and a pipe or a device that can't be written are found only after it.
+- A full disk, a file that's read-only, and a pipe or a device that can't be written are found only
+  after the search.
 - With `--out /dev/stdout`, the packed file is printed, and the analysis isn't. If that's redirected to
   a file, rule 6 holds for the file.
-- A file with bytes after its end is refused.
-- A generated fugue is in C major, F major or G minor, and has from 5 to 10,000 entries of its subject.
+- Of several mistakes, `pack` reports the first of these: the command line, the score, the theme, a theme
+  that never enters, and a wrong `--out`, such as the theme's own file.
 
-## Other rules of `pack --theme`
-- The theme is read and refused as `find --theme` reads and refuses it.
-- Motif A is the theme, whatever it's worth, and even with one entry. It enters at each `plain` entry
-  with no differences that `find --theme` lists by default, and nowhere else.
+### Themes
+- A theme is refused with exit code 1 for its size before its chords. An empty or overlong one gets the
+  reason that a score would, and "3 to 100 notes" too.
+- With `-` for both the theme and the other input, the exit code is 2.
+- With `pack --theme`, motif A may have just one entry. It's stored and listed from its first entry, so
+  the theme's own time and pitch make no difference. The search goes on as if it had chosen motif A.
 - The line that counts the varied entries comes last, even with `--out /dev/stdout`. It's left out only
   if standard error is the packed file, as with `--out /dev/stdout 2>&1`, where it would break rule 1.
-- It's stored and listed from its first entry, so the theme's own time and pitch make no difference.
-- The search goes on as if it had chosen motif A, and letters its own motifs from B.
-- If motif A would have no entry, the exit code is 1 ("never enters"). With `-` for both the score and
-  the theme, it's 2 ("standard input").
-- Of several mistakes, the first of these is reported: the command line, the score, the theme, a theme
-  that never enters, and a file at `--out` that may not be replaced, as the theme's own file may not.
-- A generated fugue of 100 entries packs in seconds at most.
 
-## Other rules of `find`
-- It writes no file, and finds the subject in a generated fugue of 1,000 entries in seconds at most.
-- A theme has 3 to 100 notes, no two at the same time. Otherwise it's refused with exit code 1, for its
-  size before its chords. An empty or overlong one gets `pack`'s reason, and "3 to 100 notes" too.
+### `find`
 - Rule 2 is about the analysis that `pack`, `show` and `demo` print. `find --motif` lists a motif's
   varied entries too, each with its differences, under rule 9.
 - With `--motif`, the theme is the first entry's notes as `show` lists them, so a forged motif that has
   a note twice has a chord. The name has to be spelled as `show` spells it.
 - The forms are, in order, `plain`, `inverted`, `augmented`, `inv. aug.`, `diminished` and `inv. dim.`,
-  measured from note 1. The last two are skipped if any time from note 1 is odd.
-- A placing is a form at any time and pitch, even outside their ranges. Each of its notes is kept, or
-  else changed to the score's nearest within two semitones, the lower in a tie, or else missing.
-- A placing fits if at most N notes are changed or missing. N is by default a third of the theme's
-  notes, rounded down. One that's negative, or isn't less than half of them, gets exit code 2.
+  measured from note 1. A placing is a form at any time and pitch, even outside their ranges, and it fits
+  if it has no more differences than are allowed.
+- The default third of a theme's notes is rounded down. A `--differences` that's negative or too large
+  gets exit code 2.
 - Placings are taken by fewest differences, then form, then earliest, then lowest. Those last two go by
-  the placing's note 1, even where that's changed or missing. A placing becomes an entry if more than
-  half of the score's notes that it uses are in no entry yet.
+  the placing's note 1, even where that's changed or missing.
 - Entries are listed by the time and then the pitch of the first note that they use, and then as they
   were taken. Their count has commas, as in "1,000 entries". With none, the exit code is still 0.
-- Of several mistakes, the first of these is reported: the command line, the packed file, the theme,
-  and an N that's too large for it.
+- Of several mistakes, `find` reports the first of these: the command line, the packed file, the theme,
+  and a `--differences` that's too large for it.
