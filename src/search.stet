@@ -79,6 +79,8 @@ fn find_motifs(notes: Score, chosen: Chosen?, limits: Limits, watch: fn(Search))
       <= 3 * (notes.size - search.scene.coverage.uncovered_count)
     invariant motifs.sum(cover.notes_in_entries)
       <= 2 * (notes.size - search.scene.coverage.uncovered_count)
+
+    // Motifs are only added at the end, so a chosen one stays first.
     invariant honors(motifs, chosen, notes)
     decreases search.scene.coverage.uncovered_count
 
@@ -202,7 +204,6 @@ fn take_motif(
 
   tally = cover_with(edit scene, phrase)
   motif = motif_of(keyed, phrase, tally.starts)
-  proof fits_the_score(motif, keyed, _notes)
   motifs.push(motif)
   tally
 }
@@ -257,12 +258,4 @@ spec fn lands_on_keys(motif: Motif, notes: [Key]) -> Bool {
       keys.is_note(notes, 256 * (note.time + shift.time) + note.pitch + shift.pitch)
     }
   }
-}
-
-proof fn fits_the_score(motif: Motif, keyed: [Key], notes: Score) {
-  require are_keys(keyed),
-    lands_on_keys(motif, keyed),
-    every key in keyed { notes.has(keys.to_note(key)) }
-
-  claim cover.fits(motif, notes)
 }
